@@ -1,0 +1,135 @@
+// Reads the newsroom's file of polls.
+import ./polls { Figure, Finding, Percent, Poll, Sample }
+import ./sheet { Mistake, Row, Sheet, key_of }
+
+// Every party has a figure in some poll. The polls are sorted, by their first day and then by all
+// else, so the order of the rows can't affect any sum. `pollster_names` and `method_names` give the
+// first spelling of each key.
+pub data Archive {
+  parties: List<Text>,
+  polls: List<Poll>,
+  pollster_names: Map<Text, Text>,
+  method_names: Map<Text, Text>,
+}
+
+data Columns {
+  pollster: Size,
+  start: Size,
+  end: Size,
+  sample: Size,
+  method: Size?,
+  parties: List<Size>,
+}
+
+// Every column that has figures and no other job is a party's, unless it's in `ignored`.
+fn find_columns(table: Sheet, ignored: [Text]) -> Columns {
+  var columns = Columns {
+    pollster: table.column("pollster"),
+    start: table.column("start"),
+    end: table.column("end"),
+    sample: table.column("sample"),
+    method: table.find_column("method"),
+    parties: [],
+  }
+
+  var taken: List<Size> = [columns.pollster, columns.start, columns.end, columns.sample]
+  if columns.method is some(column) { taken.push(column) }
+  for name in ignored { taken.push(table.column(name)) }
+  for column, heading in table.headings {
+    if taken.has(column) or table.rows.all(row => is_unreported(row.cells[column])) { continue }
+    if heading.is_empty() {
+      fail Mistake { line: 1, message: "column {column + 1} has no name" }
+    }
+
+    columns.parties.push(column)
+  }
+
+  columns
+}
+
+fn is_unreported(cell: Str) -> Bool { cell is "" | "-" | "–" | "—" }
+
+fn read_figure(cell: Str) -> Figure? { Figure.of(try Percent.read(cell.trim_suffix("%").trim())) }
+
+// Commas may separate the thousands.
+fn read_sample(cell: Str) -> Sample? {
+  number = try cell.replace(",", "").to_int()
+  if cell.has(',') and cell != number.with_commas() { return none }
+  Sample.of(number)
+}
+
+fn Columns.method_in(self, row: Row) -> Text {
+  if @method is some(column) { row.cells[column] } else { "" }
+}
+
+fn read_poll(row: Row, columns: Columns, parties: [Text]) -> Poll {
+  pollster = key_of(row.cells[columns.pollster])
+  if pollster.is_empty() { fail row.mistake("the pollster is missing") }
+
+  start = row.date(columns.start)
+  end = row.date(columns.end)
+  if end < start { fail row.mistake("the fieldwork ends before it starts") }
+
+  sample = read_sample(row.cells[columns.sample])
+    else fail row.mistake("\"{row.cells[columns.sample]}\" isn't a number of people interviewed")
+
+  var findings = List<Finding>()
+  for party, column in columns.parties {
+    cell = row.cells[column]
+    if is_unreported(cell) { continue }
+    figure = read_figure(cell)
+      else fail row.mistake("\"{cell}\" under \"{parties[party]}\" isn't a figure from 0 to 100")
+    findings.push(Finding { party, figure })
+  }
+
+  if findings.is_empty() { fail row.mistake("the poll has no figures") }
+  Poll { start, end, pollster, method: key_of(columns.method_in(row)), sample, findings }
+}
+
+pub fn read(text: Str, ignored: [Text] = []) -> Archive {
+  table = sheet.read(text)
+  columns = find_columns(table, ignored)
+  if table.rows.is_empty() { fail Mistake { line: 1, message: "there are no polls" } }
+
+  parties = columns.parties.map(column => table.headings[column])
+  var entered = List<Poll>(), pollster_names = Map<Text, Text>(), method_names = Map<Text, Text>()
+  for row in table.rows {
+    poll = read_poll(row, columns, parties)
+    _ = pollster_names.get_or_insert(poll.pollster, row.cells[columns.pollster])
+    _ = method_names.get_or_insert(poll.method, columns.method_in(row))
+    entered.push(poll)
+  }
+
+  Archive { parties, polls: polls.without_repeats(entered).sorted(), pollster_names, method_names }
+}
+
+pub fn Archive.pollster_name(self, key: Str) -> Text {
+  @pollster_names.get(key) else panic("every poll's pollster has a name")
+}
+
+pub fn Archive.method_name(self, key: Str) -> Text {
+  @method_names.get(key) else panic("every poll's method has a name")
+}
+
+// Describes the polls that look like typing mistakes. They're still used as they stand.
+pub fn Archive.warnings(self) -> List<Text> {
+  var warnings = List<Text>()
+  for versions in @polls.chunks_by(poll => (poll.start, poll.end, poll.pollster, poll.method)) {
+    first = versions[0]
+    name = "{@pollster_name(first.pollster)}'s poll of {first.start} to {first.end}"
+    if versions.size > 1 {
+      warnings.push("{name} is entered in {versions.size} different versions")
+    }
+
+    if versions.any(poll => adds_up_too_high(poll)) {
+      warnings.push("the figures in {name} add up to more than 100")
+    }
+  }
+
+  warnings
+}
+
+// Rounding can add half a point to each figure.
+fn adds_up_too_high(poll: Poll) -> Bool {
+  poll.findings.sum(finding => F64(finding.figure) - 0.5) > 100
+}

@@ -1,0 +1,53 @@
+const header = "pollster,start,end,sample,method,Red,Blue\n"
+const acme = "Acme,2027-01-01,2027-01-03,1000,phone,41.25,38\n"
+
+fn mistake_in(text: Str) -> Text {
+  _ = read(text) catch e { return "{e.line}: {e.message}" }
+  "none"
+}
+
+test "figures are read exactly, and a party may be left out" {
+  found = read(header + acme + "Best,2027-01-02,2027-01-02,\"1,200\",,-,33.3333333333333333%\n")
+  expect found.parties == ["Red", "Blue"]
+  expect found.polls.map(poll => poll.sample) == [1000, 1200]
+  expect found.polls[0].figure(0) == 41.25 and found.polls[0].figure(1) == 38
+  expect found.polls[1].figure(0) is none and found.polls[1].figure(1) == 33.3333333333333333
+  expect found.warnings().is_empty()
+}
+
+test "a poll that's entered again is held once, however it's typed" {
+  again = " ACME ,2027-01-01,2027-01-03,\"1,000\",Phone,41.250,38.0%\n"
+  expect read(header + acme + again + acme) == read(header + acme)
+}
+
+test "columns may be in any order, and some may be empty or ignored" {
+  text =
+    "Red;End;Link;Start;Green;Sample;Pollster;\n40;2027-01-02;x;2027-01-01;;500;Acme;\n;;;;;;;\n"
+  expect read(text, ["link"]).parties == ["Red"]
+  expect mistake_in(text) == `2: "x" under "Link" isn't a figure from 0 to 100`
+}
+
+test "likely typos are kept, with a warning" {
+  found = read(header + acme + acme.replace("38", "83"))
+  expect found.polls.size == 2
+  expect found.warnings() == [
+    "Acme's poll of 2027-01-01 to 2027-01-03 is entered in 2 different versions",
+    "the figures in Acme's poll of 2027-01-01 to 2027-01-03 add up to more than 100",
+  ]
+}
+
+fn mistake_with(good: Str, bad: Str) -> Text { mistake_in((header + acme).replace(good, bad)) }
+
+expect mistake_in("") == `1: there's no column called "pollster"`
+expect mistake_in(header) == "1: there are no polls"
+expect mistake_with("Blue", "") == "1: column 7 has no name"
+expect mistake_with("Blue", "RED").starts_with("1: ")
+expect mistake_with(",38", "").starts_with("2: ")
+expect mistake_with("Acme", " ") == "2: the pollster is missing"
+expect mistake_with("01-03", "02-30") == `2: "2027-02-30" isn't a date such as 2027-01-31`
+expect mistake_with("01-01", "01-04") == "2: the fieldwork ends before it starts"
+expect mistake_with("1000", "0") == `2: "0" isn't a number of people interviewed`
+expect mistake_with("1000", `"10,5"`) == `2: "10,5" isn't a number of people interviewed`
+expect mistake_with("38", "100.1") == `2: "100.1" under "Blue" isn't a figure from 0 to 100`
+expect mistake_with("38", "-1") == `2: "-1" under "Blue" isn't a figure from 0 to 100`
+expect mistake_with("41.25,38", ",") == "2: the poll has no figures"

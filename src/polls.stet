@@ -1,0 +1,74 @@
+// Polls as they were published, with each one held once.
+import time { Date }
+
+// A percentage. It has enough places for any figure that a spreadsheet exports.
+pub type Percent = Decimal(16)
+pub type Figure = Percent where 0 <= it <= 100
+
+// No poll has asked more people than there are.
+pub type Sample = Int where 1 <= it <= 10_000_000_000
+
+// `party` is a position in the archive's list of parties.
+pub data Finding { party: Size, figure: Figure }
+
+pub Finding is Ordered
+
+// `pollster` and `method` are keys, which ignore how a name was typed. A party that the poll didn't
+// report has no finding.
+pub data Poll {
+  start: Date,
+  end: Date,
+  pollster: Text,
+  method: Text,
+  sample: Sample,
+  findings: List<Finding>,
+} where start <= end
+
+pub Poll is Ordered
+
+// The day that a poll stands for, which is the middle of its fieldwork.
+pub fn Poll.day(self) -> Int {
+  claim @start.day_number() <= result <= @end.day_number()
+
+  @end.day_number() - (@end.day_number() - @start.day_number()) / 2
+}
+
+pub fn Poll.figure(self, party: Size) -> Figure? {
+  @findings.first_where(finding => finding.party == party)?.figure
+}
+
+// The first entry of each poll. That's all of the polls, with none of them twice.
+spec fn first_entries(entered: [Poll]) -> [Poll] {
+  claim every poll in entered { result.has(poll) }
+  claim every poll in result { entered.has(poll) and result.count_of(poll) == 1 }
+
+  last = entered.last() else return []
+  earlier = entered[..entered.size - 1]
+  if earlier.has(last) { first_entries(earlier) } else { first_entries(earlier) + [last] }
+}
+
+pub fn without_repeats(entered: [Poll]) -> List<Poll> {
+  claim result == first_entries(entered)
+
+  var seen = Set<Poll>(), polls = List<Poll>()
+  for at, poll in entered {
+    invariant polls == first_entries(entered[..at])
+    invariant every any_poll: Poll { seen.has(any_poll) == entered[..at].has(any_poll) }
+
+    if seen.has(poll) { continue }
+    seen.add(poll)
+    polls.push(poll)
+  }
+
+  polls
+}
+
+// Entering a poll again, anywhere further down, makes no difference.
+pub proof fn a_repeat_changes_nothing(earlier: [Poll], again: Poll, later: [Poll]) {
+  require earlier.has(again)
+  claim first_entries(earlier + [again] + later) == first_entries(earlier + later)
+
+  if later.size > 0 {
+    a_repeat_changes_nothing(earlier, again, later[..later.size - 1])
+  }
+}
