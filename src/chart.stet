@@ -1,0 +1,67 @@
+// Puts the page together, from top to bottom.
+import markup
+import time { Date }
+import ./archive { Archive }
+import ./axes { PercentAxis, Plot, date_axis_height }
+import ./colors { Color }
+import ./dots
+import ./drawing { long_date, page_margin, page_width, paragraph, px }
+
+const style: Html = embed "style.html"
+const plot_left = 64.0
+const plot_height = 440.0
+
+pub data Chart { title: Text, published: Archive, colors: List<Color> }
+
+fn Chart.fieldwork(self) -> (Date, Date) {
+  first = @published.polls.map(poll => poll.start).min() else panic("there's a poll")
+  last = @published.polls.map(poll => poll.end).max() else panic("there's a poll")
+  (first, last)
+}
+
+fn Chart.percent_axis(self) -> PercentAxis {
+  shown = @published.polls.flat_map(poll => poll.findings.map(finding => F64(finding.figure)))
+  least = shown.min() else panic("there's a figure")
+  most = shown.max() else panic("there's a figure")
+
+  // Half a point of padding keeps the dots off the edges.
+  PercentAxis.covering(
+    (least - 0.5).floor().to_int_clamped(0, 100),
+    (most + 0.5).ceil().to_int_clamped(0, 100),
+  )
+}
+
+fn Chart.sources(self) -> Text {
+  (first, last) = @fieldwork()
+  polls = @published.polls.size.with_noun("poll", "polls")
+  pollsters = @published.pollster_names.size.with_noun("pollster", "pollsters")
+  "{polls} from {pollsters}, {long_date(first)} to {long_date(last)}."
+}
+
+pub fn Chart.svg(self) -> Text {
+  title = paragraph(@title, :title, page_margin - 6)
+  sources = paragraph(@sources(), :note, title.bottom)
+
+  (first, last) = @fieldwork()
+  top = sources.bottom + 20
+  plot = Plot {
+    left: plot_left,
+    right: page_width - page_margin,
+    top,
+    bottom: top + plot_height,
+    first_day: first.day_number(),
+    last_day: last.day_number(),
+    percents: @percent_axis(),
+  }
+
+  parts: List<Html> = [title.svg, sources.svg, plot.grid(), dots.draw(@published, @colors, plot)]
+  height = px((plot.bottom + date_axis_height + page_margin).ceil())
+  page: Html = """
+    <svg xmlns="http://www.w3.org/2000/svg" class="poll-chart" role="img"
+      width="{page_width}" height="{height}" viewBox="0 0 {page_width} {height}">
+    <title>{@title}</title>
+    {style}<rect width="100%" height="100%" fill="#fff"/>
+    {parts}</svg>\n
+    """
+  page.xml()
+}

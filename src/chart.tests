@@ -1,0 +1,70 @@
+// These tests read the finished SVG, as a viewer would.
+import ./archive
+import ./colors
+import ./samples { Entries, Entry, Share, file_of }
+
+fn draw(polls: Str) -> Text {
+  published = archive.read(polls)
+  Chart { title: "Test", published, colors: colors.choose(published.parties, []) }.svg()
+}
+
+// Returns what's between each `start` and the `end` after it.
+fn all_between(svg: Str, start: Str, end: Str) -> List<Text> {
+  svg.split_text(start).list()[1..].map(rest => Text(rest.cut_text(end).0))
+}
+
+fn number(element: Str, attribute: Str) -> F64 {
+  all_between(element, " {attribute}=\"", "\"")[0].to_float() else panic("it's a number")
+}
+
+// Reads a height against the labels on the grid.
+fn percent_at(svg: Str, y: F64) -> F64 {
+  marks = all_between(svg, `<text class="percent"`, "%<").map(label => {
+    (number(label, "y"), label.cut('>').1?.to_float() else panic("it's a number"))
+  })
+
+  ((low_y, low), (high_y, high)) = (marks[0], marks[marks.size - 1])
+  low + (high - low) * (y - low_y) / (high_y - low_y)
+}
+
+test "each published figure has one dot, at that height on the axis" (entries: Entries) {
+  var expected = List<(Text, F64)>(), seen = List<Entry>()
+  for entry in entries {
+    if seen.has(entry) { continue }
+    seen.push(entry)
+    expected.push(("Red", F64(entry.red)))
+    if entry.blue is some(share) { expected.push(("Blue", F64(share))) }
+    if entry.green is some(share) { expected.push(("Green", F64(share))) }
+  }
+
+  svg = draw(file_of(entries))
+  var drawn = List<(Text, F64)>()
+  for dot in all_between(all_between(svg, "<g class='polls'", "</g>")[0], "<circle", "</circle>") {
+    (party, some(figure)) = all_between(dot, "<title>", "%")[0].cut(' ') else panic("it has both")
+    value = figure.to_float() else panic("it's a number")
+    expect percent_at(svg, number(dot, "cy")).is_near(value, 0.003)
+    drawn.push((party, value))
+  }
+
+  expect drawn.sorted() == expected.sorted()
+}
+
+test "repeating and reordering rows changes no byte" (entries: Entries, repeats: List<(u8, u8)>) {
+  var again = entries.reversed()
+  for (source, at) in repeats {
+    again.insert(Int(at) % (again.size + 1), entries[Int(source) % entries.size])
+  }
+
+  expect draw(file_of(again)) == draw(file_of(entries))
+}
+
+test "a dot stands at the middle of its fieldwork" {
+  svg = draw("pollster,start,end,sample,Red\nAcme,2027-01-01,2027-01-05,500,40\n")
+  tick = all_between(svg, `<text class="date"`, "</text>").first_where(it => it.ends_with(">3 Jan"))
+  expect number(all_between(svg, "<circle", ">")[0], "cx") == number(tick else "", "x")
+}
+
+test "names can't add markup" {
+  svg = draw("pollster,start,end,sample,<b>\u{1}\n<script>,2027-01-01,2027-01-01,500,40\n")
+  expect not svg.contains("<b>") and not svg.contains("<script>") and not svg.contains("\u{1}")
+}

@@ -1,0 +1,37 @@
+// Draws the polls. This module sees only what was published, and none of the estimates.
+import markup
+import ./archive { Archive }
+import ./axes { Plot }
+import ./colors { Color }
+import ./drawing { long_date, px }
+import ./polls { Poll }
+
+// A dot's area follows its sample, within what's easy to see.
+fn radius(poll: Poll) -> F64 { (F64(poll.sample).sqrt() / 14).clamp(1.5, 5) }
+
+fn describe(poll: Poll, published: Archive) -> Text {
+  method = if poll.method.is_empty() { "" } else { ", {published.method_name(poll.method)}" }
+  dates = "{long_date(poll.start)} to {long_date(poll.end)}"
+  "{published.pollster_name(poll.pollster)}{method}, {dates}, sample {poll.sample.with_commas()}"
+}
+
+pub fn draw(published: Archive, colors: [Color], plot: Plot) -> Html {
+  // Crowded dots are paler, so that the lines still stand out.
+  opacity = (6 / F64(published.polls.size).sqrt()).clamp(0.12, 0.55)
+
+  var dots = List<Html>()
+  for poll in published.polls {
+    source = describe(poll, published)
+    for finding in poll.findings {
+      (x, y) = (px(plot.x(poll.day())), px(plot.y(F64(finding.figure))))
+      figure =
+        "{published.parties[finding.party]} {finding.figure.text().without_trailing_zeros()}%"
+      tip: Html = "<title>{figure}: {source}</title>"
+      dots.push("""
+        <circle cx="{x}" cy="{y}" r="{px(radius(poll))}" fill="{colors[finding.party]}">{tip}</circle>\n
+        """)
+    }
+  }
+
+  "<g class='polls' fill-opacity='{px(opacity)}'>\n{dots}</g>\n"
+}

@@ -1,0 +1,43 @@
+// Builds files of polls for the tests.
+import time { Date }
+
+pub const header = "pollster,start,end,sample,method,Red,Blue,Green\n"
+
+// Day 0 is 1 January 2027.
+pub fn date(day: Int) -> Date {
+  Date { year: 2027, month: 1, day: 1 }.plus_days(day) else panic("the day is in range")
+}
+
+pub type Pollster = acme | best | clio | dart | echo
+pub type Method = phone | online
+pub type Day = Int where 0 <= it < 90
+pub type Length = Int where 1 <= it <= 12
+pub type Interviews = Int where 1 <= it <= 10_000_000_000
+pub type Share = Decimal(2) where 0 <= it <= 100
+
+// A row for tests to generate. It has few enough choices that polls often overlap.
+pub data Entry {
+  pollster: Pollster,
+  method: Method,
+  start: Day,
+  length: Length,
+  sample: Interviews,
+  red: Share,
+  blue: Share?,
+  green: Share?,
+}
+
+pub type Entries = List<Entry> where it.size > 0
+
+fn cell(share: Share?) -> Text { share.map(known => known.text()) else "" }
+
+pub fn file_of(entries: [Entry]) -> Text {
+  var text: Text = header
+  for entry in entries {
+    dates = "{date(entry.start)},{date(entry.start + entry.length - 1)}"
+    figures = "{entry.red},{cell(entry.blue)},{cell(entry.green)}"
+    text.add("{entry.pollster.name},{dates},{entry.sample},{entry.method.name},{figures}\n")
+  }
+
+  text
+}

@@ -1,0 +1,10 @@
+<style>
+.poll-chart { font-family: Arial, Helvetica, "Liberation Sans", sans-serif; fill: #1d232b }
+.poll-chart .title { font-weight: bold }
+.poll-chart .note { fill: #5d6672 }
+.poll-chart .grid { stroke: #e6e8ec }
+.poll-chart .axis { stroke: #98a0ab }
+.poll-chart .percent { font-size: 12px; fill: #5d6672; text-anchor: end }
+.poll-chart .date { font-size: 12px; fill: #5d6672; text-anchor: middle }
+.poll-chart .year { font-weight: bold }
+</style>
