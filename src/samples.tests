@@ -8,6 +8,19 @@ pub fn date(day: Int) -> Date {
   Date { year: 2027, month: 1, day: 1 }.plus_days(day) else panic("the day is in range")
 }
 
+// A poll that gives Red its figure, and Blue the rest of 80 points.
+pub fn row(
+  pollster: Str,
+  start: Int,
+  red: F64,
+  sample: Int = 1000,
+  length: Int = 1,
+  method: Str = "",
+) -> Text {
+  dates = "{date(start)},{date(start + length - 1)}"
+  "{pollster},{dates},{sample},{method},{red.to_fixed(2)},{(80 - red).to_fixed(2)},\n"
+}
+
 pub type Pollster = acme | best | clio | dart | echo
 pub type Method = phone | online
 pub type Day = Int where 0 <= it < 90
