@@ -6,12 +6,14 @@ import ./axes { PercentAxis, Plot, date_axis_height }
 import ./colors { Color }
 import ./dots
 import ./drawing { long_date, page_margin, page_width, paragraph, px }
+import ./lines
+import ./trend { Estimates }
 
 const style: Html = embed "style.html"
 const plot_left = 64.0
 const plot_height = 440.0
 
-pub data Chart { title: Text, published: Archive, colors: List<Color> }
+pub data Chart { title: Text, published: Archive, estimates: Estimates, colors: List<Color> }
 
 fn Chart.fieldwork(self) -> (Date, Date) {
   first = @published.polls.map(poll => poll.start).min() else panic("there's a poll")
@@ -54,7 +56,10 @@ pub fn Chart.svg(self) -> Text {
     percents: @percent_axis(),
   }
 
-  parts: List<Html> = [title.svg, sources.svg, plot.grid(), dots.draw(@published, @colors, plot)]
+  var parts: List<Html> = [title.svg, sources.svg, plot.grid()]
+  parts.push(dots.draw(@published, @colors, plot))
+  for party, trend in @estimates.trends { parts.push(lines.line(trend, @colors[party], plot)) }
+
   height = px((plot.bottom + date_axis_height + page_margin).ceil())
   page: Html = """
     <svg xmlns="http://www.w3.org/2000/svg" class="poll-chart" role="img"

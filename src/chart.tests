@@ -1,11 +1,14 @@
 // These tests read the finished SVG, as a viewer would.
 import ./archive
 import ./colors
-import ./samples { Entries, Entry, Share, file_of }
+import ./samples { Entries, Entry, file_of, header, row }
+import ./trend
+import ./weights { Averaging }
 
 fn draw(polls: Str) -> Text {
   published = archive.read(polls)
-  Chart { title: "Test", published, colors: colors.choose(published.parties, []) }.svg()
+  estimates = trend.estimate(published, Averaging { window: 14, limit: 40 })
+  Chart { title: "Test", published, estimates, colors: colors.choose(published.parties, []) }.svg()
 }
 
 // Returns what's between each `start` and the `end` after it.
@@ -67,4 +70,18 @@ test "a dot stands at the middle of its fieldwork" {
 test "names can't add markup" {
   svg = draw("pollster,start,end,sample,<b>\u{1}\n<script>,2027-01-01,2027-01-01,500,40\n")
   expect not svg.contains("<b>") and not svg.contains("<script>") and not svg.contains("\u{1}")
+}
+
+// Reads the heights of a polyline's or a polygon's corners.
+fn percents_along(svg: Str, shape: Str) -> List<F64> {
+  all_between(shape, "points='", "'")[0].words().map(corner => {
+    percent_at(svg, corner.cut(',').1?.to_float() else panic("it's a number"))
+  })
+}
+
+test "a line is drawn at its party's average, and a long gap is bridged" {
+  svg = draw(header + row("a", 0, 44) + row("a", 100, 50))
+  heights = all_between(svg, "class='trend'", "/>").map(line => percents_along(svg, line))
+  expect heights.map(line => line[0].round_to(2)) == [44, 50, 36, 30]
+  expect svg.count("class='gap'") == 2
 }

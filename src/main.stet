@@ -5,12 +5,17 @@ import system
 import ./archive
 import ./chart { Chart }
 import ./colors
+import ./shares { Limit }
 import ./sheet { Mistake }
+import ./trend
+import ./weights { Averaging, Window }
 
 // Draws opinion polls and their running average as an SVG chart.
 data Options {
   polls: cli.FileOrDash,  // CSV of pollster, start, end, sample, method and a column for each party
   out: cli.File?,  // where to save the chart, instead of printing it
+  max_share: Limit = 40,  // the most of the weight that one pollster may have
+  window: Window?,  // how long a poll counts as recent; more is smoother (default: 14 to 90)
   title: Text = "Opinion poll trend",  // the chart's heading
   colors: List<Text>,  // a party's color, as in Labour=#e4003b
   ignored: List<Text>,  // a column that isn't a party's
@@ -19,6 +24,8 @@ data Options {
 Options is cli.Cli {
   polls as "POLLS"
   out as "-o --out FILE"
+  max_share as "--max-share PERCENT"
+  window as "--window DAYS"
   colors as "--color PARTY=COLOR"
   ignored as "--ignore COLUMN"
 }
@@ -74,7 +81,9 @@ fn run(options: Options) {
 
   for warning in published.warnings() { warn(warning) }
 
-  svg = Chart { title: options.title, published, colors: chosen }.svg()
+  window = options.window else weights.usual_window(published.polls)
+  estimates = trend.estimate(published, Averaging { window, limit: options.max_share })
+  svg = Chart { title: options.title, published, estimates, colors: chosen }.svg()
   io.save_or_print(options.out?.path(), add => add(svg)) catch e {
     fail Failure { exit_code: lost_output, message: "the chart wasn't written: {e}" }
   }

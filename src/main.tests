@@ -52,6 +52,8 @@ test "each mistake has its message and exit code, and leaves the files alone" wi
     expect run_command("x") == refusal(2, `"x": no such file or folder`)
     expect run_command("in -o in") == refusal(2, "--out would overwrite in")
     expect run_command("in --color Green=#000").exit_code == 2
+    expect run_command("in --max-share 0").exit_code == 2
+    expect run_command("in --window 0").exit_code == 2
     expect run_command("in -o nowhere/chart.svg").exit_code == 3
     expect read_file("old.svg") == "old" and read_file("in") == polls
   })

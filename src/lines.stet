@@ -1,0 +1,44 @@
+// Draws the trends.
+import markup
+import ./axes { Plot }
+import ./colors { Color }
+import ./drawing { px }
+import ./trend { Point, Trend }
+
+// Splits the points where days are missing, and leaves out those that are too close to see.
+fn stretches(points: [Point], plot: Plot) -> List<List<Point>> {
+  var found = List<List<Point>>()
+  for i, point in points {
+    if i == 0 or points[i - 1].day + 1 < point.day {
+      found.push([point])
+      continue
+    }
+
+    edit stretch = found[found.size - 1]
+    is_last = i + 1 == points.size or point.day + 1 < points[i + 1].day
+    if is_last or plot.x(point.day) - plot.x(stretch[stretch.size - 1].day) >= 1 {
+      stretch.push(point)
+    }
+  }
+
+  found
+}
+
+fn corner(plot: Plot, day: Int, percent: F64) -> Text { "{px(plot.x(day))},{px(plot.y(percent))}" }
+
+// A dotted stroke bridges each gap, so that the eye can follow the party across it.
+pub fn line(trend: Trend, color: Color, plot: Plot) -> Html {
+  var parts = List<Html>(), previous_end: Text? = none
+  for stretch in stretches(trend.points, plot) {
+    corners = stretch.map(point => corner(plot, point.day, point.percent))
+    if previous_end is some(from) {
+      parts.push("<polyline class='gap' stroke='{color}' points='{from} {corners[0]}'/>\n")
+    }
+
+    points = corners.join(" ")
+    parts.push("<polyline class='trend' stroke='{color}' points='{points}'/>\n")
+    previous_end = corners.last()
+  }
+
+  Html.join(parts)
+}

@@ -1,0 +1,39 @@
+import ./archive
+import ./samples { date, header, row }
+
+fn estimates_for(rows: [Text], limit: Int = 40) -> Estimates {
+  estimate(archive.read(header + rows.join("")), Averaging { window: 14, limit })
+}
+
+fn red(rows: [Text], limit: Int = 40) -> List<Point> { estimates_for(rows, limit).trends[0].points }
+
+fn weekly(pollster: Str, weeks: Int, figure: fn(Int) -> F64) -> List<Text> {
+  List.filled_by(weeks, week => row(pollster, 7 * week, figure(7 * week)))
+}
+
+test "polls that agree give a flat line at their figure" {
+  points = red(weekly("a", 10, _ => 42) + weekly("b", 5, _ => 42))
+  expect points.size == 64 and points.all(point => point.percent.is_near(42, 1e-9))
+}
+
+test "the line follows a steady rise" {
+  points = red(weekly("a", 30, day => 30 + F64(day) / 20))
+  for day in 28..175 { expect points[day].percent.is_near(30 + F64(day) / 20, 0.01) }
+}
+
+test "there's no line through a long gap" {
+  days = red([row("a", 0, 40), row("a", 100, 50)]).map(point => point.day - date(0).day_number())
+  expect days == List.filled_by(15, day => day) + List.filled_by(15, day => 86 + day)
+}
+
+test "the line of a party that's no longer polled stops at its last poll" {
+  found = estimates_for([row("a", 0, 40), "a,{date(15)},{date(15)},1000,,40,,\n"])
+  expect found.trends.map(trend => trend.points.size) == [16, 1]
+}
+
+test "the line doesn't jump when a pollster that the limit relied on drops out" {
+  points = red(weekly("a", 20, _ => 40) + weekly("b", 20, _ => 40) + [row("c", 60, 46)])
+  for day in 1..points.size {
+    expect points[day].percent.is_near(points[day - 1].percent, 0.25)
+  }
+}
