@@ -9,7 +9,7 @@ Quill Research,2026-04-27,2026-04-28,2074,online,35,30,17,8,4
 Foxglove,2026-04-29,2026-05-01,1637,online,37.8,30.4,15.7,9.1,6.1
 Quill Research,2026-05-04,2026-05-05,2086,online,36,31,17,8,6
 Meridian,2026-05-02,2026-05-06,811,phone,38,33,12,8,6
-Northlight,2026-05-07,2026-05-10,1008,phone,40,26,18,10,
+Northlight,2026-05-07,2026-05-10,1008,phone,40,26,18,9,
 Foxglove,2026-05-11,2026-05-13,1621,online,38.0,30.0,14.9,7.8,7.5
 Quill Research,2026-05-15,2026-05-16,2114,online,37,30,18,8,5
 Meridian,2026-05-19,2026-05-23,825,phone,37,28,15,9,5
@@ -59,40 +59,40 @@ Quill Research,2026-09-15,2026-09-16,2049,online,33,31,18,10,5
 Foxglove,2026-09-17,2026-09-19,1594,online,34.1,30.7,17.0,9.9,6.3
 Meridian,2026-09-19,2026-09-21,1519,online,33,31,16,10,4
 Quill Research,2026-09-26,2026-09-27,2042,online,34,31,18,11,5
-Civic Survey,2026-09-20,2026-09-28,1248,in person,35,31,16,13,5
-Northlight,2026-09-26,2026-09-29,954,phone,33,33,19,11,
-Foxglove,2026-09-30,2026-10-02,1558,online,35.9,33.7,16.2,10.1,5.2
+Civic Survey,2026-09-20,2026-09-28,1248,in person,35,30,16,13,5
+Northlight,2026-09-26,2026-09-29,954,phone,32,32,18,11,
+Foxglove,2026-09-30,2026-10-02,1558,online,35.3,33.2,15.9,10.0,5.2
 Quill Research,2026-10-05,2026-10-06,2070,online,34,30,18,11,5
 Meridian,2026-10-06,2026-10-08,1552,online,33,30,17,11,5
-Northlight,2026-10-08,2026-10-11,966,phone,36,32,19,10,
+Northlight,2026-10-08,2026-10-11,966,phone,35,32,19,10,
 Quill Research,2026-10-14,2026-10-15,2049,online,34,32,17,11,5
-Foxglove,2026-10-14,2026-10-16,1593,online,33.8,32.5,16.6,11.0,5.7
+Foxglove,2026-10-14,2026-10-16,1593,online,33.8,32.5,16.5,11.0,5.7
 Meridian,2026-10-20,2026-10-22,1508,online,35,34,15,11,5
 Quill Research,2026-10-21,2026-10-22,2136,online,32,33,17,12,4
 Northlight,2026-10-20,2026-10-23,958,phone,37,33,15,11,
 Civic Survey,2026-10-18,2026-10-26,1205,in person,34,31,14,15,5
 Foxglove,2026-10-27,2026-10-29,1598,online,35.3,32.4,13.7,10.6,4.8
-Daily Pulse,2026-10-31,2026-11-02,1500,online,33.0,37.4,13.7,11.8,4.9
+Daily Pulse,2026-10-31,2026-11-02,1500,online,32.6,36.9,13.5,11.7,4.8
 Quill Research,2026-11-01,2026-11-02,2104,online,34,33,15,10,5
-Daily Pulse,2026-11-01,2026-11-03,1500,online,31.9,36.8,14.4,11.6,5.0
+Daily Pulse,2026-11-01,2026-11-03,1500,online,31.9,36.7,14.4,11.6,5.0
 Daily Pulse,2026-11-02,2026-11-04,1500,online,31.9,36.6,13.3,11.8,4.9
 Northlight,2026-11-01,2026-11-04,966,phone,37,32,13,11,
-Daily Pulse,2026-11-03,2026-11-05,1500,online,33.1,37.9,13.5,11.8,5.4
+Daily Pulse,2026-11-03,2026-11-05,1500,online,32.4,37.1,13.2,11.5,5.3
 Meridian,2026-11-03,2026-11-05,1469,online,32,36,14,11,5
-Daily Pulse,2026-11-04,2026-11-06,1500,online,33.3,37.9,13.4,12.9,4.8
-Daily Pulse,2026-11-05,2026-11-07,1500,online,32.9,38.5,13.8,12.8,5.1
-Daily Pulse,2026-11-06,2026-11-08,1500,online,31.7,37.3,13.7,13.4,4.8
+Daily Pulse,2026-11-04,2026-11-06,1500,online,32.4,36.8,13.1,12.6,4.7
+Daily Pulse,2026-11-05,2026-11-07,1500,online,31.8,37.2,13.3,12.3,4.9
+Daily Pulse,2026-11-06,2026-11-08,1500,online,31.3,36.8,13.5,13.2,4.7
 Daily Pulse,2026-11-07,2026-11-09,1500,online,31.5,37.0,14.5,12.0,4.2
 Daily Pulse,2026-11-08,2026-11-10,1500,online,30.5,35.6,15.7,11.4,3.2
 Quill Research,2026-11-09,2026-11-10,2051,online,31,37,15,12,5
 Daily Pulse,2026-11-09,2026-11-11,1500,online,31.2,36.1,15.6,11.1,3.0
 Daily Pulse,2026-11-10,2026-11-12,1500,online,31.3,36.1,14.2,11.4,4.1
-Foxglove,2026-11-10,2026-11-12,1644,online,36.7,35.2,13.4,10.5,6.0
-Daily Pulse,2026-11-11,2026-11-13,1500,online,31.6,38.0,13.5,11.8,4.8
+Foxglove,2026-11-10,2026-11-12,1644,online,35.9,34.4,13.1,10.2,5.9
+Daily Pulse,2026-11-11,2026-11-13,1500,online,31.5,37.9,13.4,11.7,4.8
 Daily Pulse,2026-11-12,2026-11-14,1500,online,30.7,38.1,12.3,11.5,4.6
 Daily Pulse,2026-11-13,2026-11-15,1500,online,31.6,38.6,11.8,12.0,4.3
 Daily Pulse,2026-11-14,2026-11-16,1500,online,32.4,38.1,12.0,11.5,4.1
-Daily Pulse,2026-11-15,2026-11-17,1500,online,31.7,38.4,13.7,12.1,4.4
+Daily Pulse,2026-11-15,2026-11-17,1500,online,31.5,38.1,13.5,12.0,4.4
 Quill Research,2026-11-16,2026-11-17,2088,online,34,34,14,10,4
 Daily Pulse,2026-11-16,2026-11-18,1500,online,31.0,37.9,13.8,11.3,4.5
 Daily Pulse,2026-11-17,2026-11-19,1500,online,30.1,38.0,13.3,11.5,4.3
@@ -107,7 +107,7 @@ Daily Pulse,2026-11-23,2026-11-25,1500,online,31.4,38.5,12.6,10.9,3.6
 Civic Survey,2026-11-18,2026-11-26,1212,in person,32,33,14,13,4
 Daily Pulse,2026-11-24,2026-11-26,1500,online,30.7,37.1,12.8,10.7,3.5
 Foxglove,2026-11-24,2026-11-26,1619,online,33.8,36.5,12.3,10.1,4.6
-Quill Research,2026-11-25,2026-11-26,2099,online,29,39,16,12,5
+Quill Research,2026-11-25,2026-11-26,2099,online,29,38,15,12,5
 Daily Pulse,2026-11-25,2026-11-27,1500,online,30.7,36.3,12.8,10.7,4.5
 Daily Pulse,2026-11-26,2026-11-28,1500,online,30.9,37.9,13.0,11.6,4.3
 Daily Pulse,2026-11-27,2026-11-29,1500,online,30.9,37.1,12.4,11.6,3.8
