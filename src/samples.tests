@@ -21,6 +21,11 @@ pub fn row(
   "{pollster},{dates},{sample},{method},{red.to_fixed(2)},{(80 - red).to_fixed(2)},\n"
 }
 
+// `figure` gives Red's figure for a day.
+pub fn weekly(pollster: Str, weeks: Int, figure: fn(Int) -> F64) -> List<Text> {
+  List.filled_by(weeks, week => row(pollster, 7 * week, figure(7 * week)))
+}
+
 pub type Pollster = acme | best | clio | dart | echo
 pub type Method = phone | online
 pub type Day = Int where 0 <= it < 90

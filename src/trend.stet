@@ -1,27 +1,32 @@
 // Estimates each party's support, day by day.
 import ./archive { Archive }
-import ./readings { Reading }
+import ./leans { Lean }
+import ./readings { House, Reading }
 import ./weights { Averaging }
 
 pub data Point { day: Int, percent: F64 }
 
-// There's a point for each day on which a pollster was available, in order.
-pub data Trend { points: List<Point> }
+// There's a point for each day on which a pollster was available, in order, and a lean for each
+// house.
+pub data Trend { points: List<Point>, leans: List<Lean> }
 
 // There's a trend for each party. `last_day` is the day of the latest poll.
-pub data Estimates { averaging: Averaging, last_day: Int, trends: List<Trend> }
+pub data Estimates { averaging: Averaging, last_day: Int, houses: List<House>, trends: List<Trend> }
 
 pub fn estimate(published: Archive, averaging: Averaging) -> Estimates {
   houses = readings.houses(published.polls)
   last_day = published.polls.map(poll => poll.day()).max() else panic("there's a poll")
   trends = List.filled_by(published.parties.size, party => {
-    follow(readings.of_party(published.polls, party, houses), averaging, last_day)
+    follow(readings.of_party(published.polls, party, houses), houses.size, averaging, last_day)
   })
 
-  Estimates { averaging, last_day, trends }
+  Estimates { averaging, last_day, houses, trends }
 }
 
-fn follow(found: [Reading], averaging: Averaging, last_day: Int) -> Trend {
+fn follow(found: [Reading], house_count: Size, averaging: Averaging, last_day: Int) -> Trend {
+  fitted = leans.fit(found, house_count, averaging)
+  corrected = found.map(reading => reading.percent - fitted.by_house[reading.house].points)
+
   // The line of a party that's no longer being polled stops at its last poll.
   last_polled = found[found.size - 1].day
   end = if last_day - last_polled <= averaging.window { last_day } else { last_polled }
@@ -30,9 +35,11 @@ fn follow(found: [Reading], averaging: Averaging, last_day: Int) -> Trend {
   for day in found[0].day..=end {
     blend = averaging.weights_on(day, found)
     if blend.is_empty() { continue }
-    percent = blend.sum(weight => weight.share * found[weight.reading].percent)
+
+    // Taking a lean from a figure near either end of the scale can push it past that end.
+    percent = blend.sum(weight => weight.share * corrected[weight.reading]).clamp(0, 100)
     points.push(Point { day, percent })
   }
 
-  Trend { points }
+  Trend { points, leans: fitted.by_house }
 }

@@ -1,15 +1,11 @@
 import ./archive
-import ./samples { date, header, row }
+import ./samples { date, header, row, weekly }
 
 fn estimates_for(rows: [Text], limit: Int = 40) -> Estimates {
   estimate(archive.read(header + rows.join("")), Averaging { window: 14, limit })
 }
 
 fn red(rows: [Text], limit: Int = 40) -> List<Point> { estimates_for(rows, limit).trends[0].points }
-
-fn weekly(pollster: Str, weeks: Int, figure: fn(Int) -> F64) -> List<Text> {
-  List.filled_by(weeks, week => row(pollster, 7 * week, figure(7 * week)))
-}
 
 test "polls that agree give a flat line at their figure" {
   points = red(weekly("a", 10, _ => 42) + weekly("b", 5, _ => 42))
@@ -36,4 +32,20 @@ test "the line doesn't jump when a pollster that the limit relied on drops out" 
   for day in 1..points.size {
     expect points[day].percent.is_near(points[day - 1].percent, 0.25)
   }
+}
+
+test "the line holds still when a pollster with a lean starts and stops" {
+  tracker = List.filled_by(100, day => row("c", 100 + day, 46, sample: 3000, length: 3))
+  points = red(weekly("a", 43, _ => 40) + weekly("b", 43, _ => 40) + tracker)
+
+  // Uncorrected, the line would rise by 40% of the 6 points.
+  for point in points { expect point.percent.is_near(points[0].percent, 0.15) }
+}
+
+test "a flood of polls moves the line by no more than the limit's share of their lean" {
+  limit = each(25, 40)
+  weeks = each(1, 3, 30)
+  others = ["b", "c", "d"].flat_map(name => weekly(name, weeks, _ => 40))
+  flood = List.filled_by(7 * weeks, day => row("a", day, 50, sample: 20_000))
+  for point in red(others + flood, limit) { expect point.percent <= 40 + F64(limit) / 10 + 0.01 }
 }
