@@ -22,7 +22,11 @@ fn Chart.fieldwork(self) -> (Date, Date) {
 }
 
 fn Chart.percent_axis(self) -> PercentAxis {
-  shown = @published.polls.flat_map(poll => poll.findings.map(finding => F64(finding.figure)))
+  var shown = @published.polls.flat_map(poll => poll.findings.map(finding => F64(finding.figure)))
+  for trend in @estimates.trends {
+    for point in trend.points { shown.extend([point.low(), point.high()]) }
+  }
+
   least = shown.min() else panic("there's a figure")
   most = shown.max() else panic("there's a figure")
 
@@ -57,6 +61,7 @@ pub fn Chart.svg(self) -> Text {
   }
 
   var parts: List<Html> = [title.svg, sources.svg, plot.grid()]
+  for party, trend in @estimates.trends { parts.push(lines.band(trend, @colors[party], plot)) }
   parts.push(dots.draw(@published, @colors, plot))
   for party, trend in @estimates.trends { parts.push(lines.line(trend, @colors[party], plot)) }
 

@@ -85,3 +85,10 @@ test "a line is drawn at its party's average, and a long gap is bridged" {
   expect heights.map(line => line[0].round_to(2)) == [44, 50, 36, 30]
   expect svg.count("class='gap'") == 2
 }
+
+test "a lone poll's band is its sampling error and a lean that nobody can check" {
+  svg = draw(header + row("a", 0, 50, sample: 1250))
+  margin = 1.96 * (50.0 * 50 * (1.0 / 1250 + 1.0 / 5000 + 1.0 / 1000)).sqrt()
+  edges = percents_along(svg, all_between(svg, "class='band'", "/>")[0])
+  expect edges[0].is_near(50 + margin, 0.01) and edges[1].is_near(50 - margin, 0.01)
+}

@@ -1,4 +1,4 @@
-// Draws the trends.
+// Draws the trends and their bands.
 import markup
 import ./axes { Plot }
 import ./colors { Color }
@@ -25,6 +25,18 @@ fn stretches(points: [Point], plot: Plot) -> List<List<Point>> {
 }
 
 fn corner(plot: Plot, day: Int, percent: F64) -> Text { "{px(plot.x(day))},{px(plot.y(percent))}" }
+
+pub fn band(trend: Trend, color: Color, plot: Plot) -> Html {
+  var parts = List<Html>()
+  for stretch in stretches(trend.points, plot) {
+    upper = stretch.map(point => corner(plot, point.day, point.high()))
+    lower = stretch.reversed().map(point => corner(plot, point.day, point.low()))
+    points = (upper + lower).join(" ")
+    parts.push("<polygon class='band' fill='{color}' stroke='{color}' points='{points}'/>\n")
+  }
+
+  Html.join(parts)
+}
 
 // A dotted stroke bridges each gap, so that the eye can follow the party across it.
 pub fn line(trend: Trend, color: Color, plot: Plot) -> Html {

@@ -8,6 +8,7 @@
 .poll-chart .date { font-size: 12px; fill: #5d6672; text-anchor: middle }
 .poll-chart .year { font-weight: bold }
 .poll-chart polyline { fill: none; stroke-linejoin: round; stroke-linecap: round }
+.poll-chart .band { opacity: 0.14; stroke-width: 1 }
 .poll-chart .trend { stroke-width: 2.6 }
 .poll-chart .gap { stroke-width: 1.4; stroke-dasharray: 1 5 }
 </style>

@@ -1,10 +1,15 @@
 // Estimates each party's support, day by day.
 import ./archive { Archive }
 import ./leans { Lean }
+import ./margins { Noise }
 import ./readings { House, Reading }
 import ./weights { Averaging }
 
-pub data Point { day: Int, percent: F64 }
+// `margin` is for 95% confidence.
+pub data Point { day: Int, percent: F64, margin: F64 }
+
+pub fn Point.low(self) -> F64 { max(@percent - @margin, 0) }
+pub fn Point.high(self) -> F64 { min(@percent + @margin, 100) }
 
 // There's a point for each day on which a pollster was available, in order, and a lean for each
 // house.
@@ -31,15 +36,20 @@ fn follow(found: [Reading], house_count: Size, averaging: Averaging, last_day: I
   last_polled = found[found.size - 1].day
   end = if last_day - last_polled <= averaging.window { last_day } else { last_polled }
 
-  var points = List<Point>()
+  var averages = Map<Int, F64>()
   for day in found[0].day..=end {
     blend = averaging.weights_on(day, found)
     if blend.is_empty() { continue }
 
     // Taking a lean from a figure near either end of the scale can push it past that end.
-    percent = blend.sum(weight => weight.share * corrected[weight.reading]).clamp(0, 100)
-    points.push(Point { day, percent })
+    averages[day] = blend.sum(weight => weight.share * corrected[weight.reading]).clamp(0, 100)
   }
+
+  noise = Noise.measure(found, fitted, averages, lag: averaging.reach())
+  points = averages.map((day, percent) => {
+    margin = noise.margin(day, percent, averaging.weights_on(day, found), found, fitted)
+    Point { day, percent, margin }
+  })
 
   Trend { points, leans: fitted.by_house }
 }

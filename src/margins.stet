@@ -1,0 +1,101 @@
+// Works out how far off an estimate may be, for one party. Variances are in points squared.
+import ./leans { Leans, house_shares, prior_interviews }
+import ./readings { Reading }
+import ./weights { Weight }
+
+// This many standard errors hold the truth 95 times in 100.
+const standard_errors = 1.96
+
+// Opinion is taken to wander each day by at least the error of this sample, which is 0.2 points
+// for a party on 40%.
+const drift_interviews = 60_000.0
+
+// The variance of one interview. A party on 0% isn't known to have no support at all.
+fn interview_variance(percent: F64) -> F64 {
+  share = percent.clamp(0.5, 99.5)
+  share * (100 - share)
+}
+
+// How many times larger each source of error has proved in these polls than it's assumed to be.
+// None is less than 1, since polls that agree too well are no more accurate for it.
+pub data Noise { scatter: F64, leans: F64, drift: F64 }
+
+// `averages` has the corrected average on each day that has one. Changes are measured over `lag`
+// days, which has to be long enough that the smoothing doesn't hide them.
+pub fn Noise.measure(found: [Reading], fitted: Leans, averages: Map<Int, F64>, lag: Int) -> Noise {
+  var squares = 0.0, polls = 0.0
+  for reading in found {
+    average = averages.get(reading.day) else panic("a poll's own day has an average")
+    miss = reading.percent - fitted.by_house[reading.house].points - average
+    squares += miss * miss * reading.worth() / interview_variance(average)
+    polls += 1 / reading.reuse
+  }
+
+  usual = usual_variance(found)
+  var lean_squares = 0.0, houses = 0
+  for lean in fitted.by_house {
+    if not lean.is_compared { continue }
+    lean_squares += lean.points * lean.points * prior_interviews / usual
+    houses += 1
+  }
+
+  var changes = 0.0, pairs = 0
+  for day, average in averages {
+    later = averages.get(day + lag) else continue
+    variance = interview_variance((average + later) / 2)
+    changes += (later - average).powi(2) / F64(lag) * drift_interviews / variance
+    pairs += 1
+  }
+
+  // The polls were compared with their own average, and the leans too, which uses up one of each.
+  Noise {
+    scatter: max(squares / max(polls - 1, 1), 1),
+    leans: max(lean_squares / F64(max(houses - 1, 1)), 1),
+    drift: max(changes / F64(max(pairs, 1)), 1),
+  }
+}
+
+fn usual_variance(found: [Reading]) -> F64 {
+  interview_variance(found.sum(reading => reading.percent) / F64(found.size))
+}
+
+// A day's change in opinion is missed by the polls on the far side of it from `day`. So this adds
+// up, for each day, the square of the weight that lies beyond it.
+fn days_of_drift(day: Int, blend: [Weight], found: [Reading]) -> F64 {
+  var total = 0.0, passed = 0.0, from = min(found[blend[0].reading].day, day)
+  for weight in blend {
+    to = found[weight.reading].day
+    split = day.clamp(from, to)
+    total += F64(split - from) * passed.powi(2) + F64(to - split) * (1 - passed).powi(2)
+    passed += weight.share
+    from = to
+  }
+
+  total + F64(max(day - from, 0))
+}
+
+// The margin of a day's average, which is `percent` and was made with the weights in `blend`.
+pub fn Noise.margin(
+  self,
+  day: Int,
+  percent: F64,
+  blend: [Weight],
+  found: [Reading],
+  fitted: Leans,
+) -> F64 {
+  sampling = @scatter * blend.sum(weight => weight.share.powi(2) / found[weight.reading].worth())
+  leaning = max(@scatter, @leans) * fitted.covariance.quadratic(house_shares(blend, found))
+  drifting = @drift * days_of_drift(day, blend, found) / drift_interviews
+  standard_errors * (interview_variance(percent) * (sampling + leaning + drifting)).sqrt()
+}
+
+test "drift adds up over the days between the polls and the estimate" {
+  found = [0, 10].map(day => {
+    Reading { day, house: 0, pollster: 0, percent: 40, interviews: 1, reuse: 1 }
+  })
+
+  halves = [Weight { reading: 0, share: 0.5 }, Weight { reading: 1, share: 0.5 }]
+  expect [-3, 0, 4, 10, 12].map(day => days_of_drift(day, halves, found))
+    == [5.5, 2.5, 2.5, 2.5, 4.5]
+  expect days_of_drift(0, [Weight { reading: 0, share: 1 }], found) == 0
+}
