@@ -6,6 +6,7 @@ import ./axes { PercentAxis, Plot, date_axis_height }
 import ./colors { Color }
 import ./dots
 import ./drawing { long_date, page_margin, page_width, paragraph, px }
+import ./latest
 import ./lines
 import ./trend { Estimates }
 
@@ -46,7 +47,8 @@ fn Chart.sources(self) -> Text {
 
 pub fn Chart.svg(self) -> Text {
   title = paragraph(@title, :title, page_margin - 6)
-  sources = paragraph(@sources(), :note, title.bottom)
+  verdict = paragraph(latest.verdict(@estimates, @published.parties), :verdict, title.bottom)
+  sources = paragraph(@sources(), :note, verdict.bottom + 2)
 
   (first, last) = @fieldwork()
   top = sources.bottom + 20
@@ -60,7 +62,7 @@ pub fn Chart.svg(self) -> Text {
     percents: @percent_axis(),
   }
 
-  var parts: List<Html> = [title.svg, sources.svg, plot.grid()]
+  var parts: List<Html> = [title.svg, verdict.svg, sources.svg, plot.grid()]
   for party, trend in @estimates.trends { parts.push(lines.band(trend, @colors[party], plot)) }
   parts.push(dots.draw(@published, @colors, plot))
   for party, trend in @estimates.trends { parts.push(lines.line(trend, @colors[party], plot)) }

@@ -1,0 +1,24 @@
+import ./archive
+import ./samples { date, header, row }
+import ./trend
+import ./weights { Averaging }
+
+fn verdict_on(rows: Str) -> Text {
+  published = archive.read(header + rows)
+  verdict(trend.estimate(published, Averaging { window: 14, limit: 40 }), published.parties)
+}
+
+expect verdict_on(row("a", 0, 30)) == "Blue leads Red by 20.0 points (±8.9)."
+
+expect verdict_on(row("a", 0, 38))
+  == "Too close to call: the 4.0-point gap between Red and Blue is within its uncertainty (±9.1)."
+
+test "a party that's no longer polled is left out of the race, and the verdict says so" {
+  expect verdict_on(row("a", 0, 30) + "a,{date(60)},{date(60)},1000,,30,,\n")
+    == "Red is on 30.0% (±4.3). Left out for lack of recent polls: Blue."
+}
+
+test "the rival that keeps the race open needn't be the second" {
+  ranked = [Standing.rounded(2, 40, 1), Standing.rounded(0, 35, 1), Standing.rounded(1, 34, 6)]
+  expect race_summary(ranked, ["A", "B", "C"]).contains("6.0-point gap between B and C")
+}

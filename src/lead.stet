@@ -1,0 +1,56 @@
+// Decides whether anyone leads. It goes by the figures as they're printed, so a reader can check
+// it.
+
+// Percentage points, to one place.
+pub type Points = Decimal(1)
+
+pub data Standing { party: Size, percent: Points, margin: Points }
+  where 0 <= percent <= 100 and margin >= 0
+
+// The margin is rounded up, so that rounding never makes an estimate look surer than it is.
+pub fn Standing.rounded(party: Size, percent: F64, margin: F64) -> Standing {
+  Standing {
+    party,
+    percent: Points.from_float(percent, :half_up) else panic("a percentage is finite"),
+    margin: Points.from_float(margin, :up) else panic("a margin is finite"),
+  }
+}
+
+// The margins are added, since a poll that overstates one party tends to understate its rival.
+pub fn gap_uncertainty(a: Standing, b: Standing) -> Points { a.margin + b.margin }
+
+spec fn is_clear_of_all(standings: [Standing], at: Int) -> Bool {
+  0 <= at < standings.size and every other, rival in standings {
+    other == at or standings[at].percent - rival.percent > standings[at].margin + rival.margin
+  }
+}
+
+// Returns the position of the party whose gap to every other exceeds that gap's uncertainty. A
+// party with no rivals doesn't lead.
+pub fn leader(standings: [Standing]) -> Size? {
+  claim if result is some(at) { standings.size >= 2 and is_clear_of_all(standings, at) }
+  claim if result is none and standings.size >= 2 {
+    every at in 0..standings.size { not is_clear_of_all(standings, at) }
+  }
+
+  if standings.size < 2 { return none }
+  top = try standings.find_max_by(standing => standing.percent)
+  for at, rival in standings {
+    gap = standings[top].percent - rival.percent
+    if at != top and gap <= gap_uncertainty(standings[top], rival) { return none }
+  }
+
+  top
+}
+
+// If every party's real support is within its margin, the party that's named really is ahead.
+pub proof fn the_named_leader_is_really_ahead(standings: [Standing], real: [Points]) {
+  require real.size == standings.size
+  require every at, standing in standings {
+    standing.percent - standing.margin <= real[at] <= standing.percent + standing.margin
+  }
+
+  claim if leader(standings) is some(named) {
+    every at, support in real { at == named or support < real[named] }
+  }
+}
