@@ -6,13 +6,14 @@ import ./axes { PercentAxis, Plot, date_axis_height }
 import ./colors { Color }
 import ./dots
 import ./drawing { long_date, page_margin, page_width, paragraph, px }
+import ./labels { label_height }
 import ./latest
 import ./lines
 import ./trend { Estimates }
 
 const style: Html = embed "style.html"
 const plot_left = 64.0
-const plot_height = 440.0
+const min_plot_height = 460.0
 
 pub data Chart { title: Text, published: Archive, estimates: Estimates, colors: List<Color> }
 
@@ -51,12 +52,13 @@ pub fn Chart.svg(self) -> Text {
   sources = paragraph(@sources(), :note, verdict.bottom + 2)
 
   (first, last) = @fieldwork()
-  top = sources.bottom + 20
+  end_labels = labels.for_parties(@estimates, @published.parties)
+  top = (sources.bottom + 20).round()
   plot = Plot {
     left: plot_left,
-    right: page_width - page_margin,
+    right: page_width - page_margin / 2 - labels.width(end_labels),
     top,
-    bottom: top + plot_height,
+    bottom: top + max(min_plot_height, F64(end_labels.size * label_height)),
     first_day: first.day_number(),
     last_day: last.day_number(),
     percents: @percent_axis(),
@@ -66,6 +68,7 @@ pub fn Chart.svg(self) -> Text {
   for party, trend in @estimates.trends { parts.push(lines.band(trend, @colors[party], plot)) }
   parts.push(dots.draw(@published, @colors, plot))
   for party, trend in @estimates.trends { parts.push(lines.line(trend, @colors[party], plot)) }
+  parts.push(labels.draw(end_labels, @colors, plot))
 
   height = px((plot.bottom + date_axis_height + page_margin).ceil())
   page: Html = """

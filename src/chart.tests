@@ -92,3 +92,26 @@ test "a lone poll's band is its sampling error and a lean that nobody can check"
   edges = percents_along(svg, all_between(svg, "class='band'", "/>")[0])
   expect edges[0].is_near(50 + margin, 0.01) and edges[1].is_near(50 - margin, 0.01)
 }
+
+fn latest_labels(svg: Str) -> List<Text> { all_between(svg, `<text class="latest"`, "</text>") }
+
+test "the labels give the latest figures, level with their lines" {
+  svg = draw(header + row("a", 0, 30))
+  [blue, red] = latest_labels(svg) else panic("there are two parties")
+  expect blue.contains(">50.0% Blue<") and blue.contains("±4.6<") and red.contains(">30.0% Red<")
+  expect percent_at(svg, number(blue, "y")).is_near(50, 0.1)
+  expect svg.contains(">Blue leads Red by 20.0 points (±8.9).<")
+}
+
+test "labels of tied parties stay apart and on the plot, however many there are" {
+  count = each(2, 5, 23, 24, 60)
+  figure = each(0, 1, 100)
+  names = List.filled_by(count, party => ",P{party}").join("")
+  figures = ",{figure}".repeat(count)
+  svg = draw("pollster,start,end,sample{names}\na,2027-01-01,2027-01-01,900{figures}\n")
+
+  rows = latest_labels(svg).map(label => number(label, "y"))
+  grid = all_between(svg, `<text class="percent"`, ">").map(label => number(label, "y"))
+  expect rows.size == count and grid[grid.size - 1] < rows[0] and rows[count - 1] < grid[0]
+  for i in 1..count { expect rows[i] - rows[i - 1] >= 18 }
+}

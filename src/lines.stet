@@ -47,7 +47,8 @@ pub fn line(trend: Trend, color: Color, plot: Plot) -> Html {
       parts.push("<polyline class='gap' stroke='{color}' points='{from} {corners[0]}'/>\n")
     }
 
-    points = corners.join(" ")
+    // A lone day is given twice, since a line needs two ends to be drawn at all.
+    points = if corners is [only] { "{only} {only}" } else { corners.join(" ") }
     parts.push("<polyline class='trend' stroke='{color}' points='{points}'/>\n")
     previous_end = corners.last()
   }

@@ -11,4 +11,7 @@
 .poll-chart .band { opacity: 0.14; stroke-width: 1 }
 .poll-chart .trend { stroke-width: 2.6 }
 .poll-chart .gap { stroke-width: 1.4; stroke-dasharray: 1 5 }
+.poll-chart .connector { stroke-width: 0.8 }
+.poll-chart .latest { font-weight: bold }
+.poll-chart .detail { font-weight: normal; fill: #5d6672 }
 </style>

@@ -1,0 +1,76 @@
+// Labels the ends of the lines with the latest figures.
+import markup
+import time { Date }
+import ./axes { Plot }
+import ./colors { Color, ink }
+import ./drawing { fit, long_date, px, text_width }
+import ./latest
+import ./layout
+import ./trend { Estimates, Point }
+
+pub const label_height = 20
+const font_size = 14.0
+const detail_size = 12.0
+const max_name_width = 190.0
+const connector_width = 20.0
+
+// `detail` is the margin, or for a line that stops early, the date on which it does.
+pub data Label { party: Size, end: Point, is_current: Bool, heading: Text, detail: Text }
+
+// Returns a label for each party, with the highest first.
+pub fn for_parties(estimates: Estimates, parties: [Text]) -> List<Label> {
+  latest.standings(estimates).map(standing => {
+    end = latest.last_point(estimates, standing.party)
+    is_current = latest.is_current(estimates, standing.party)
+    Label {
+      party: standing.party,
+      end,
+      is_current,
+      heading: "{standing.percent}% {fit(parties[standing.party], font_size, max_name_width)}",
+      detail: if is_current {
+        "±{standing.margin}"
+      } else {
+        "on {long_date(Date.from_day_number(end.day))}"
+      },
+    }
+  })
+}
+
+// The room that the labels need to the right of the plot.
+pub fn width(labels: [Label]) -> F64 {
+  widest = labels
+      .map(
+        label => text_width(label.heading, font_size) + text_width(" {label.detail}", detail_size)
+      )
+      .max()
+    else panic("there's a party")
+  connector_width + 4 + widest
+}
+
+fn pixel(y: F64) -> Int { y.round().to_int() else panic("it's on the page") }
+
+pub fn draw(labels: [Label], party_colors: [Color], plot: Plot) -> Html {
+  wanted = labels.map(label => pixel(plot.y(label.end.percent)))
+  half = label_height / 2
+  rows = layout.spread(wanted, label_height, pixel(plot.top) + half, pixel(plot.bottom) - half)
+
+  var parts = List<Html>()
+  for i, label in labels {
+    color = party_colors[label.party]
+    if label.is_current {
+      y = px(plot.y(label.end.percent))
+      (start, elbow) = (px(plot.x(label.end.day)), px(plot.right + 4))
+      finish = px(plot.right + connector_width)
+      points = "{start},{y} {elbow},{y} {px(finish - 3)},{rows[i]} {finish},{rows[i]}"
+      parts.push("<polyline class='connector' stroke='{color}' points='{points}'/>\n")
+    }
+
+    detail: Html = "<tspan class='detail' font-size='{detail_size}'> {label.detail}</tspan>"
+    parts.push("""
+      <text class="latest" x="{px(plot.right + connector_width + 4)}" y="{rows[i]}" dy="5"
+        font-size="{font_size}" fill="{ink(color)}">{label.heading}{detail}</text>\n
+      """)
+  }
+
+  Html.join(parts)
+}
