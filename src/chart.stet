@@ -5,7 +5,8 @@ import ./archive { Archive }
 import ./axes { PercentAxis, Plot, date_axis_height }
 import ./colors { Color }
 import ./dots
-import ./drawing { long_date, page_margin, page_width, paragraph, px }
+import ./drawing { Section, long_date, page_margin, page_width, paragraph, px }
+import ./events { Event }
 import ./labels { label_height }
 import ./latest
 import ./lines
@@ -15,12 +16,26 @@ const style: Html = embed "style.html"
 const plot_left = 64.0
 const min_plot_height = 460.0
 
-pub data Chart { title: Text, published: Archive, estimates: Estimates, colors: List<Color> }
+// The events are in order of their dates.
+pub data Chart {
+  title: Text,
+  published: Archive,
+  estimates: Estimates,
+  colors: List<Color>,
+  events: List<Event>,
+}
 
 fn Chart.fieldwork(self) -> (Date, Date) {
   first = @published.polls.map(poll => poll.start).min() else panic("there's a poll")
   last = @published.polls.map(poll => poll.end).max() else panic("there's a poll")
   (first, last)
+}
+
+// The plot stretches to take in an event that's within the window of the polls, but no further.
+pub fn Chart.has_room_for(self, event: Event) -> Bool {
+  (first, last) = @fieldwork()
+  window = @estimates.averaging.window
+  first.day_number() - window <= event.date.day_number() <= last.day_number() + window
 }
 
 fn Chart.percent_axis(self) -> PercentAxis {
@@ -46,31 +61,41 @@ fn Chart.sources(self) -> Text {
   "{polls} from {pollsters}, {long_date(first)} to {long_date(last)}."
 }
 
-pub fn Chart.svg(self) -> Text {
-  title = paragraph(@title, :title, page_margin - 6)
-  verdict = paragraph(latest.verdict(@estimates, @published.parties), :verdict, title.bottom)
-  sources = paragraph(@sources(), :note, verdict.bottom + 2)
-
+// The plot, with the events above it, the labels beside it and the dates below it.
+fn Chart.plot(self, top: F64) -> Section {
+  shown = @events.filter(event => @has_room_for(event))
   (first, last) = @fieldwork()
   end_labels = labels.for_parties(@estimates, @published.parties)
-  top = (sources.bottom + 20).round()
-  plot = Plot {
+  var plot = Plot {
     left: plot_left,
     right: page_width - page_margin / 2 - labels.width(end_labels),
     top,
-    bottom: top + max(min_plot_height, F64(end_labels.size * label_height)),
-    first_day: first.day_number(),
-    last_day: last.day_number(),
+    bottom: top,
+    first_day: min(first, shown.first()?.date else first).day_number(),
+    last_day: max(last, shown.last()?.date else last).day_number(),
     percents: @percent_axis(),
   }
 
-  var parts: List<Html> = [title.svg, verdict.svg, sources.svg, plot.grid()]
+  flags = events.arrange(shown, plot)
+  plot.top = (top + events.height(flags)).round()
+  plot.bottom = plot.top + max(min_plot_height, F64(end_labels.size * label_height))
+
+  var parts: List<Html> = [plot.grid(), events.draw(flags, plot)]
   for party, trend in @estimates.trends { parts.push(lines.band(trend, @colors[party], plot)) }
   parts.push(dots.draw(@published, @colors, plot))
   for party, trend in @estimates.trends { parts.push(lines.line(trend, @colors[party], plot)) }
   parts.push(labels.draw(end_labels, @colors, plot))
+  Section { svg: Html.join(parts), bottom: plot.bottom + date_axis_height }
+}
 
-  height = px((plot.bottom + date_axis_height + page_margin).ceil())
+pub fn Chart.svg(self) -> Text {
+  title = paragraph(@title, :title, page_margin - 6)
+  verdict = paragraph(latest.verdict(@estimates, @published.parties), :verdict, title.bottom)
+  sources = paragraph(@sources(), :note, verdict.bottom + 2)
+  plot = @plot(sources.bottom + 20)
+
+  parts: List<Html> = [title.svg, verdict.svg, sources.svg, plot.svg]
+  height = px((plot.bottom + page_margin).ceil())
   page: Html = """
     <svg xmlns="http://www.w3.org/2000/svg" class="poll-chart" role="img"
       width="{page_width}" height="{height}" viewBox="0 0 {page_width} {height}">

@@ -1,14 +1,15 @@
 // These tests read the finished SVG, as a viewer would.
 import ./archive
 import ./colors
-import ./samples { Entries, Entry, file_of, header, row }
+import ./samples { Day, Entries, Entry, date, file_of, header, row }
 import ./trend
 import ./weights { Averaging }
 
-fn draw(polls: Str) -> Text {
+fn draw(polls: Str, news: [Event] = []) -> Text {
   published = archive.read(polls)
   estimates = trend.estimate(published, Averaging { window: 14, limit: 40 })
-  Chart { title: "Test", published, estimates, colors: colors.choose(published.parties, []) }.svg()
+  palette = colors.choose(published.parties, [])
+  Chart { title: "Test", published, estimates, colors: palette, events: news.sorted() }.svg()
 }
 
 // Returns what's between each `start` and the `end` after it.
@@ -114,4 +115,29 @@ test "labels of tied parties stay apart and on the plot, however many there are"
   grid = all_between(svg, `<text class="percent"`, ">").map(label => number(label, "y"))
   expect rows.size == count and grid[grid.size - 1] < rows[0] and rows[count - 1] < grid[0]
   for i in 1..count { expect rows[i] - rows[i - 1] >= 18 }
+}
+
+test "an event's pole stands at its date, even just after the last poll" {
+  svg = draw(header + row("a", 0, 40) + row("a", 10, 40), [Event { date: date(20), label: "Vote" }])
+  dots = all_between(svg, "<circle", ">").map(dot => number(dot, "cx"))
+  pole = number(all_between(svg, `<g class="event">`, "</g>")[0], "x1")
+  expect pole.is_near(dots[2] + (dots[2] - dots[0]), 0.02) and pole < 1000
+}
+
+test "events' labels are all there, on the page and apart" (news: List<(Day, u8)>) {
+  listed =
+    news.map(((day, length)) => Event { date: date(day), label: "W".repeat(Int(length) + 1) })
+  svg = draw(header + row("a", 0, 40) + row("a", 89, 40), listed)
+  boxes = all_between(svg, `<g class="event">`, "</g>").map(event => {
+    (number(event, "x"), number(event, "y"), number(event, "width"))
+  })
+
+  expect boxes.size == news.size
+  heading_bottom = number(all_between(svg, `<text class="note"`, ">")[0], "y")
+  for i, (x, y, width) in boxes {
+    expect 0 < x and x + width < 1000 and y > heading_bottom
+    for (other_x, other_y, other_width) in boxes[..i] {
+      expect (y - other_y).abs() >= 16 or x + width < other_x or other_x + other_width < x
+    }
+  }
 }

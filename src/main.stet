@@ -5,6 +5,7 @@ import system
 import ./archive
 import ./chart { Chart }
 import ./colors
+import ./events { Event }
 import ./shares { Limit }
 import ./sheet { Mistake }
 import ./trend
@@ -14,6 +15,7 @@ import ./weights { Averaging, Window }
 data Options {
   polls: cli.FileOrDash,  // CSV of pollster, start, end, sample, method and a column for each party
   out: cli.File?,  // where to save the chart, instead of printing it
+  events: cli.File?,  // CSV of date and label, for news to mark
   max_share: Limit = 40,  // the most of the weight that one pollster may have
   window: Window?,  // how long a poll counts as recent; more is smoother (default: 14 to 90)
   title: Text = "Opinion poll trend",  // the chart's heading
@@ -24,6 +26,7 @@ data Options {
 Options is cli.Cli {
   polls as "POLLS"
   out as "-o --out FILE"
+  events as "--events FILE"
   max_share as "--max-share PERCENT"
   window as "--window DAYS"
   colors as "--color PARTY=COLOR"
@@ -48,6 +51,13 @@ fn failure_in(name: Str, mistake: Mistake) -> Failure {
   Failure { exit_code: bad_data, message: "{name}, line {mistake.line}: {mistake.message}" }
 }
 
+fn read_events(file: cli.File?) -> List<Event> {
+  named = file else return []
+  events.read(read_text(named.path(), named.text())) catch Mistake(e) {
+    fail failure_in(named.text(), e)
+  }
+}
+
 fn refuse_to_overwrite(input: cli.File?, out: cli.File?) {
   (some(source), some(target)) = (input, out) else return
   is_same = io.is_same_file(source.path(), target.path()) catch e {
@@ -65,6 +75,7 @@ fn warn(message: Str) {
 
 fn run(options: Options) {
   refuse_to_overwrite(options.polls.file(), options.out)
+  refuse_to_overwrite(options.events, options.out)
 
   name: Text = options.polls.file()?.text() else "standard input"
   published = archive.read(
@@ -79,11 +90,19 @@ fn run(options: Options) {
     fail Failure { exit_code: bad_command, message }
   }
 
-  for warning in published.warnings() { warn(warning) }
-
+  news = read_events(options.events)
   window = options.window else weights.usual_window(published.polls)
   estimates = trend.estimate(published, Averaging { window, limit: options.max_share })
-  svg = Chart { title: options.title, published, estimates, colors: chosen }.svg()
+  drawn = Chart { title: options.title, published, estimates, colors: chosen, events: news }
+
+  for warning in drawn.published.warnings() { warn(warning) }
+  for event in drawn.events {
+    if not drawn.has_room_for(event) {
+      warn("\"{event.label}\" on {event.date} is too far from the polls to be marked")
+    }
+  }
+
+  svg = drawn.svg()
   io.save_or_print(options.out?.path(), add => add(svg)) catch e {
     fail Failure { exit_code: lost_output, message: "the chart wasn't written: {e}" }
   }

@@ -58,3 +58,17 @@ test "each mistake has its message and exit code, and leaves the files alone" wi
     expect read_file("old.svg") == "old" and read_file("in") == polls
   })
 }
+
+test "events are marked, and one that's far from the polls gets a warning" with scenarios {
+  with_tool(() => {
+    write_file("news", "date,label\n2027-01-02,Debate\n2020-01-01,Old news\n")
+    done = run_command("in --events news")
+    expect done.stdout.contains(">Debate</text>") and not done.stdout.contains("Old news")
+    expect done.stderr
+      == "polltrend: warning: \"Old news\" on 2020-01-01 is too far from the polls to be marked\n"
+
+    expect run_command("in --events news -o news") == refusal(2, "--out would overwrite news")
+    expect run_command("in --events in")
+      == refusal(1, `in, line 1: there's no column called "date"`)
+  })
+}

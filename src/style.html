@@ -14,4 +14,7 @@
 .poll-chart .connector { stroke-width: 0.8 }
 .poll-chart .latest { font-weight: bold }
 .poll-chart .detail { font-weight: normal; fill: #5d6672 }
+.poll-chart .pole { stroke: #98a0ab; stroke-dasharray: 3 3 }
+.poll-chart .event line { stroke: #414a56; stroke-width: 2 }
+.poll-chart .event text { fill: #414a56 }
 </style>
