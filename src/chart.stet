@@ -10,6 +10,7 @@ import ./events { Event }
 import ./labels { label_height }
 import ./latest
 import ./lines
+import ./panel { Panel }
 import ./trend { Estimates }
 
 const style: Html = embed "style.html"
@@ -93,9 +94,11 @@ pub fn Chart.svg(self) -> Text {
   verdict = paragraph(latest.verdict(@estimates, @published.parties), :verdict, title.bottom)
   sources = paragraph(@sources(), :note, verdict.bottom + 2)
   plot = @plot(sources.bottom + 20)
+  leans =
+    Panel { published: @published, estimates: @estimates, colors: @colors }.draw(plot.bottom + 14)
 
-  parts: List<Html> = [title.svg, verdict.svg, sources.svg, plot.svg]
-  height = px((plot.bottom + page_margin).ceil())
+  parts: List<Html> = [title.svg, verdict.svg, sources.svg, plot.svg, leans.svg]
+  height = px((leans.bottom + page_margin).ceil())
   page: Html = """
     <svg xmlns="http://www.w3.org/2000/svg" class="poll-chart" role="img"
       width="{page_width}" height="{height}" viewBox="0 0 {page_width} {height}">

@@ -1,7 +1,7 @@
 // These tests read the finished SVG, as a viewer would.
 import ./archive
 import ./colors
-import ./samples { Day, Entries, Entry, date, file_of, header, row }
+import ./samples { Day, Entries, Entry, date, file_of, header, row, weekly }
 import ./trend
 import ./weights { Averaging }
 
@@ -140,4 +140,32 @@ test "events' labels are all there, on the page and apart" (news: List<(Day, u8)
       expect (y - other_y).abs() >= 16 or x + width < other_x or other_x + other_width < x
     }
   }
+}
+
+fn texts(svg: Str, class: Str) -> List<Text> {
+  all_between(svg, "<text class=\"{class}", "</text>").map(text => Text(text.cut('>').1 else ""))
+}
+
+test "the panel gives each pollster's polls, weight and leans" {
+  daily = List.filled_by(700, day => row("Daily", day, 48))
+  rows = daily + weekly("Acme", 100, _ => 42) + weekly("Best", 100, _ => 42)
+  svg = draw(header + rows.join(""))
+  expect texts(svg, "house") == ["Acme", "Best", "Daily"]
+  expect texts(svg, "count") == ["100", "100", "700"]
+  expect texts(svg, "weight") == ["30%", "30%", "40%"]
+  expect texts(svg, "party") == ["Red", "Blue"]
+  expect texts(svg, "lean clear") == ["−2.0", "+2.0", "−2.0", "+2.0", "+4.0", "−4.0"]
+}
+
+test "the panel names methods where it has to, and shows no lean that it couldn't measure" {
+  rows = [row("A", 0, 40, method: "Web"), row("A", 1, 40), row("B", 200, 40, method: "Web")]
+  svg = draw(header + rows.join(""))
+  expect texts(svg, "house") == ["A (no method)", "A (Web)", "B"]
+  expect texts(svg, "weight") == ["0%", "0%", "100%"]
+  expect svg.count(">–</text>") == 2
+}
+
+test "every number in the picture is finite" (entries: Entries) {
+  svg = draw(file_of(entries)).lower_ascii()
+  expect not svg.contains("nan") and not svg.contains("inf")
 }

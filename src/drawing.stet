@@ -58,6 +58,7 @@ pub fn fit(text: Str, font_size: F64, room: F64) -> Text {
 
 pub table Style | font_size: F64 | class: Str {
   title         | 26             | "title"
+  subtitle      | 17             | "title"
   verdict       | 17             | "verdict"
   note          | 13             | "note"
 }

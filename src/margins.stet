@@ -1,5 +1,5 @@
 // Works out how far off an estimate may be, for one party. Variances are in points squared.
-import ./leans { Leans, house_shares, prior_interviews }
+import ./leans { Lean, Leans, house_shares, prior_interviews }
 import ./readings { Reading }
 import ./weights { Weight }
 
@@ -18,7 +18,8 @@ fn interview_variance(percent: F64) -> F64 {
 
 // How many times larger each source of error has proved in these polls than it's assumed to be.
 // None is less than 1, since polls that agree too well are no more accurate for it.
-pub data Noise { scatter: F64, leans: F64, drift: F64 }
+// `usual_variance` is that of one interview, at the party's usual level.
+pub data Noise { scatter: F64, leans: F64, drift: F64, usual_variance: F64 }
 
 // `averages` has the corrected average on each day that has one. Changes are measured over `lag`
 // days, which has to be long enough that the smoothing doesn't hide them.
@@ -31,7 +32,7 @@ pub fn Noise.measure(found: [Reading], fitted: Leans, averages: Map<Int, F64>, l
     polls += 1 / reading.reuse
   }
 
-  usual = usual_variance(found)
+  usual = interview_variance(found.sum(reading => reading.percent) / F64(found.size))
   var lean_squares = 0.0, houses = 0
   for lean in fitted.by_house {
     if not lean.is_compared { continue }
@@ -52,11 +53,12 @@ pub fn Noise.measure(found: [Reading], fitted: Leans, averages: Map<Int, F64>, l
     scatter: max(squares / max(polls - 1, 1), 1),
     leans: max(lean_squares / F64(max(houses - 1, 1)), 1),
     drift: max(changes / F64(max(pairs, 1)), 1),
+    usual_variance: usual,
   }
 }
 
-fn usual_variance(found: [Reading]) -> F64 {
-  interview_variance(found.sum(reading => reading.percent) / F64(found.size))
+pub fn Noise.lean_margin(self, lean: Lean) -> F64 {
+  standard_errors * (@usual_variance * @scatter * lean.variance).sqrt()
 }
 
 // A day's change in opinion is missed by the polls on the far side of it from `day`. So this adds

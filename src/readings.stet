@@ -28,6 +28,10 @@ pub fn Reading.worth(self) -> F64 { @interviews / @reuse }
 
 fn house_of(poll: Poll) -> House { House { pollster: poll.pollster, method: poll.method } }
 
+pub fn House.published(self, poll: Poll) -> Bool {
+  poll.pollster == @pollster and poll.method == @method
+}
+
 pub fn houses(polls: [Poll]) -> List<House> {
   Set.of(polls.map(poll => house_of(poll))).keys().sorted()
 }

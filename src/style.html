@@ -17,4 +17,11 @@
 .poll-chart .pole { stroke: #98a0ab; stroke-dasharray: 3 3 }
 .poll-chart .event line { stroke: #414a56; stroke-width: 2 }
 .poll-chart .event text { fill: #414a56 }
+.poll-chart .heading { fill: #5d6672 }
+.poll-chart .party, .poll-chart text.clear { font-weight: bold }
+.poll-chart .count, .poll-chart .weight, .poll-chart .lean { text-anchor: end }
+.poll-chart rect.weight { fill: #98a0ab }
+.poll-chart rect.unclear { opacity: 0.35 }
+.poll-chart text.unclear { fill: #6b7480 }
+.poll-chart .whisker { stroke: #1d232b; stroke-opacity: 0.7 }
 </style>

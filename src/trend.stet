@@ -1,6 +1,6 @@
 // Estimates each party's support, day by day.
 import ./archive { Archive }
-import ./leans { Lean }
+import ./leans
 import ./margins { Noise }
 import ./readings { House, Reading }
 import ./weights { Averaging }
@@ -11,9 +11,16 @@ pub data Point { day: Int, percent: F64, margin: F64 }
 pub fn Point.low(self) -> F64 { max(@percent - @margin, 0) }
 pub fn Point.high(self) -> F64 { min(@percent + @margin, 100) }
 
-// There's a point for each day on which a pollster was available, in order, and a lean for each
+// A house's usual lean, with its margin.
+pub data Habit { points: F64, margin: F64 }
+
+// `habit` is none if the house couldn't be compared with another. `latest_share` is its part of the
+// weight in the trend's last point.
+pub data HouseReport { habit: Habit?, latest_share: F64 }
+
+// There's a point for each day on which a pollster was available, in order, and a report for each
 // house.
-pub data Trend { points: List<Point>, leans: List<Lean> }
+pub data Trend { points: List<Point>, houses: List<HouseReport> }
 
 // There's a trend for each party. `last_day` is the day of the latest poll.
 pub data Estimates { averaging: Averaging, last_day: Int, houses: List<House>, trends: List<Trend> }
@@ -51,5 +58,14 @@ fn follow(found: [Reading], house_count: Size, averaging: Averaging, last_day: I
     Point { day, percent, margin }
   })
 
-  Trend { points, leans: fitted.by_house }
+  var houses = fitted.by_house.map(lean => {
+    habit = Habit { points: lean.points, margin: noise.lean_margin(lean) }
+    HouseReport { habit: if lean.is_compared { habit } else { none }, latest_share: 0 }
+  })
+
+  for term in leans.house_shares(averaging.weights_on(end, found), found) {
+    houses[term.at].latest_share = term.value
+  }
+
+  Trend { points, houses }
 }
