@@ -12,6 +12,7 @@ import ./latest
 import ./lines
 import ./panel { Panel }
 import ./trend { Estimates }
+import ./weights { Averaging }
 
 const style: Html = embed "style.html"
 const plot_left = 64.0
@@ -62,6 +63,23 @@ fn Chart.sources(self) -> Text {
   "{polls} from {pollsters}, {long_date(first)} to {long_date(last)}."
 }
 
+// Says how to read the chart, and owns up if the limit couldn't be kept in the latest figures.
+fn Chart.method(self) -> Text {
+  Averaging { window, limit } = @estimates.averaging
+  days = window.with_noun("day", "days")
+  reading = "Dots are polls as published, and larger samples have larger dots. Lines are running "
+    + "averages with 95% bands, corrected for each pollster’s lean and for reused interviews."
+
+  rule = "No pollster has more than {limit}% of the weight when enough have polled within {days}."
+  unmet = latest.standings(@estimates)
+    .filter(standing => latest.is_over_limit(@estimates, standing.party))
+    .map(standing => @published.parties[standing.party])
+  if unmet.is_empty() { return "{reading} {rule}" }
+
+  which = if unmet.size == @published.parties.size { "" } else { " of {unmet.join(", ")}" }
+  "{reading} {rule} Too few had for the latest figures{which}."
+}
+
 // The plot, with the events above it, the labels beside it and the dates below it.
 fn Chart.plot(self, top: F64) -> Section {
   shown = @events.filter(event => @has_room_for(event))
@@ -96,9 +114,10 @@ pub fn Chart.svg(self) -> Text {
   plot = @plot(sources.bottom + 20)
   leans =
     Panel { published: @published, estimates: @estimates, colors: @colors }.draw(plot.bottom + 14)
+  method = paragraph(@method(), :note, leans.bottom + 20)
 
-  parts: List<Html> = [title.svg, verdict.svg, sources.svg, plot.svg, leans.svg]
-  height = px((leans.bottom + page_margin).ceil())
+  parts: List<Html> = [title.svg, verdict.svg, sources.svg, plot.svg, leans.svg, method.svg]
+  height = px((method.bottom + page_margin - 6).ceil())
   page: Html = """
     <svg xmlns="http://www.w3.org/2000/svg" class="poll-chart" role="img"
       width="{page_width}" height="{height}" viewBox="0 0 {page_width} {height}">

@@ -169,3 +169,12 @@ test "every number in the picture is finite" (entries: Entries) {
   svg = draw(file_of(entries)).lower_ascii()
   expect not svg.contains("nan") and not svg.contains("inf")
 }
+
+fn notes(svg: Str) -> Text { texts(svg, "note").join(" ") }
+
+test "the footnote says when there were too few pollsters to keep the limit" {
+  two = header + row("a", 0, 40, sample: 9000) + row("b", 0, 40)
+  expect notes(draw(two)).ends_with("Too few had for the latest figures.")
+  expect notes(draw(two + row("c", 0, 40))).ends_with("enough have polled within 14 days.")
+  expect notes(draw(two + "c,{date(0)},{date(0)},1000,,40,,\n")).ends_with("figures of Blue.")
+}

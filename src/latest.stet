@@ -27,6 +27,17 @@ pub fn current_standings(estimates: Estimates) -> List<Standing> {
   standings(estimates).filter(standing => is_current(estimates, standing.party))
 }
 
+// Whether some pollster has more than the limit in a party's last figure, for want of others.
+pub fn is_over_limit(estimates: Estimates, party: Size) -> Bool {
+  var totals = Map<Text, F64>()
+  for at, report in estimates.trends[party].houses {
+    totals.get_or_insert(estimates.houses[at].pollster, 0) += report.latest_share
+  }
+
+  // The allowance is for rounding in these sums, and is less than one part of the whole.
+  totals.any((_, total) => total > F64(estimates.averaging.limit) / 100 + 1e-10)
+}
+
 pub fn verdict(estimates: Estimates, parties: [Text]) -> Text {
   race = race_summary(current_standings(estimates), parties)
   lapsed = standings(estimates).filter(standing => not is_current(estimates, standing.party))
