@@ -67,5 +67,25 @@ fn follow(found: [Reading], house_count: Size, averaging: Averaging, last_day: I
     houses[term.at].latest_share = term.value
   }
 
-  Trend { points, houses }
+  Trend { points: round_corners(points, averaging.rounding()), houses }
+}
+
+// The line turns a corner wherever a pollster reaches the limit or leaves it. This blends each
+// point with its neighbors, up to `radius` days away. It takes as many from each side, so a point
+// at the end of a stretch, such as the latest, stays as it is.
+fn round_corners(points: [Point], radius: Int) -> List<Point> {
+  List.filled_by(points.size, at => {
+    day = points[at].day
+    var span = min(radius, min(at, points.size - 1 - at))
+    while points[at - span].day != day - span or points[at + span].day != day + span { span -= 1 }
+
+    var blended = Point { day, percent: 0, margin: 0 }
+    for near in points[at - span..at + span + 1] {
+      share = F64(span + 1 - (near.day - day).abs()) / F64((span + 1) * (span + 1))
+      blended.percent += share * near.percent
+      blended.margin += share * near.margin
+    }
+
+    blended
+  })
 }

@@ -102,3 +102,9 @@ test "the band holds the truth about 95 times in 100, and isn't much wider than 
   expect 93 <= errors.count(error => error <= 1) * 100 / errors.size <= 98
   expect final_errors.count(error => error <= 1) >= 90
 }
+
+test "corners are rounded, but not across a gap or at an end" {
+  corner = [(0, 0.0), (1, 0.0), (2, 0.0), (3, 36.0), (4, 72.0), (9, 5.0)]
+  points = corner.map(((day, percent)) => Point { day, percent, margin: 1 })
+  expect round_corners(points, 2).map(point => point.percent.round_to(9)) == [0, 0, 16, 36, 72, 5]
+}

@@ -12,12 +12,16 @@ pub data Averaging { window: Window, limit: Limit }
 
 pub fn Averaging.reach(self) -> Int { 2 * @window }
 
-// Two weeks, or up to three months if that's what it takes to span two of the usual gaps between
-// polls.
+// The line's corners are rounded by blending each day with those up to this far from it.
+pub fn Averaging.rounding(self) -> Int { @window / 4 }
+
+// Two weeks, or up to three months if that's how long it usually takes for polls to come on four
+// more days.
 pub fn usual_window(polls: [Poll]) -> Window {
   days = Set.of(polls.map(poll => poll.day())).keys().sorted()
-  gaps = List.filled_by(max(days.size - 1, 0), i => days[i + 1] - days[i]).sorted()
-  if gaps.is_empty() { 14 } else { (2 * gaps[gaps.size / 2]).clamp(14, 90) }
+  steps = min(days.size - 1, 4)
+  waits = List.filled_by(days.size - steps, i => days[i + steps] - days[i]).sorted()
+  waits[waits.size / 2].clamp(14, 90)
 }
 
 // `reading` is a position in the list of readings.
@@ -28,12 +32,15 @@ fn Averaging.closeness(self, distance: Int) -> F64 {
   (1 - (F64(distance) / F64(@reach())).powi(2)).powi(3)
 }
 
+// A pollster stays fully present a little past its window. So if enough are available on a day, the
+// limit also holds on every day that's blended with it.
 fn Averaging.presence(self, distance: Int) -> Presence {
   require 0 <= distance < @reach()
-  claim if distance <= @window { result == fully_present }
+  claim if distance <= @window + @rounding() { result == fully_present }
 
-  if distance <= @window { return fully_present }
-  left = F64(@reach() - distance) / F64(@window)
+  fades_after = @window + @rounding()
+  if distance <= fades_after { return fully_present }
+  left = F64(@reach() - distance) / F64(@reach() - fades_after)
   (left * left * (3 - 2 * left) * F64(fully_present)).to_int_clamped(1, fully_present)
 }
 
@@ -42,6 +49,7 @@ fn Averaging.presence(self, distance: Int) -> Presence {
 pub fn Averaging.weights_on(self, day: Int, readings: [Reading]) -> List<Weight> {
   first = readings.partition_point(reading => reading.day <= day - @reach())
   end = readings.partition_point(reading => reading.day < day + @reach())
+  if not readings[first..end].any(reading => (reading.day - day).abs() <= @window) { return [] }
 
   var weights = List<Weight>(), bids = Map<Size, Bid>()
   for at in first..end {
@@ -54,8 +62,6 @@ pub fn Averaging.weights_on(self, day: Int, readings: [Reading]) -> List<Weight>
     bid.weight += weight
     bid.presence = max(bid.presence, @presence(distance))
   }
-
-  if not bids.any((_, bid) => bid.presence == fully_present) { return [] }
 
   // Each pollster's polls are scaled together, so that they add up to its share.
   granted = shares.share_out(bids.values(), @limit)

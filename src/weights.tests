@@ -49,20 +49,26 @@ test "no pollster is over the limit when enough are available" (
   )
 
   found = red_readings(file_of(entries))
-  var totals = Map<Size, F64>()
-  for weight in Averaging { window, limit }.weights_on(samples.date(day).day_number(), found) {
-    expect weight.share >= 0
-    totals.get_or_insert(found[weight.reading].pollster, 0) += weight.share
-  }
+  averaging = Averaging { window, limit }
 
-  expect totals.values().sum().is_near(if available.is_empty() { 0 } else { 1 }, 1e-9)
-  for _, total in totals {
-    expect total <= max(F64(limit) / 100, 1 / F64(available.size)) + 2e-9
+  // The line on this day blends these days' averages, so each has to keep this day's limit.
+  for offset in -averaging.rounding()..=averaging.rounding() {
+    var totals = Map<Size, F64>()
+    for weight in averaging.weights_on(samples.date(day + offset).day_number(), found) {
+      expect weight.share >= 0
+      totals.get_or_insert(found[weight.reading].pollster, 0) += weight.share
+    }
+
+    if offset == 0 { expect totals.is_empty() == available.is_empty() }
+    expect totals.is_empty() or totals.values().sum().is_near(1, 1e-9)
+    for _, total in totals {
+      expect total <= max(F64(limit) / 100, 1 / F64(available.size)) + 2e-9
+    }
   }
 }
 
 test "the window widens for polls that are far apart" {
-  for (gap, window) in [(0, 14), (3, 14), (30, 60), (365, 90)] {
+  for (gap, window) in [(0, 14), (3, 14), (7, 28), (30, 90), (365, 90)] {
     file = header + List.filled_by(5, i => row("a", i * gap, 40)).join("")
     expect usual_window(archive.read(file).polls) == window
   }
