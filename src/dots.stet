@@ -16,8 +16,9 @@ fn describe(poll: Poll, published: Archive) -> Text {
 }
 
 pub fn draw(published: Archive, colors: [Color], plot: Plot) -> Html {
-  // Crowded dots are paler, so that the lines still stand out.
-  opacity = (6 / F64(published.polls.size).sqrt()).clamp(0.12, 0.55)
+  // Crowded dots are paler and smaller, so that the lines still stand out.
+  room = 1 / F64(published.polls.size).sqrt()
+  (opacity, scale) = ((6 * room).clamp(0.12, 0.55), (12 * room).clamp(0.8, 1.6))
 
   var dots = List<Html>()
   for poll in published.polls {
@@ -28,7 +29,7 @@ pub fn draw(published: Archive, colors: [Color], plot: Plot) -> Html {
         "{published.parties[finding.party]} {finding.figure.text().without_trailing_zeros()}%"
       tip: Html = "<title>{figure}: {source}</title>"
       dots.push("""
-        <circle cx="{x}" cy="{y}" r="{px(radius(poll))}" fill="{colors[finding.party]}">{tip}</circle>\n
+        <circle cx="{x}" cy="{y}" r="{px(scale * radius(poll))}" fill="{colors[finding.party]}">{tip}</circle>\n
         """)
     }
   }

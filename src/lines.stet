@@ -32,7 +32,13 @@ pub fn band(trend: Trend, color: Color, plot: Plot) -> Html {
     upper = stretch.map(point => corner(plot, point.day, point.high()))
     lower = stretch.reversed().map(point => corner(plot, point.day, point.low()))
     points = (upper + lower).join(" ")
-    parts.push("<polygon class='band' fill='{color}' stroke='{color}' points='{points}'/>\n")
+
+    // A lone day's band has no width but its outline.
+    outline = if stretch.size == 1 { 14 } else { 1 }
+    parts.push("""
+      <polygon class='band' fill='{color}' stroke='{color}' stroke-width='{outline}'
+        points='{points}'/>\n
+      """)
   }
 
   Html.join(parts)

@@ -99,12 +99,13 @@ fn Panel.table(self, parties: [Size], cell_width: F64, top: F64) -> Section {
 
   for column in columns {
     name = fit(@published.parties[column.party], font_size, cell_width - 10)
-    zero = column.x(0)
+    (zero, edge) = (column.x(0), px(column.middle - bars_width / 2 - 8))
 
     // A name sits over its zero line, unless that would take it out of its column.
     x = px(max(zero - text_width(name, font_size) * 0.45, zero - bars_width / 2))
     parts.push("""
       <text class="party" x="{x}" y="{heading_y}" fill="{ink(@colors[column.party])}">{name}</text>
+      <line class="grid" x1="{edge}" y1="{px(top)}" x2="{edge}" y2="{bottom}"/>
       <line class="axis" x1="{zero}" y1="{rows_top}" x2="{zero}" y2="{bottom}"/>\n
       """)
   }

@@ -8,10 +8,10 @@
 .poll-chart .date { font-size: 12px; fill: #5d6672; text-anchor: middle }
 .poll-chart .year { font-weight: bold }
 .poll-chart polyline { fill: none; stroke-linejoin: round; stroke-linecap: round }
-.poll-chart .band { opacity: 0.14; stroke-width: 1 }
+.poll-chart .band { opacity: 0.14 }
 .poll-chart .trend { stroke-width: 2.6 }
 .poll-chart .gap { stroke-width: 1.4; stroke-dasharray: 1 5 }
-.poll-chart .connector { stroke-width: 0.8 }
+.poll-chart .connector { stroke-width: 1; stroke-dasharray: 1 2.5 }
 .poll-chart .latest { font-weight: bold }
 .poll-chart .detail { font-weight: normal; fill: #5d6672 }
 .poll-chart .pole { stroke: #98a0ab; stroke-dasharray: 3 3 }
