@@ -1,5 +1,6 @@
 // These tests read the finished SVG, as a viewer would.
 import ./archive
+import ./sheet
 import ./colors
 import ./samples { Day, Entries, Entry, date, file_of, header, row, weekly }
 import ./trend
@@ -177,4 +178,12 @@ test "the footnote says when there were too few pollsters to keep the limit" {
   expect notes(draw(two)).ends_with("Too few had for the latest figures.")
   expect notes(draw(two + row("c", 0, 40))).ends_with("enough have polled within 14 days.")
   expect notes(draw(two + "c,{date(0)},{date(0)},1000,,40,,\n")).ends_with("figures of Blue.")
+}
+
+test "a damaged file is drawn or refused, and never crashes" (position: u8, new_byte: u8?) {
+  var bytes = (header + row("a", 0, 40, length: 3) + row("b", 1, 45, method: "web")).into_bytes()
+  at = Int(position) % bytes.size
+  if new_byte is some(byte) { bytes[at] = byte } else { bytes.truncate(at) }
+  svg = draw(bytes.utf8_lossy()) catch sheet.Mistake(_) { return }
+  expect svg.ends_with("</svg>\n")
 }

@@ -1,4 +1,3 @@
-import random
 import ./archive
 import ./samples { date, header, row, weekly }
 
@@ -64,43 +63,6 @@ test "the band widens at the ends, and when polls scatter or pollsters disagree"
   scattered = red(weekly("a", 20, day => 35 + F64(day % 2) * 10) + weekly("b", 20, _ => 40))
   split = red(weekly("a", 20, _ => 45) + weekly("b", 20, _ => 35))
   expect scattered[70].margin > 1.5 * calm[70].margin and split[70].margin > 1.5 * calm[70].margin
-}
-
-// Makes up 150 days of opinion, and polls of it by five pollsters, of which one is a rolling poll.
-fn campaign(seed: Int, daily_drift: F64) -> (List<F64>, List<Text>) {
-  var rng = random.new(u64(seed)), truth: List<F64> = [40], rows = List<Text>()
-  for day in 1..150 { truth.push(truth[day - 1] + daily_drift * rng.normal()) }
-
-  for name in ["a", "b", "c", "d"] {
-    lean = 1.5 * rng.normal()
-    for day in rng.below(10)..150 by 10 {
-      rows.push(row(name, day, truth[day] + lean + 1.7 * rng.normal()))
-    }
-  }
-
-  lean = 1.5 * rng.normal()
-  nightly = List.filled_by(150, day => truth[day] + lean + 2.4 * rng.normal())
-  for day in 0..148 {
-    rows.push(row("e", day, nightly[day..day + 3].sum() / 3, 1500, length: 3))
-  }
-
-  (truth, rows)
-}
-
-test "the band holds the truth about 95 times in 100, and isn't much wider than it need be" {
-  daily_drift = each(0.2, 0.4)
-  var errors = List<F64>(), final_errors = List<F64>()
-  for seed in 0..100 {
-    (truth, rows) = campaign(seed, daily_drift)
-    for point in red(rows) {
-      errors.push((point.percent - truth[point.day - date(0).day_number()]).abs() / point.margin)
-    }
-
-    final_errors.push(errors[errors.size - 1])
-  }
-
-  expect 93 <= errors.count(error => error <= 1) * 100 / errors.size <= 98
-  expect final_errors.count(error => error <= 1) >= 90
 }
 
 test "corners are rounded, but not across a gap or at an end" {

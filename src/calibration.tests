@@ -1,0 +1,78 @@
+// Polls made-up campaigns, whose truth is known, to see that the stated uncertainties are honest.
+import random
+import ./archive
+import ./latest
+import ./lead
+import ./samples { date, header, row }
+import ./trend { Estimates }
+import ./weights { Averaging }
+
+// `truth` has Red's support on each day, and `leans` has each pollster's lean toward Red.
+data Campaign { truth: List<F64>, leans: List<F64>, estimates: Estimates }
+
+// Makes up 150 days of opinion, and polls of it by five pollsters, of which one is a rolling poll.
+fn campaign(seed: Int, daily_drift: F64) -> Campaign {
+  var rng = random.new(u64(seed)), truth: List<F64> = [40], rows = List<Text>()
+  for day in 1..150 { truth.push(truth[day - 1] + daily_drift * rng.normal()) }
+
+  var leans = List<F64>()
+  for name in ["a", "b", "c", "d"] {
+    lean = 1.5 * rng.normal()
+    leans.push(lean)
+    for day in rng.below(10)..150 by 10 {
+      rows.push(row(name, day, truth[day] + lean + 1.7 * rng.normal()))
+    }
+  }
+
+  leans.push(1.5 * rng.normal())
+  nightly = List.filled_by(150, day => truth[day] + leans[4] + 2.4 * rng.normal())
+  for day in 0..148 {
+    rows.push(row("e", day, nightly[day..day + 3].sum() / 3, 1500, length: 3))
+  }
+
+  published = archive.read(header + rows.join(""))
+  Campaign {
+    truth,
+    leans,
+    estimates: trend.estimate(published, Averaging { window: 14, limit: 40 }),
+  }
+}
+
+test "the band holds the truth about 95 times in 100, and isn't much wider than it need be" {
+  daily_drift = each(0.2, 0.4)
+  var errors = List<F64>(), final_errors = List<F64>()
+  for seed in 0..100 {
+    Campaign { truth, estimates, .. } = campaign(seed, daily_drift)
+    for point in estimates.trends[0].points {
+      errors.push((point.percent - truth[point.day - date(0).day_number()]).abs() / point.margin)
+    }
+
+    final_errors.push(errors[errors.size - 1])
+  }
+
+  expect 93 <= errors.count(error => error <= 1) * 100 / errors.size <= 98
+  expect final_errors.count(error => error <= 1) >= 90
+}
+
+test "a lean's range holds the real lean about 95 times in 100" {
+  var held = 0
+  for seed in 0..100 {
+    Campaign { leans, estimates, .. } = campaign(seed, 0.2)
+    for at, house in estimates.trends[0].houses {
+      habit = house.habit else panic("they all poll at once")
+      if habit.points.is_near(leans[at] - leans.sum() / 5, habit.margin) { held += 1 }
+    }
+  }
+
+  expect 93 * 5 <= held <= 99 * 5
+}
+
+test "a race that's really tied seldom gets a leader" {
+  var named = 0
+  for seed in 0..200 {
+    standings = latest.current_standings(campaign(seed, 0).estimates)
+    if lead.leader(standings) is not none { named += 1 }
+  }
+
+  expect named <= 10
+}

@@ -1,0 +1,31 @@
+#!/bin/sh
+# Runs the built program, $PROGRAM, on far more than a newsroom has, and on the extremes of each
+# column. It runs in an empty folder.
+set -eu
+
+# 20,160 polls of 6 parties by 100 pollsters, over 20 years.
+awk 'BEGIN {
+  srand(1)
+  print "pollster,start,end,sample,A,B,C,D,E,F"
+  for (year = 2000; year < 2020; year++) for (month = 1; month <= 12; month++) for (n = 0; n < 84; n++) {
+    day = n % 24 + 1
+    pollster = count++ % 100
+    printf "P%d,%d-%02d-%02d,%d-%02d-%02d,%d", pollster, year, month, day, year, month, day + 3, 500 + n * 20
+    for (party = 0; party < 6; party++) printf ",%.1f", 30 / (party + 1) + pollster % 3 + 2 * rand()
+    print ""
+  }
+}' > many.csv
+"$PROGRAM" many.csv --out many.svg
+test "$(grep -c '<circle' many.svg)" = 120960
+grep -q '>A leads B by 1[45]\.[0-9] points' many.svg
+
+cat > extremes.csv <<END
+pollster,start,end,sample,A,B
+First,0000-01-01,0000-01-01,1,0,100
+Last,9999-12-31,9999-12-31,10000000000,100,0
+Slow,0000-01-01,9999-12-31,10000000000,50,50
+Slow,0000-01-02,9999-12-31,10000000000,50,50
+END
+"$PROGRAM" extremes.csv --max-share 1 --out extremes.svg
+test "$(grep -c '<circle' extremes.svg)" = 8
+grep -q '>100.0% A<' extremes.svg
