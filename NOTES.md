@@ -3,7 +3,9 @@
 ## Open questions about the spec
 - **When are "enough others available"?** Taken to mean that on the day in question, enough
   pollsters have a poll within the window for their shares to reach 100%: three at a limit of 40%.
-  With fewer, those that are there count equally, which is as near to the limit as they can get.
+  With fewer, those that are there count equally, which is as near to the limit as they can get,
+  and the footnote says so if it affects the latest figures. A pollster whose last poll is older
+  than the window fades out, and isn't made to take up what the others can't.
 - **What is "the same poll"?** Taken to be the same pollster, method, dates, sample and figures.
   Rows that differ only in sample or figures may be a typo or two published versions, so both are
   drawn, they share their interviews, and the command warns about them.
@@ -11,12 +13,33 @@
   party's error is often the other's in reverse. It errs toward "too close to call".
 - **Which polls reuse interviews?** The input doesn't say, so any two from one pollster that were in
   the field on the same days are taken to share those days' interviews.
+- **Is a party that's no longer polled still a rival?** Taken to be no, so that one that has
+  withdrawn can't keep the race open for ever. If it has no poll within the window of the latest
+  poll, its line stops, its label gives the date, and the headline says that it's left out.
+- **Who are "the rest"?** The panel shows each lean as it's corrected for, from a consensus that
+  includes that pollster. So two pollsters that are 4 points apart are shown as about +2 and −2.
 
 ## Rules that must always hold
 1. Every dot shows a figure just as it was published, and every published figure has its dot.
 2. Entering the same poll twice changes nothing.
 3. No pollster gets more than the set share of the weight when enough others are available.
-4. A leader is named only when its gap to every other party exceeds that gap's uncertainty.
+4. A leader is named only when its gap to every rival exceeds that gap's uncertainty.
 5. An interview that several rolling polls reuse counts no more than once.
 6. The line doesn't move just because a pollster with a habitual lean starts or stops publishing.
 7. No label covers another.
+
+## Other rules
+- Names are compared without regard to case or spacing, and are shown as they were first spelled.
+  Otherwise the order of the rows makes no difference.
+- Cells may be separated by commas, semicolons, tabs or bars. A figure has a decimal point and may
+  end in %, a sample may have thousands commas, and a dash counts as blank.
+- A column with no figures is skipped, and a row with no figures is a mistake.
+- Figures are never scaled to add up to 100. A poll whose figures exceed it by more than rounding
+  explains gets a warning.
+- The latest figures are for the middle of the latest poll's fieldwork, and not for today.
+- On a day with no poll within the window there's no line or band, just a dotted bridge.
+- An event that's more than a window outside the fieldwork isn't marked, and gets a warning.
+- "Weight now" in the panel is the weight in the top party's latest figure.
+- A name that's too long for its place is cut short with an ellipsis.
+- The twelve default colors go by the order of the columns, and then repeat.
+- `--out` refuses to overwrite an input, and a run that fails leaves an earlier chart as it was.

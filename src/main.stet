@@ -17,7 +17,7 @@ data Options {
   out: cli.File?,  // where to save the chart, instead of printing it
   events: cli.File?,  // CSV of date and label, for news to mark
   max_share: Limit = 40,  // the most of the weight that one pollster may have
-  window: Window?,  // how long a poll counts as recent; more is smoother (default: 14 to 90)
+  window: Window?,  // how long a poll is recent, chosen from the data if left out
   title: Text = "Opinion poll trend",  // the chart's heading
   colors: List<Text>,  // a party's color, as in Labour=#e4003b
   ignored: List<Text>,  // a column that isn't a party's
