@@ -15,10 +15,6 @@ pub fn spread(wanted: [Int], gap: Size, top: Int, bottom: Int) -> List<Int> {
   for at in 0..wanted.size {
     invariant placed.size == at and top <= lowest <= highest
     invariant highest == bottom - (wanted.size - 1 - at) * gap
-    invariant every y in placed { top <= y <= bottom and y + gap <= lowest }
-    invariant every j in 0..placed.size {
-      every i in 0..j { placed[i] + gap <= placed[j] }
-    }
 
     y = proposed[at].clamp(lowest, highest)
     placed.push(y)

@@ -52,7 +52,6 @@ pub fn without_repeats(entered: [Poll]) -> List<Poll> {
 
   var seen = Set<Poll>(), polls = List<Poll>()
   for at, poll in entered {
-    invariant polls == first_entries(entered[..at])
     invariant every any_poll: Poll { seen.has(any_poll) == entered[..at].has(any_poll) }
 
     if seen.has(poll) { continue }

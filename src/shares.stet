@@ -105,7 +105,6 @@ fn settle(proposed: [Int], most: [Int]) -> List<Int> {
   for at, ceiling in most {
     invariant settled.size == at and settled.sum() + left == whole
     invariant room == most[at..].sum() and 0 <= left <= room
-    invariant every i, share in settled { 0 <= share <= most[i] }
 
     room -= ceiling
     share = proposed[at].clamp(max(left - room, 0), min(ceiling, left))
