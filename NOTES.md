@@ -5,7 +5,7 @@
   pollsters have a poll within the window for their shares to reach 100%: three at a limit of 40%.
   With fewer, those that are there count equally, which is as near to the limit as they can get,
   and the footnote says so if it affects the latest figures. A pollster whose last poll is older
-  than the window fades out, and isn't made to take up what the others can't.
+  than the window takes up less and less of what the others can't, and none at twice the window.
 - **What is "the same poll"?** Taken to be the same pollster, method, dates, sample and figures.
   Rows that differ only in sample or figures may be a typo or two published versions, so both are
   drawn, they share their interviews, and the command warns about them.
