@@ -68,7 +68,8 @@ Proved, for every input:
   events' labels that overlap are given different rows. The widths of text are estimates, for Arial.
 
 Only tested:
-- Every published figure has one dot, at that figure. The tests read this back from the SVG.
+- Every published figure has one dot, at that figure, at the middle of its fieldwork and in its
+  party's color. The tests read this back from the SVG.
 - The leans and the lines. On simulated campaigns, the bands and the leans' ranges hold the truth
   about 95 times in 100, and a tied race seldom gets a leader.
 - The panel, the axes and the messages. The largest test has 20,000 polls by 100 pollsters.

@@ -1,57 +1,59 @@
 // These tests read the finished SVG, as a viewer would.
-import ./archive
 import ./sheet
-import ./colors
 import ./samples { Day, Entries, Entry, date, file_of, header, row, weekly }
-import ./trend
-import ./weights { Averaging }
+import ./viewer { all_between, attribute, day_at, draw, number, percent_at, texts }
 
-fn draw(polls: Str, news: [Event] = []) -> Text {
-  published = archive.read(polls)
-  estimates = trend.estimate(published, Averaging { window: 14, limit: 40 })
-  palette = colors.choose(published.parties, [])
-  Chart { title: "Test", published, estimates, colors: palette, events: news.sorted() }.svg()
+const party_colors: Map<Text, Text> =
+  Map.of_pairs([("Red", "#c00"), ("Blue", "#00c"), ("Green", "#070")])
+
+data Dot { party: Text, color: Text, day: Int, figure: F64 }
+
+// Reads a dot's party and figure from its tooltip, and expects it to be at that height.
+fn read_dot(svg: Str, circle: Str) -> Dot {
+  (party, some(digits)) = all_between(circle, "<title>", "%")[0].cut(' ') else panic("it has both")
+  figure = digits.to_float() else panic("it's a number")
+  expect percent_at(svg, number(circle, "cy")).is_near(figure, 0.003)
+
+  day = day_at(svg, number(circle, "cx"))
+  expect day.is_near(day.round(), 0.01)
+  color = attribute(circle, "fill") else panic("it has a color")
+  Dot { party, color, day: day.round().to_int() else panic("it's a day"), figure }
 }
 
-// Returns what's between each `start` and the `end` after it.
-fn all_between(svg: Str, start: Str, end: Str) -> List<Text> {
-  svg.split_text(start).list()[1..].map(rest => Text(rest.cut_text(end).0))
-}
-
-fn number(element: Str, attribute: Str) -> F64 {
-  all_between(element, " {attribute}=\"", "\"")[0].to_float() else panic("it's a number")
-}
-
-// Reads a height against the labels on the grid.
-fn percent_at(svg: Str, y: F64) -> F64 {
-  marks = all_between(svg, `<text class="percent"`, "%<").map(label => {
-    (number(label, "y"), label.cut('>').1?.to_float() else panic("it's a number"))
-  })
-
-  ((low_y, low), (high_y, high)) = (marks[0], marks[marks.size - 1])
-  low + (high - low) * (y - low_y) / (high_y - low_y)
-}
-
-test "each published figure has one dot, at that height on the axis" (entries: Entries) {
-  var expected = List<(Text, F64)>(), seen = List<Entry>()
-  for entry in entries {
-    if seen.has(entry) { continue }
-    seen.push(entry)
-    expected.push(("Red", F64(entry.red)))
-    if entry.blue is some(share) { expected.push(("Blue", F64(share))) }
-    if entry.green is some(share) { expected.push(("Green", F64(share))) }
+test "each published figure has one dot, at its height and date and in its party's color" (
+  entries: Entries,
+) {
+  var expected = List<Dot>()
+  for entry in Set.of(entries) {
+    day = date(entry.start + entry.length / 2).day_number()
+    for (party, share) in [("Red", some(entry.red)), ("Blue", entry.blue), ("Green", entry.green)] {
+      figure = share else continue
+      expected.push(Dot { party, color: party_colors[party], day, figure: F64(figure) })
+    }
   }
 
-  svg = draw(file_of(entries))
-  var drawn = List<(Text, F64)>()
-  for dot in all_between(all_between(svg, "<g class='polls'", "</g>")[0], "<circle", "</circle>") {
-    (party, some(figure)) = all_between(dot, "<title>", "%")[0].cut(' ') else panic("it has both")
-    value = figure.to_float() else panic("it's a number")
-    expect percent_at(svg, number(dot, "cy")).is_near(value, 0.003)
-    drawn.push((party, value))
+  requests = expected.map(dot => "{dot.party}={dot.color}")
+  svg = draw(file_of(entries), color_requests: requests)
+  drawn = all_between(svg, "<circle", "</circle>").map(circle => read_dot(svg, circle))
+  expect drawn.size == expected.size
+  for dot in expected {
+    expect drawn.count(it => it == dot) == expected.count(it => it == dot)
   }
+}
 
-  expect drawn.sorted() == expected.sorted()
+test "a party's dots, line, band, label and column all have its color" {
+  svg = draw(header + row("a", 0, 30), color_requests: ["Red=#c00", "Blue=#00c"])
+  for (party, color, figure) in [("Red", "#c00", 30.0), ("Blue", "#00c", 50.0)] {
+    for (start, paint) in [("class='trend'", "stroke"), ("class='band'", "fill")] {
+      shapes = all_between(svg, start, "/>").filter(shape => attribute(shape, paint) == color)
+      expect shapes.size == 1 and (percents_along(svg, shapes[0]).sum() / 2).is_near(figure, 0.01)
+    }
+
+    for start in ["<circle", `<text class="latest"`, `<text class="party"`] {
+      named = all_between(svg, start, "</").filter(element => element.contains(party))
+      expect named.size == 1 and attribute(named[0], "fill") == color
+    }
+  }
 }
 
 test "repeating and reordering rows changes no byte" (entries: Entries, repeats: List<(u8, u8)>) {
@@ -141,10 +143,6 @@ test "events' labels are all there, on the page and apart" (news: List<(Day, u8)
       expect (y - other_y).abs() >= 16 or x + width < other_x or other_x + other_width < x
     }
   }
-}
-
-fn texts(svg: Str, class: Str) -> List<Text> {
-  all_between(svg, "<text class=\"{class}", "</text>").map(text => Text(text.cut('>').1 else ""))
 }
 
 test "the panel gives each pollster's polls, weight and leans" {

@@ -26,9 +26,10 @@ pub data Poll {
 
 pub Poll is Ordered
 
-// The day that a poll stands for, which is the middle of its fieldwork.
+// The day that a poll stands for, which is the middle of its fieldwork, or the later of two.
 pub fn Poll.day(self) -> Int {
   claim @start.day_number() <= result <= @end.day_number()
+  claim 0 <= (result - @start.day_number()) - (@end.day_number() - result) <= 1
 
   @end.day_number() - (@end.day_number() - @start.day_number()) / 2
 }

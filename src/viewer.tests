@@ -1,0 +1,69 @@
+// Draws a chart for the tests, and reads the finished SVG as a viewer would.
+import time { Date }
+import ./archive
+import ./chart { Chart }
+import ./colors
+import ./events { Event }
+import ./trend
+import ./weights { Averaging }
+
+pub fn draw(polls: Str, news: [Event] = [], color_requests: [Text] = []) -> Text {
+  published = archive.read(polls)
+  estimates = trend.estimate(published, Averaging { window: 14, limit: 40 })
+  palette = colors.choose(published.parties, color_requests)
+  Chart { title: "Test", published, estimates, colors: palette, events: news.sorted() }.svg()
+}
+
+// Returns what's between each `start` and the `end` after it.
+pub fn all_between(svg: Str, start: Str, end: Str) -> List<Text> {
+  svg.split_text(start).list()[1..].map(rest => Text(rest.cut_text(end).0))
+}
+
+pub fn attribute(element: Str, name: Str) -> Text? {
+  tag = element.replace("'", "\"")
+  try all_between(tag, " {name}=\"", "\"").first()
+}
+
+pub fn number(element: Str, name: Str) -> F64 {
+  attribute(element, name)?.to_float() else panic("it's a number")
+}
+
+// Returns the contents of each text element whose class starts with `class`.
+pub fn texts(svg: Str, class: Str) -> List<Text> {
+  all_between(svg, "<text class=\"{class}", "</text>").map(text => Text(text.cut('>').1 else ""))
+}
+
+// Reads a height against the labels on the grid.
+pub fn percent_at(svg: Str, y: F64) -> F64 {
+  marks = all_between(svg, `<text class="percent"`, "%<").map(label => {
+    (number(label, "y"), label.cut('>').1?.to_float() else panic("it's a number"))
+  })
+
+  ((low_y, low), (high_y, high)) = (marks[0], marks[marks.size - 1])
+  low + (high - low) * (y - low_y) / (high_y - low_y)
+}
+
+const months: List<Text> = [
+  "Jan", "Feb", "Mar", "Apr", "May", "Jun", "Jul", "Aug", "Sep", "Oct", "Nov", "Dec",
+]
+
+// A label is like "3 Jan", or "Jan" for the first of the month.
+fn labeled_date(label: Str, year: Int) -> Date {
+  words = label.words().list()
+  month = months.find_where(name => name == words[words.size - 1]) else panic("it has a month")
+  Date { year, month: month + 1, day: words[0].to_int() else 1 }
+}
+
+// Reads a position against the dates under the plot, which have to be in one year. It returns a day
+// number, which is near a whole one if `x` is on a day.
+pub fn day_at(svg: Str, x: F64) -> F64 {
+  [year_label] = all_between(svg, "<text class='date year'", "<") else panic("there's one year")
+  year = year_label.cut('>').1?.to_int() else panic("it's a number")
+  marks = all_between(svg, `<text class="date"`, "<").map(label => {
+    (number(label, "x"), F64(labeled_date(label.cut('>').1 else "", year).day_number()))
+  })
+
+  ((first_x, first), (last_x, last)) = (marks[0], marks[marks.size - 1])
+  days_per_pixel = if marks.size == 1 { 1.0 } else { (last - first) / (last_x - first_x) }
+  first + (x - first_x) * days_per_pixel
+}
