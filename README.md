@@ -70,6 +70,8 @@ Proved, for every input:
 Only tested:
 - Every published figure has one dot, at that figure, at the middle of its fieldwork and in its
   party's color. The tests read this back from the SVG.
+- The headline is the one that a reader would work out from the labels, and the labels give the ends
+  of the lines and the bands. The tests read all of these from the SVG.
 - The leans and the lines. On simulated campaigns, the bands and the leans' ranges hold the truth
   about 95 times in 100, and a tied race seldom gets a leader.
 - The panel, the axes and the messages. The largest test has 20,000 polls by 100 pollsters.

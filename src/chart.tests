@@ -1,10 +1,10 @@
 // These tests read the finished SVG, as a viewer would.
 import ./sheet
 import ./samples { Day, Entries, Entry, date, file_of, header, row, weekly }
-import ./viewer { all_between, attribute, day_at, draw, number, percent_at, texts }
-
-const party_colors: Map<Text, Text> =
-  Map.of_pairs([("Red", "#c00"), ("Blue", "#00c"), ("Green", "#070")])
+import ./viewer {
+  all_between, attribute, day_at, draw, draw_in_color, number, party_colors, percent_at,
+  percents_along, texts,
+}
 
 data Dot { party: Text, color: Text, day: Int, figure: F64 }
 
@@ -32,8 +32,7 @@ test "each published figure has one dot, at its height and date and in its party
     }
   }
 
-  requests = expected.map(dot => "{dot.party}={dot.color}")
-  svg = draw(file_of(entries), color_requests: requests)
+  svg = draw_in_color(file_of(entries))
   drawn = all_between(svg, "<circle", "</circle>").map(circle => read_dot(svg, circle))
   expect drawn.size == expected.size
   for dot in expected {
@@ -42,7 +41,7 @@ test "each published figure has one dot, at its height and date and in its party
 }
 
 test "a party's dots, line, band, label and column all have its color" {
-  svg = draw(header + row("a", 0, 30), color_requests: ["Red=#c00", "Blue=#00c"])
+  svg = draw_in_color(header + row("a", 0, 30))
   for (party, color, figure) in [("Red", "#c00", 30.0), ("Blue", "#00c", 50.0)] {
     for (start, paint) in [("class='trend'", "stroke"), ("class='band'", "fill")] {
       shapes = all_between(svg, start, "/>").filter(shape => attribute(shape, paint) == color)
@@ -74,13 +73,6 @@ test "a dot stands at the middle of its fieldwork" {
 test "names can't add markup" {
   svg = draw("pollster,start,end,sample,<b>\u{1}\n<script>,2027-01-01,2027-01-01,500,40\n")
   expect not svg.contains("<b>") and not svg.contains("<script>") and not svg.contains("\u{1}")
-}
-
-// Reads the heights of a polyline's or a polygon's corners.
-fn percents_along(svg: Str, shape: Str) -> List<F64> {
-  all_between(shape, "points='", "'")[0].words().map(corner => {
-    percent_at(svg, corner.cut(',').1?.to_float() else panic("it's a number"))
-  })
 }
 
 test "a line is drawn at its party's average, and a long gap is bridged" {

@@ -31,7 +31,13 @@ pub type Method = phone | online
 pub type Day = Int where 0 <= it < 90
 pub type Length = Int where 1 <= it <= 12
 pub type Interviews = Int where 1 <= it <= 10_000_000_000
-pub type Share = Decimal(2) where 0 <= it <= 100
+pub type Hundredths = Decimal(2)
+pub type Share = Hundredths where 0 <= it <= 100
+
+// Brings a figure to within 30 to 42, where gaps are about as large as their uncertainties.
+pub fn squeezed(share: Share) -> Share {
+  Hundredths.from_float(30 + F64(share) * 0.12, :half_up) else panic("it's finite")
+}
 
 // A row for tests to generate. It has few enough choices that polls often overlap.
 pub data Entry {

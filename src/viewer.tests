@@ -43,6 +43,13 @@ pub fn percent_at(svg: Str, y: F64) -> F64 {
   low + (high - low) * (y - low_y) / (high_y - low_y)
 }
 
+// Reads the heights of a polyline's or a polygon's corners.
+pub fn percents_along(svg: Str, shape: Str) -> List<F64> {
+  all_between(shape, "points='", "'")[0].words().map(corner => {
+    percent_at(svg, corner.cut(',').1?.to_float() else panic("it's a number"))
+  })
+}
+
 const months: List<Text> = [
   "Jan", "Feb", "Mar", "Apr", "May", "Jun", "Jul", "Aug", "Sep", "Oct", "Nov", "Dec",
 ]
@@ -66,4 +73,15 @@ pub fn day_at(svg: Str, x: F64) -> F64 {
   ((first_x, first), (last_x, last)) = (marks[0], marks[marks.size - 1])
   days_per_pixel = if marks.size == 1 { 1.0 } else { (last - first) / (last_x - first_x) }
   first + (x - first_x) * days_per_pixel
+}
+
+pub const party_colors: Map<Text, Text> =
+  Map.of_pairs([("Red", "#c00"), ("Blue", "#00c"), ("Green", "#070")])
+
+// Draws a file that has `samples.header`, in the colors that its parties are named for.
+pub fn draw_in_color(polls: Str) -> Text {
+  draw(
+    polls,
+    color_requests: archive.read(polls).parties.map(name => "{name}={party_colors[name]}"),
+  )
 }
