@@ -60,8 +60,9 @@ Proved, for every input:
 - The pollsters' shares add up to the whole, and none is over the limit when enough are available.
   Finding who's available on a day, and dividing a share among its polls, are only tested.
 - Among two or more parties, a leader is chosen exactly when its gap to every rival exceeds their
-  two margins. So if the truth is within the margins, it really is ahead. Which parties are still
-  rivals, the margins themselves and the wording of the headline are only tested.
+  two margins. So if the truth is within the margins, it really is ahead. The headline is given every
+  party whose line reaches the latest poll, and it names the top one with either the second or a
+  rival that's too close. Where a line ends, the margins and the wording are only tested.
 - Two polls share interviews exactly when they have one pollster and overlap in the field, and never
   more than either has. That an interview then counts no more than once is only tested.
 - The latest figures' labels are given rows that are a set distance apart and within the plot, and

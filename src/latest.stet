@@ -1,5 +1,5 @@
 // The latest figures, and the sentence that sums them up.
-import ./lead { Standing, gap_uncertainty }
+import ./lead { Race, Standing, gap_uncertainty, has_highest_first }
 import ./trend { Estimates, Point }
 
 pub fn last_point(estimates: Estimates, party: Size) -> Point {
@@ -11,19 +11,32 @@ pub fn is_current(estimates: Estimates, party: Size) -> Bool {
   last_point(estimates, party).day == estimates.last_day
 }
 
-// Every party's last figure, with the highest first.
-pub fn standings(estimates: Estimates) -> List<Standing> {
-  ranked = List
-    .filled_by(estimates.trends.size, party => party)
-    .sorted_by(party => -last_point(estimates, party).percent)
+fn standing_of(estimates: Estimates, party: Size) -> Standing {
+  point = last_point(estimates, party)
+  Standing.rounded(party, point.percent, point.margin)
+}
 
-  ranked.map(party => {
-    point = last_point(estimates, party)
-    Standing.rounded(party, point.percent, point.margin)
-  })
+// Every party's last figure, with the highest first. Those that are level once they're rounded go
+// by their exact figures.
+pub fn standings(estimates: Estimates) -> List<Standing> {
+  claim has_highest_first(result) and result.size == estimates.trends.size
+  claim every party in 0..estimates.trends.size { result.has(standing_of(estimates, party)) }
+
+  List
+    .filled_by(estimates.trends.size, party => standing_of(estimates, party))
+    .sorted_by(standing => -last_point(estimates, standing.party).percent)
+    .sorted_by(standing => -standing.percent)
 }
 
 pub fn current_standings(estimates: Estimates) -> List<Standing> {
+  claim has_highest_first(result)
+  claim every standing in result { is_current(estimates, standing.party) }
+
+  // No rival is overlooked.
+  claim every party in 0..estimates.trends.size {
+    if is_current(estimates, party) { result.has(standing_of(estimates, party)) }
+  }
+
   standings(estimates).filter(standing => is_current(estimates, standing.party))
 }
 
@@ -39,7 +52,7 @@ pub fn is_over_limit(estimates: Estimates, party: Size) -> Bool {
 }
 
 pub fn verdict(estimates: Estimates, parties: [Text]) -> Text {
-  race = race_summary(current_standings(estimates), parties)
+  race = race_summary(lead.race(current_standings(estimates)), parties)
   lapsed = standings(estimates).filter(standing => not is_current(estimates, standing.party))
   if lapsed.is_empty() { return race }
 
@@ -47,25 +60,18 @@ pub fn verdict(estimates: Estimates, parties: [Text]) -> Text {
   "{race} Left out for lack of recent polls: {names}."
 }
 
-// `ranked` has the highest first.
-fn race_summary(ranked: [Standing], parties: [Text]) -> Text {
-  if ranked is [only] {
-    return "{parties[only.party]} is on {only.percent}% (±{only.margin})."
+fn race_summary(race: Race, parties: [Text]) -> Text {
+  match race {
+    :alone(only) => "{parties[only.party]} is on {only.percent}% (±{only.margin})."
+    :led(top, second) => {
+      gap = "{top.percent - second.percent} points (±{gap_uncertainty(top, second)})"
+      "{parties[top.party]} leads {parties[second.party]} by {gap}."
+    }
+    :too_close(top, rival) => {
+      // The two are named in the order of their columns, so that neither seems to be ahead.
+      pair = "{parties[min(top.party, rival.party)]} and {parties[max(top.party, rival.party)]}"
+      gap = "the {top.percent - rival.percent}-point gap between {pair}"
+      "Too close to call: {gap} is within its uncertainty (±{gap_uncertainty(top, rival)})."
+    }
   }
-
-  if lead.leader(ranked) is some(at) {
-    (leader, second) = (ranked[at], ranked[1])
-    gap = "{leader.percent - second.percent} points (±{gap_uncertainty(leader, second)})"
-    return "{parties[leader.party]} leads {parties[second.party]} by {gap}."
-  }
-
-  top = ranked[0]
-  rival = ranked[1..].first_where(
-    other => top.percent - other.percent <= gap_uncertainty(top, other)
-  ) else panic("nobody leads, so some gap is within its uncertainty")
-
-  // The two are named in the order of their columns, so that neither seems to be ahead.
-  pair = "{parties[min(top.party, rival.party)]} and {parties[max(top.party, rival.party)]}"
-  gap = "the {top.percent - rival.percent}-point gap between {pair}"
-  "Too close to call: {gap} is within its uncertainty (±{gap_uncertainty(top, rival)})."
 }

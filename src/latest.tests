@@ -20,5 +20,5 @@ test "a party that's no longer polled is left out of the race, and the verdict s
 
 test "the rival that keeps the race open needn't be the second" {
   ranked = [Standing.rounded(2, 40, 1), Standing.rounded(0, 35, 1), Standing.rounded(1, 34, 6)]
-  expect race_summary(ranked, ["A", "B", "C"]).contains("6.0-point gap between B and C")
+  expect race_summary(lead.race(ranked), ["A", "B", "C"]).contains("6.0-point gap between B and C")
 }

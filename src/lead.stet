@@ -43,6 +43,40 @@ pub fn leader(standings: [Standing]) -> Size? {
   top
 }
 
+pub spec fn has_highest_first(standings: [Standing]) -> Bool {
+  every j in 0..standings.size {
+    every i in 0..j { standings[i].percent >= standings[j].percent }
+  }
+}
+
+// What the headline says, with the parties that it names.
+pub type Race =
+  | alone(only: Standing)
+  | led(top: Standing, second: Standing)
+  | too_close(top: Standing, rival: Standing)
+
+pub fn race(ranked: [Standing]) -> Race {
+  require not ranked.is_empty()
+  proved require has_highest_first(ranked)
+  claim match result {
+    :alone(only) => ranked.size == 1 and only == ranked[0]
+    :led(top, second) =>
+      ranked.size >= 2 and is_clear_of_all(ranked, 0) and top == ranked[0] and second == ranked[1]
+    :too_close(top, rival) => top == ranked[0]
+      and ranked[1..].has(rival)
+      and 0 <= top.percent - rival.percent <= top.margin + rival.margin
+  }
+
+  top = ranked[0]
+  if ranked.size == 1 { return :alone(top) }
+  if leader(ranked) is not none { return :led(top, ranked[1]) }
+
+  rival = ranked[1..].first_where(
+    other => top.percent - other.percent <= gap_uncertainty(top, other)
+  ) else panic("nobody leads, so some gap is within its uncertainty")
+  :too_close(top, rival)
+}
+
 // If every party's real support is within its margin, the party that's named really is ahead.
 pub proof fn the_named_leader_is_really_ahead(standings: [Standing], real: [Points]) {
   require real.size == standings.size
