@@ -66,7 +66,7 @@ Proved, for every input:
 - Two polls share interviews exactly when they have one pollster and overlap in the field, and never
   more than either has. That an interview then counts no more than once is only tested.
 - The latest figures' labels are given rows that are a set distance apart and within the plot, and
-  events' labels that overlap are given different rows. The widths of text are estimates, for Arial.
+  events' labels that overlap are given different rows.
 
 Only tested:
 - Every published figure has one dot, at that figure, at the middle of its fieldwork and in its
@@ -75,4 +75,6 @@ Only tested:
   of the lines and the bands. The tests read all of these from the SVG.
 - The leans and the lines. On simulated campaigns, the bands and the leans' ranges hold the truth
   about 95 times in 100, and a tied race seldom gets a leader.
+- No text covers another or leaves the page, be it a heading, a date, a label or a part of the panel.
+  The tests go by Arial's real widths. A wider font, or a script that Arial lacks, isn't tested.
 - The panel, the axes and the messages. The largest test has 20,000 polls by 100 pollsters.

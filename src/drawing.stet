@@ -23,7 +23,8 @@ fn char_width(c: Char) -> F64 {
   match c {
     ' ' | '.' | ',' | '\'' | 'i' | 'j' | 'l' | 'I' => 0.28
     'f' | 't' | 'r' | '(' | ')' | '-' | ':' | ';' | '!' => 0.39
-    'm' | 'M' | 'W' | '@' | '%' => 0.98
+    'm' | 'M' | 'W' | '%' => 0.98
+    '@' | 'Љ' | 'Њ' | '№' | '₧' | '☻' => 1.12
     'A'..='Z' | 'w' | '&' => 0.78
     ' '..='~' => 0.62
     'à'..='å' | 'ç'..='ÿ' | '±' | '–' | '·' => 0.62

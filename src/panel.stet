@@ -21,15 +21,15 @@ pub data Panel { published: read Archive, estimates: read Estimates, colors: [Co
 
 // A house is named by its method too if its pollster has several. It's the pollster's name that's
 // shortened, so that its rows can still be told apart.
-fn Panel.house_name(self, house: House) -> Text {
+fn Panel.house_name(self, house: House, room: F64) -> Text {
   pollster = @published.pollster_name(house.pollster)
   if @estimates.houses.count(other => other.pollster == house.pollster) == 1 {
-    return fit(pollster, font_size, name_width)
+    return fit(pollster, font_size, room)
   }
 
   method = if house.method.is_empty() { "no method" } else { @published.method_name(house.method) }
-  suffix = " ({fit(method, font_size, name_width / 2)})"
-  "{fit(pollster, font_size, name_width - text_width(suffix, font_size))}{suffix}"
+  suffix = " ({fit(method, font_size, room / 2)})"
+  "{fit(pollster, font_size, room - text_width(suffix, font_size))}{suffix}"
 }
 
 // The points from the middle of a cell to its edge. It's the same for all, so they can be compared.
@@ -114,11 +114,12 @@ fn Panel.table(self, parties: [Size], cell_width: F64, top: F64) -> Section {
   for at, house in @estimates.houses {
     y = px(rows_top + (F64(at) + 0.5) * row_height)
     (rule, baseline) = (px(y - row_height / 2), px(y + 4.5))
-    polls = @published.polls.count(poll => house.published(poll))
+    polls = @published.polls.count(poll => house.published(poll)).with_commas()
+    room = min(name_width, polls_right - text_width(polls, font_size) - page_margin)
     parts.push("""
       <line class="grid" x1="{page_margin}" y1="{rule}" x2="{page_width - page_margin}" y2="{rule}"/>
-      <text class="house" x="{page_margin}" y="{baseline}">{@house_name(house)}</text>
-      <text class="count" x="{polls_right}" y="{baseline}">{polls.with_commas()}</text>\n
+      <text class="house" x="{page_margin}" y="{baseline}">{@house_name(house, room)}</text>
+      <text class="count" x="{polls_right}" y="{baseline}">{polls}</text>\n
       """)
     parts.push(@weight(at, top_party, y))
     for column in columns {

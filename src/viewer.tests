@@ -7,11 +7,16 @@ import ./events { Event }
 import ./trend
 import ./weights { Averaging }
 
-pub fn draw(polls: Str, news: [Event] = [], color_requests: [Text] = []) -> Text {
+pub fn draw(
+  polls: Str,
+  news: [Event] = [],
+  color_requests: [Text] = [],
+  title: Str = "Test",
+) -> Text {
   published = archive.read(polls)
   estimates = trend.estimate(published, Averaging { window: 14, limit: 40 })
   palette = colors.choose(published.parties, color_requests)
-  Chart { title: "Test", published, estimates, colors: palette, events: news.sorted() }.svg()
+  Chart { title, published, estimates, colors: palette, events: news.sorted() }.svg()
 }
 
 // Returns what's between each `start` and the `end` after it.
