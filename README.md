@@ -57,8 +57,8 @@ A leader is named only if its gap to every rival exceeds their two margins added
 Proved, for every input:
 - Dropping repeats keeps each poll exactly once, and entering a poll again further down leaves that
   list as it was. Reading a row as a poll, and getting the same SVG byte for byte, are only tested.
-- The pollsters' shares add up to the whole, and none is over the limit when enough are available.
-  Finding who's available on a day, and dividing a share among its polls, are only tested.
+- On each day, the polls' weights add up to the whole, and no pollster's polls have more than the
+  limit between them when enough pollsters have a poll within the window.
 - Among two or more parties, a leader is chosen exactly when its gap to every rival exceeds their
   two margins. So if the truth is within the margins, it really is ahead. The headline is given every
   party whose line reaches the latest poll, and it names the top one with either the second or a

@@ -7,7 +7,7 @@
 // Variances here are for a party whose one interview has a variance of 1.
 import math
 import ./matrix { Matrix, Term }
-import ./readings { Reading }
+import ./readings { Reading, is_in_day_order }
 import ./shares { Bid, Limit, fully_present }
 import ./weights { Averaging, Weight }
 
@@ -25,7 +25,7 @@ pub data Leans { by_house: List<Lean>, covariance: Matrix }
 pub fn house_shares(blend: [Weight], found: [Reading]) -> List<Term> {
   var totals = Map<Size, F64>()
   for weight in blend {
-    totals.get_or_insert(found[weight.reading].house, 0) += weight.share
+    totals.get_or_insert(found[weight.reading].house, 0) += weight.share()
   }
 
   totals.map((at, value) => Term { at, value })
@@ -35,7 +35,7 @@ pub fn house_shares(blend: [Weight], found: [Reading]) -> List<Term> {
 data Equations { information: Matrix, evidence: List<F64> }
 
 fn Equations.add_day(edit self, today: [Reading], blend: [Weight], found: [Reading]) {
-  average = blend.sum(weight => weight.share * found[weight.reading].percent)
+  average = blend.sum(weight => weight.share() * found[weight.reading].percent)
   mix = house_shares(blend, found)
 
   // Each poll adds the outer product of its house less the mix. The mix's own square is the same
@@ -95,6 +95,8 @@ fn baseline(certainties: [F64], found: [Reading], limit: Limit) -> List<F64> {
 }
 
 pub fn fit(found: [Reading], house_count: Size, averaging: Averaging) -> Leans {
+  proved require is_in_day_order(found)
+
   var equations = Equations {
     information: Matrix.diagonal(house_count, prior_interviews),
     evidence: List.filled(house_count, 0.0),

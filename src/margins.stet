@@ -1,6 +1,7 @@
 // Works out how far off an estimate may be, for one party. Variances are in points squared.
 import ./leans { Lean, Leans, house_shares, prior_interviews }
 import ./readings { Reading }
+import ./shares
 import ./weights { Weight }
 
 // This many standard errors hold the truth 95 times in 100.
@@ -69,7 +70,7 @@ fn days_of_drift(day: Int, blend: [Weight], found: [Reading]) -> F64 {
     to = found[weight.reading].day
     split = day.clamp(from, to)
     total += F64(split - from) * passed.powi(2) + F64(to - split) * (1 - passed).powi(2)
-    passed += weight.share
+    passed += weight.share()
     from = to
   }
 
@@ -85,7 +86,7 @@ pub fn Noise.margin(
   found: [Reading],
   fitted: Leans,
 ) -> F64 {
-  sampling = @scatter * blend.sum(weight => weight.share.powi(2) / found[weight.reading].worth())
+  sampling = @scatter * blend.sum(weight => weight.share().powi(2) / found[weight.reading].worth())
   leaning = max(@scatter, @leans) * fitted.covariance.quadratic(house_shares(blend, found))
   drifting = @drift * days_of_drift(day, blend, found) / drift_interviews
   standard_errors * (interview_variance(percent) * (sampling + leaning + drifting)).sqrt()
@@ -96,8 +97,11 @@ test "drift adds up over the days between the polls and the estimate" {
     Reading { day, house: 0, pollster: 0, percent: 40, interviews: 1, reuse: 1 }
   })
 
-  halves = [Weight { reading: 0, share: 0.5 }, Weight { reading: 1, share: 0.5 }]
+  halves = [
+    Weight { reading: 0, parts: shares.whole / 2 },
+    Weight { reading: 1, parts: shares.whole / 2 },
+  ]
   expect [-3, 0, 4, 10, 12].map(day => days_of_drift(day, halves, found))
     == [5.5, 2.5, 2.5, 2.5, 4.5]
-  expect days_of_drift(0, [Weight { reading: 0, share: 1 }], found) == 0
+  expect days_of_drift(0, [Weight { reading: 0, parts: shares.whole }], found) == 0
 }

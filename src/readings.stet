@@ -36,8 +36,15 @@ pub fn houses(polls: [Poll]) -> List<House> {
   Set.of(polls.map(poll => house_of(poll))).keys().sorted()
 }
 
-// Returns the readings in order of their days.
+pub spec fn is_in_day_order(readings: [Reading]) -> Bool {
+  every j in 0..readings.size {
+    every i in 0..j { readings[i].day <= readings[j].day }
+  }
+}
+
 pub fn of_party(polls: [Poll], party: Size, all_houses: [House]) -> List<Reading> {
+  claim is_in_day_order(result)
+
   reporting = polls.filter(poll => poll.figure(party) is not none)
   reuse = overlap.reuse(reporting)
 

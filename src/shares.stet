@@ -19,6 +19,11 @@ pub data Bid { weight: F64, presence: Presence }
 
 spec fn available(bids: [Bid]) -> Int { bids.count(bid => bid.presence == fully_present) }
 
+// A share is within the limit, or else no more than an equal part among `pollsters`, rounded up.
+pub spec fn is_fair(share: Int, limit: Int, pollsters: Int) -> Bool {
+  share * 100 <= limit * whole or (share - 1) * pollsters < whole
+}
+
 // Returns each pollster's share. Those that aren't held back are in proportion to their weights.
 pub fn share_out(bids: [Bid], limit: Limit) -> List<Int> {
   require not bids.is_empty()

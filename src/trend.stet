@@ -2,7 +2,7 @@
 import ./archive { Archive }
 import ./leans
 import ./margins { Noise }
-import ./readings { House, Reading }
+import ./readings { House, Reading, is_in_day_order }
 import ./weights { Averaging }
 
 // `margin` is for 95% confidence.
@@ -36,6 +36,8 @@ pub fn estimate(published: Archive, averaging: Averaging) -> Estimates {
 }
 
 fn follow(found: [Reading], house_count: Size, averaging: Averaging, last_day: Int) -> Trend {
+  proved require is_in_day_order(found)
+
   fitted = leans.fit(found, house_count, averaging)
   corrected = found.map(reading => reading.percent - fitted.by_house[reading.house].points)
 
@@ -49,7 +51,7 @@ fn follow(found: [Reading], house_count: Size, averaging: Averaging, last_day: I
     if blend.is_empty() { continue }
 
     // Taking a lean from a figure near either end of the scale can push it past that end.
-    averages[day] = blend.sum(weight => weight.share * corrected[weight.reading]).clamp(0, 100)
+    averages[day] = blend.sum(weight => weight.share() * corrected[weight.reading]).clamp(0, 100)
   }
 
   noise = Noise.measure(found, fitted, averages, lag: averaging.reach())

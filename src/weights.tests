@@ -10,7 +10,7 @@ fn red_readings(file: Str) -> List<Reading> {
 fn shares_on(day: Int, rows: [Text], limit: Limit = 100) -> List<F64> {
   found = red_readings(header + rows.join(""))
   weights = Averaging { window: 14, limit }.weights_on(samples.date(day).day_number(), found)
-  weights.map(weight => weight.share.round_to(3))
+  weights.map(weight => weight.share().round_to(3))
 }
 
 test "a larger poll counts for more, but not in proportion" {
@@ -55,14 +55,32 @@ test "no pollster is over the limit when enough are available" (
   for offset in -averaging.rounding()..=averaging.rounding() {
     var totals = Map<Size, F64>()
     for weight in averaging.weights_on(samples.date(day + offset).day_number(), found) {
-      expect weight.share >= 0
-      totals.get_or_insert(found[weight.reading].pollster, 0) += weight.share
+      expect weight.share() >= 0
+      totals.get_or_insert(found[weight.reading].pollster, 0) += weight.share()
     }
 
     if offset == 0 { expect totals.is_empty() == available.is_empty() }
     expect totals.is_empty() or totals.values().sum().is_near(1, 1e-9)
     for _, total in totals {
       expect total <= max(F64(limit) / 100, 1 / F64(available.size)) + 2e-9
+    }
+  }
+}
+
+test "a pollster's polls divide its share by their size and distance" (entries: Entries, day: Day) {
+  found = red_readings(file_of(entries))
+  today = samples.date(day).day_number()
+  blend = Averaging { window: 14, limit: 40 }.weights_on(today, found)
+  for group in blend.group_by(weight => found[weight.reading].pollster).values() {
+    sizes = group.map(weight => {
+      reading = found[weight.reading]
+      reading.worth() * (1 - (F64(reading.day - today) / 28).powi(2)).powi(3)
+    })
+
+    // Each poll's parts are rounded, and the last makes up the difference.
+    parts = F64(group.sum(weight => weight.parts))
+    for i, weight in group {
+      expect F64(weight.parts).is_near(parts * sizes[i] / sizes.sum(), F64(group.size))
     }
   }
 }
