@@ -58,7 +58,9 @@ Proved, for every input:
 - Dropping repeats keeps each poll exactly once, and entering a poll again further down leaves that
   list as it was. Reading a row as a poll, and getting the same SVG byte for byte, are only tested.
 - On each day, the polls' weights add up to the whole, and no pollster's polls have more than the
-  limit between them when enough pollsters have a poll within the window.
+  limit between them when enough pollsters have a poll within the window. That still holds once the
+  line's corners are rounded, which blends neighboring days. The proof stops at the weights: telling
+  whose poll is whose, and multiplying the figures by their weights, are only tested.
 - Among two or more parties, a leader is chosen exactly when its gap to every rival exceeds their
   two margins. So if the truth is within the margins, it really is ahead. The headline is given every
   party whose line reaches the latest poll, and it names the top one with either the second or a

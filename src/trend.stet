@@ -3,7 +3,8 @@ import ./archive { Archive }
 import ./leans
 import ./margins { Noise }
 import ./readings { House, Reading, is_in_day_order }
-import ./weights { Averaging }
+import ./shares { is_fair, whole }
+import ./weights { Averaging, Weight, available, parts_of }
 
 // `margin` is for 95% confidence.
 pub data Point { day: Int, percent: F64, margin: F64 }
@@ -45,15 +46,7 @@ fn follow(found: [Reading], house_count: Size, averaging: Averaging, last_day: I
   last_polled = found[found.size - 1].day
   end = if last_day - last_polled <= averaging.window { last_day } else { last_polled }
 
-  var averages = Map<Int, F64>()
-  for day in found[0].day..=end {
-    blend = averaging.weights_on(day, found)
-    if blend.is_empty() { continue }
-
-    // Taking a lean from a figure near either end of the scale can push it past that end.
-    averages[day] = blend.sum(weight => weight.share() * corrected[weight.reading]).clamp(0, 100)
-  }
-
+  averages = daily_averages(corrected, found, averaging, end)
   noise = Noise.measure(found, fitted, averages, lag: averaging.reach())
   points = averages.map((day, percent) => {
     margin = noise.margin(day, percent, averaging.weights_on(day, found), found, fitted)
@@ -72,22 +65,106 @@ fn follow(found: [Reading], house_count: Size, averaging: Averaging, last_day: I
   Trend { points: round_corners(points, averaging.rounding()), houses }
 }
 
+// Averages `figures`, which has one for each reading, on each day up to `end` that has weights.
+fn daily_averages(
+  figures: [F64],
+  found: [Reading],
+  averaging: Averaging,
+  end: Int,
+) -> Map<Int, F64> {
+  proved require is_in_day_order(found)
+
+  var averages = Map<Int, F64>()
+  for day in found[0].day..=end {
+    blend = averaging.weights_on(day, found)
+    if blend.is_empty() { continue }
+
+    // Taking a lean from a figure near either end of the scale can push it past that end.
+    averages[day] = blend.sum(weight => weight.share() * figures[weight.reading]).clamp(0, 100)
+  }
+
+  averages
+}
+
+// `at` is a position in the list of points.
+data Neighbor { at: Size, nearness: Int }
+
+// Returns the points that one is blended with, itself among them. It takes as many from each side,
+// so a point at the end of a stretch, such as the latest, stays as it is.
+fn neighbors(points: [Point], at: Size, radius: Int) -> List<Neighbor> {
+  require at < points.size and radius >= 0
+  claim not result.is_empty()
+  claim every near in result {
+    near.nearness > 0
+      and near.at < points.size
+      and (points[near.at].day - points[at].day).abs() <= radius
+  }
+
+  day = points[at].day
+  var span = 0
+  for step in 1..min(radius, min(at, points.size - 1 - at)) + 1 {
+    invariant span == step - 1
+    invariant every i in at - span..at + span + 1 { (points[i].day - day).abs() <= span }
+
+    if points[at - step].day != day - step or points[at + step].day != day + step { break }
+    span = step
+  }
+
+  List.filled_by(2 * span + 1, i => Neighbor {
+    at: at - span + i,
+    nearness: span + 1 - (i - span).abs(),
+  })
+}
+
 // The line turns a corner wherever a pollster reaches the limit or leaves it. This blends each
-// point with its neighbors, up to `radius` days away. It takes as many from each side, so a point
-// at the end of a stretch, such as the latest, stays as it is.
+// point with its neighbors, up to `radius` days away.
 fn round_corners(points: [Point], radius: Int) -> List<Point> {
   List.filled_by(points.size, at => {
-    day = points[at].day
-    var span = min(radius, min(at, points.size - 1 - at))
-    while points[at - span].day != day - span or points[at + span].day != day + span { span -= 1 }
+    around = neighbors(points, at, radius)
+    total = around.sum(near => near.nearness)
 
-    var blended = Point { day, percent: 0, margin: 0 }
-    for near in points[at - span..at + span + 1] {
-      share = F64(span + 1 - (near.day - day).abs()) / F64((span + 1) * (span + 1))
-      blended.percent += share * near.percent
-      blended.margin += share * near.margin
+    var blended = Point { day: points[at].day, percent: 0, margin: 0 }
+    for near in around {
+      share = F64(near.nearness) / F64(total)
+      blended.percent += share * points[near.at].percent
+      blended.margin += share * points[near.at].margin
     }
 
     blended
   })
+}
+
+// If enough pollsters are available on a point's day, none has more than the limit of the weight in
+// that point once its corners are rounded. `blends` has each point's weights before the rounding.
+pub proof fn the_rounded_line_keeps_the_limit(
+  averaging: Averaging,
+  found: [Reading],
+  points: [Point],
+  blends: [List<Weight>],
+  at: Size,
+  pollster: Size,
+) {
+  require is_in_day_order(found) and at < points.size and blends.size == points.size
+  require every i, point in points { blends[i] == averaging.weights_on(point.day, found) }
+  require available(found, points[at].day, averaging.window).size * averaging.limit >= 100
+
+  spec around = neighbors(points, at, averaging.rounding())
+  claim around.sum(near => near.nearness * parts_of(pollster, blends[near.at], found)) * 100
+    <= around.sum(near => near.nearness) * whole * averaging.limit
+
+  most = whole / 100 * averaging.limit
+  prove every near in around { parts_of(pollster, blends[near.at], found) <= most } by {
+    day = points[near.at].day
+    others = available(found, day, averaging.window + averaging.rounding())
+    pigeonhole(available(found, points[at].day, averaging.window), each => each, others)
+    prove others.size * averaging.limit >= 100
+    prove is_fair(parts_of(pollster, blends[near.at], found), averaging.limit, others.size)
+  }
+
+  sum_le(
+    around,
+    near => near.nearness * parts_of(pollster, blends[near.at], found),
+    near => most * near.nearness,
+  )
+  sum_scaled(around, most, near => near.nearness, near => most * near.nearness)
 }
