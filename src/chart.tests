@@ -170,6 +170,32 @@ test "the footnote says when there were too few pollsters to keep the limit" {
   expect notes(draw(two + "c,{date(0)},{date(0)},1000,,40,,\n")).ends_with("figures of Blue.")
 }
 
+test "the panel's weights keep the limit, or else the footnote says that they don't" (
+  entries: Entries,
+) {
+  only_red = entries.map(entry => Entry { ..entry, blue: none, green: none })
+  svg = draw(file_of(only_red))
+
+  // A pollster has a row for each method, and each row is rounded to a whole percent.
+  var totals = Map<Text, Int>()
+  for at, weight in texts(svg, "weight") {
+    pollster = Text(texts(svg, "house")[at].cut(' ').0)
+    totals.get_or_insert(pollster, 0) += weight.trim_suffix("%").to_int() else 0
+  }
+
+  days = entries.map(entry => entry.start + entry.length / 2)
+  last_day = days.max() else panic("there's a poll")
+  recent = entries.filter(entry => last_day - (entry.start + entry.length / 2) <= 14)
+  has_enough = Set.of(recent.map(entry => entry.pollster)).size >= 3
+
+  most = totals.values().max() else panic("there's a pollster")
+  if notes(svg).contains("Too few") {
+    expect not has_enough and most >= 40 - 1
+  } else {
+    expect most <= 40 + 1
+  }
+}
+
 test "a damaged file is drawn or refused, and never crashes" (position: u8, new_byte: u8?) {
   var bytes = (header + row("a", 0, 40, length: 3) + row("b", 1, 45, method: "web")).into_bytes()
   at = Int(position) % bytes.size

@@ -1,5 +1,6 @@
 // These tests run the real main on a simulated machine.
 import server/scenarios { CommandResult, read_file, run_command, write_file }
+import ./viewer { texts }
 
 const polls = """
   pollster,start,end,sample,method,Red,Blue
@@ -30,6 +31,19 @@ test "the title and the colors can be chosen" with scenarios {
   with_tool(() => {
     svg = run_command("in --title Q&A --color blue=#123456").stdout
     expect svg.contains(">Q&amp;A</text>") and svg.contains(`fill="#123456"><title>Blue 36%`)
+  })
+}
+
+test "the limit and the window reach the latest figures" with scenarios {
+  with_tool(() => {
+    write_file("three", polls + "Clio,2027-01-05,2027-01-05,90000,online,50,30\n")
+    for (options, weights) in [
+      ("", "22% 38% 40%"),
+      (" --max-share 50", "18% 32% 50%"),
+      (" --window 1", "0% 50% 50%"),
+    ] {
+      expect texts(run_command("three{options}").stdout, "weight").join(" ") == weights
+    }
   })
 }
 
