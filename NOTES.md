@@ -13,6 +13,10 @@
   party's error is often the other's in reverse. It errs toward "too close to call".
 - **Which polls reuse interviews?** The input doesn't say, so any two from one pollster that were in
   the field on the same days are taken to share those days' interviews.
+- **Does each reused interview count once, or all of them on average?** A poll gives only its totals,
+  so its discount falls on all of its interviews alike. If two three-day polls share one day, that
+  day's interviews count 1.5 times and the others 0.75. Rule 5 is taken to be about the total. To
+  hold for each interview, it would have to halve both polls.
 - **Is a party that's no longer polled still a rival?** Taken to be no, so that one that has
   withdrawn can't keep the race open for ever. If it has no poll within the window of the latest
   poll, its line stops, its label gives the date, and the headline says that it's left out.
@@ -24,7 +28,8 @@
 2. Entering the same poll twice changes nothing.
 3. No pollster gets more than the set share of the weight when enough others are available.
 4. A leader is named only when its gap to every rival exceeds that gap's uncertainty.
-5. An interview that several rolling polls reuse counts no more than once.
+5. An interview that several rolling polls reuse counts no more than once, on average: a
+   pollster's polls together never count for more interviews than it did.
 6. The line doesn't move just because a pollster with a habitual lean starts or stops publishing.
 7. No label covers another.
 

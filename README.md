@@ -66,7 +66,9 @@ Proved, for every input:
   party whose line reaches the latest poll, and it names the top one with either the second or a
   rival that's too close. Where a line ends, the margins and the wording are only tested.
 - Two polls share interviews exactly when they have one pollster and overlap in the field, and never
-  more than either has. That an interview then counts no more than once is only tested.
+  more than either has. Once they're discounted, polls together never count for more interviews than
+  were done, so long as no two share more than they're taken to. The proof is in exact fractions. The
+  division in floating point, and giving each poll its own discount, are only tested.
 - The latest figures' labels are given rows that are a set distance apart and within the plot, and
   events' labels that overlap are given different rows.
 

@@ -14,6 +14,13 @@ test "a three-day poll that's published daily counts a third" {
   expect reuse(List.filled_by(7, day => poll("a", day, 3, 900)))[2..5] == [3, 3, 3]
 }
 
+// A poll gives only its total, so the discount can't single out the interviews that it shares. Here
+// each of the 300 shared ones counts 1.5 and each of the other 1,200 counts 0.75.
+test "two polls that share a day count for no more interviews than they did" {
+  times = reuse([poll("a", 0, 3, 900), poll("a", 2, 3, 900)])
+  expect times == [4.0 / 3, 4.0 / 3] and times.sum(each => 900 / each) <= 1500
+}
+
 test "a small poll hardly discounts a large one that it's a part of" {
   expect reuse([poll("a", 0, 10, 10_000), poll("a", 4, 1, 100)]) == [1.01, 2]
 }
