@@ -22,6 +22,10 @@
   poll, its line stops, its label gives the date, and the headline says that it's left out.
 - **Who are "the rest"?** The panel shows each lean as it's corrected for, from a consensus that
   includes that pollster. So two pollsters that are 4 points apart are shown as about +2 and −2.
+- **Should a newcomer revise the past?** It joins the consensus, so the whole line shifts, back to its
+  start, by up to lean ÷ N plus the move in rule 6. Say that three weekly pollsters give 35 for half a
+  year, and a fourth gives 41 in the last four weeks. The line then starts at about 36 and ends 0.3
+  higher. Taken to be right, since nothing says that the older three are the accurate ones.
 
 ## Rules that must always hold
 1. Every dot shows a figure just as it was published, and every published figure has its dot.
@@ -30,7 +34,10 @@
 4. A leader is named only when its gap to every rival exceeds that gap's uncertainty.
 5. An interview that several rolling polls reuse counts no more than once, on average: a
    pollster's polls together never count for more interviews than it did.
-6. The line doesn't move just because a pollster with a habitual lean starts or stops publishing.
+6. A pollster that starts or stops publishing moves the line only by the part of its lean that isn't
+   yet believed. Among N pollsters in all, three or more, that each poll 1,000 people or more at least
+   weekly, one that's there for W weeks moves it by at most lean ÷ N × 2 ÷ (W + 2), at a window of 14
+   to 90 days.
 7. No label covers another.
 
 ## Other rules

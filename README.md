@@ -77,6 +77,10 @@ Only tested:
   party's color. The tests read this back from the SVG.
 - The headline is the one that a reader would work out from the labels, and the labels give the ends
   of the lines and the bands. The tests read all of these from the SVG.
+- A pollster that comes or goes moves the line only a little, but not by nothing. As one of four
+  weekly pollsters, it moves it by at most a twelfth of its lean if it's there for four weeks, and by
+  less if it stays longer. It also shifts the whole line, since it joins the consensus. NOTES.md has
+  the bound, which is tested with 3 to 9 pollsters over half a year.
 - The leans and the lines. On simulated campaigns, the bands and the leans' ranges hold the truth
   about 95 times in 100, and a tied race seldom gets a leader.
 - No text covers another or leaves the page, be it a heading, a date, a label or a part of the panel.
