@@ -1,6 +1,10 @@
 # Notes
 
 ## Open questions about the spec
+- **Should the band allow for a fast swing?** It doesn't. The latest figure lags by about half a window,
+  so at 2 points a week its band misses half of the time or more, and the headline can name a party
+  that has just been overtaken. The footnote warns of the lag, and README.md has the figures. Following
+  the line's slope would mend it, but would change the latest figure or margin on every chart.
 - **When are "enough others available"?** Taken to mean that on the day in question, enough
   pollsters have a poll within the window for their shares to reach 100%: three at a limit of 40%.
   With fewer, those that are there count equally, which is as near to the limit as they can get,

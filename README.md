@@ -49,9 +49,31 @@ Each party is estimated by itself, from the polls that report it.
    trend and taken out of its polls. Leans are measured from a consensus in which publishing more
    often gives little more say. With few polls, a lean is only partly believed.
 6. **The band** allows for sampling error, doubt about the leans and the consensus, and opinion
-   having moved since the polls. It can't allow for an error that the whole industry shares.
+   having moved since the polls. It can't allow for an error that the whole industry shares, and it
+   doesn't allow for a fast, steady swing (see "How far to trust the bands").
 
 A leader is named only if its gap to every rival exceeds their two margins added together.
+
+## How far to trust the bands
+They're tested on simulated campaigns, in which each pollster has a steady lean and the leans average
+out to about nothing.
+
+**While opinion only wanders,** by 0.2 to 0.4 points a day in no set direction, the bands hold the
+truth on 90 to 98 days in 100. That's with 1 to 12 pollsters, who poll weekly or monthly.
+
+**In a fast swing, the latest band often misses.** The latest figure averages polls that are already
+past, so it's really that of about half a window ago, and its band holds that 95 times in 100 or more.
+The headline goes by the same figures. With six weekly pollsters, and a party that gains steadily for
+the last four weeks:
+
+| Gain a week | They poll on | Window | The latest band holds the latest truth |
+|-|-|-|-|
+| 1 point | different days | 14, the default | about 85 times in 100 |
+| 2 points | different days | 14, the default | about 50 times in 100 |
+| 2 points | the same day | 28, the default | almost never |
+| 2 points | different days | `--window 5` | about 90 times in 100 |
+
+So when a race is moving, use a shorter window.
 
 ## What's proved, and what's only tested
 Proved, for every input:
@@ -81,8 +103,8 @@ Only tested:
   weekly pollsters, it moves it by at most a twelfth of its lean if it's there for four weeks, and by
   less if it stays longer. It also shifts the whole line, since it joins the consensus. NOTES.md has
   the bound, which is tested with 3 to 9 pollsters over half a year.
-- The leans and the lines. On simulated campaigns, the bands and the leans' ranges hold the truth
-  about 95 times in 100, and a tied race seldom gets a leader.
+- The leans, the lines and the bands. On simulated campaigns in which opinion only wanders, the leans'
+  ranges hold the truth about 95 times in 100. A race that stays tied seldom gets a leader.
 - No text covers another or leaves the page, be it a heading, a date, a label or a part of the panel.
   The tests go by Arial's real widths. A wider font, or a script that Arial lacks, isn't tested.
 - The panel, the axes and the messages. The largest test has 20,000 polls by 100 pollsters.

@@ -4,7 +4,7 @@ import ./archive
 import ./latest
 import ./lead
 import ./samples { date, header, row }
-import ./trend { Estimates }
+import ./trend { Estimates, Point }
 import ./weights { Averaging }
 
 // `truth` has Red's support on each day, and `leans` has each pollster's lean toward Red.
@@ -75,4 +75,71 @@ test "a race that's really tied seldom gets a leader" {
   }
 
   expect named <= 10
+}
+
+// Each pollster polls every `gap` days, either all on the same day or each on its own.
+data Schedule { pollsters: Int, gap: Int, is_same_day: Bool = false }
+
+// Makes up half a year of opinion that wanders, and also gains `weekly_gain` in the last four
+// weeks. It's averaged over the default window unless one is given.
+fn scheduled_campaign(
+  seed: Int,
+  schedule: Schedule,
+  daily_drift: F64,
+  weekly_gain: F64 = 0,
+  window: Int? = none,
+) -> Campaign {
+  var rng = random.new(u64(seed)), truth: List<F64> = [36], rows = List<Text>()
+  for day in 1..=182 {
+    gain = if day > 182 - 28 { weekly_gain / 7 } else { 0 }
+    truth.push(truth[day - 1] + daily_drift * rng.normal() + gain)
+  }
+
+  leans = List.filled_by(schedule.pollsters, _ => 1.5 * rng.normal())
+  for at, lean in leans {
+    first = if schedule.is_same_day { 0 } else { rng.below(schedule.gap) }
+    for day in first..=182 by schedule.gap {
+      rows.push(row("p{at}", day, truth[day] + lean + 1.7 * rng.normal()))
+    }
+  }
+
+  published = archive.read(header + rows.join(""))
+  averaging = Averaging { window: window else weights.usual_window(published.polls), limit: 40 }
+  Campaign { truth, leans, estimates: trend.estimate(published, averaging) }
+}
+
+fn Campaign.is_held(self, point: Point, days_before: Int = 0) -> Bool {
+  point.percent.is_near(@truth[point.day - date(0).day_number() - days_before], point.margin)
+}
+
+fn Campaign.is_latest_held(self, days_before: Int = 0) -> Bool {
+  @is_held(latest.last_point(@estimates, 0), days_before)
+}
+
+test "while opinion only wanders, the band holds it with few pollsters or many, weekly or monthly" {
+  schedule = Schedule { pollsters: each(1, 3, 12), gap: each(7, 30) }
+  daily_drift = each(0.2, 0.4)
+  campaigns = List.filled_by(100, seed => scheduled_campaign(seed, schedule, daily_drift))
+
+  days = campaigns.sum(it => it.estimates.trends[0].points.size)
+  held = campaigns.sum(it => it.estimates.trends[0].points.count(point => it.is_held(point)))
+  expect 90 <= held * 100 / days <= 98
+  expect campaigns.count(it => it.is_latest_held()) >= 88
+}
+
+// These are the figures in README.md. If a change moves them, even for the better, change those
+// too.
+test "in a fast swing, the latest band holds the truth of half a window ago, and often not today's" {
+  (weekly_gain, is_same_day, window, expected) = each<(F64, Bool, Int?, Int)>(
+    (1.0, false, none, 84),
+    (2.0, false, none, 52),
+    (2.0, true, none, 0),
+    (2.0, false, some(5), 92),
+  )
+
+  schedule = Schedule { pollsters: 6, gap: 7, is_same_day }
+  campaigns =
+    List.filled_by(200, seed => scheduled_campaign(seed, schedule, 0, weekly_gain, window))
+  expect campaigns.count(it => it.is_latest_held(it.estimates.averaging.window / 2)) / 2 >= 95
+  expect (campaigns.count(it => it.is_latest_held()) / 2 - expected).abs() <= 5
 }

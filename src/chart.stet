@@ -67,8 +67,10 @@ fn Chart.sources(self) -> Text {
 fn Chart.method(self) -> Text {
   Averaging { window, limit } = @estimates.averaging
   days = window.with_noun("day", "days")
+  lag = window.ceil_div(2).with_noun("day", "days")
   reading = "Dots are polls as published, and larger samples have larger dots. Lines are running "
-    + "averages with 95% bands, corrected for each pollster’s lean and for reused interviews."
+    + "averages with 95% bands, corrected for each pollster’s lean and for reused interviews. "
+    + "The latest figures can lag a fast swing by about {lag}, which their margins don’t allow for."
 
   rule = "No pollster has more than {limit}% of the weight when enough have polled within {days}."
   unmet = latest.standings(@estimates)
