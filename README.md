@@ -77,7 +77,7 @@ So when a race is moving, use a shorter window.
 
 ## What's proved, and what's only tested
 Proved, for every input:
-- Dropping repeats keeps each poll exactly once, and entering a poll again further down leaves that
+- No poll is held twice once a file has been read. Dropping repeats keeps each poll exactly once, and entering a poll again further down leaves that
   list as it was. Reading a row as a poll, and getting the same SVG byte for byte, are only tested.
 - On each day, the polls' weights add up to the whole, and no pollster's polls have more than the
   limit between them when enough pollsters have a poll within the window. That still holds once the

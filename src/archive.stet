@@ -87,6 +87,10 @@ fn read_poll(row: Row, columns: Columns, parties: [Text]) -> Poll {
 }
 
 pub fn read(text: Str, ignored: [Text] = []) -> Archive {
+  claim if succeeds {
+    every poll in result.polls { result.polls.count_of(poll) == 1 }
+  }
+
   table = sheet.read(text)
   columns = find_columns(table, ignored)
   if table.rows.is_empty() { fail Mistake { line: 1, message: "there are no polls" } }

@@ -64,6 +64,21 @@ test "repeating and reordering rows changes no byte" (entries: Entries, repeats:
   expect draw(file_of(again)) == draw(file_of(entries))
 }
 
+test "entering every poll again, typed another way, changes no byte" (entries: Entries) {
+  first = file_of(entries)
+  again = first.lines()[1..].map(line => {
+    var cells = line.upper_ascii().split(',').map(cell => Text(cell))
+    cells[3] = "\"{(cells[3].to_int() else panic("it's the sample")).with_commas()}\""
+    for edit cell in cells[5..] {
+      cell.add(if cell.is_empty() { "-" } else { "0%" })
+    }
+
+    "  {cells.join(",")} \n"
+  })
+
+  expect draw(first + again.join("")) == draw(first)
+}
+
 test "a dot stands at the middle of its fieldwork" {
   svg = draw("pollster,start,end,sample,Red\nAcme,2027-01-01,2027-01-05,500,40\n")
   tick = all_between(svg, `<text class="date"`, "</text>").first_where(it => it.ends_with(">3 Jan"))
