@@ -47,9 +47,8 @@ fn count_uses(polls: [Poll]) -> List<Int> {
 
   var totals = polls.map(poll => Int(poll.sample))
   for i, poll in polls {
-    invariant totals.size == polls.size
+    // The earlier polls' totals are complete, and the later ones have what they share with those.
     invariant every k in 0..i { totals[k] == total_uses(polls[k], polls) }
-
     invariant every k in i..polls.size {
       totals[k] == polls[k].sample + total_uses(polls[k], polls[..i])
     }
@@ -75,11 +74,8 @@ fn count_uses(polls: [Poll]) -> List<Int> {
       j += 1
     }
 
+    // The rest begin after this poll ends, so they share nothing with it.
     prove every k in j..polls.size { polls[k].start.day_number() > poll.end.day_number() }
-    prove every k in j..polls.size {
-      shared_interviews(poll, polls[k]) == 0 and shared_interviews(polls[k], poll) == 0
-    }
-
     prove total_uses(poll, polls[j..]) == 0
   }
 

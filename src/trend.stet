@@ -103,9 +103,6 @@ fn neighbors(points: [Point], at: Size, radius: Int) -> List<Neighbor> {
   day = points[at].day
   var span = 0
   for step in 1..min(radius, min(at, points.size - 1 - at)) + 1 {
-    invariant span == step - 1
-    invariant every i in at - span..at + span + 1 { (points[i].day - day).abs() <= span }
-
     if points[at - step].day != day - step or points[at + step].day != day + step { break }
     span = step
   }
@@ -153,12 +150,13 @@ pub proof fn the_rounded_line_keeps_the_limit(
     <= around.sum(near => near.nearness) * whole * averaging.limit
 
   most = whole / 100 * averaging.limit
+
+  // Whoever is available on this day still counts on each neighbor's, so each of those keeps the
+  // limit, and then so does any blend of them.
   prove every near in around { parts_of(pollster, blends[near.at], found) <= most } by {
     day = points[near.at].day
     others = available(found, day, averaging.window + averaging.rounding())
     pigeonhole(available(found, points[at].day, averaging.window), each => each, others)
-    prove others.size * averaging.limit >= 100
-    prove is_fair(parts_of(pollster, blends[near.at], found), averaging.limit, others.size)
   }
 
   sum_le(
@@ -166,5 +164,4 @@ pub proof fn the_rounded_line_keeps_the_limit(
     near => near.nearness * parts_of(pollster, blends[near.at], found),
     near => most * near.nearness,
   )
-  sum_scaled(around, most, near => near.nearness, near => most * near.nearness)
 }

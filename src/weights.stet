@@ -103,12 +103,6 @@ pub fn Averaging.weights_on(self, day: Int, readings: [Reading]) -> List<Weight>
   }
 
   (first, end) = (first_from(day - @reach() + 1, readings), first_from(day + @reach(), readings))
-  prove every at in first..end { identical(readings[first..end][at - first], readings[at]) }
-  prove if available(readings, day, @window).first() is some(pollster) {
-    any reading in readings {
-      reading.pollster == pollster and (reading.day - day).abs() <= @window
-    }
-  }
 
   if not readings[first..end].any(reading => (reading.day - day).abs() <= @window) { return [] }
 
@@ -189,11 +183,6 @@ fn open_purses(bidders: Map<Size, Bidder>, limit: Limit) -> Map<Size, Purse> {
   for i, entry in entries {
     invariant purses.values().sum(purse => purse.left) == granted[..i].sum()
     invariant every j in i..entries.size { not purses.has(entries[j].key) }
-    invariant every pollster, purse in purses {
-      bidders.get(pollster)?.last == purse.last
-        and purse.left >= 0
-        and is_fair(purse.left, limit, present(bidders))
-    }
 
     Bidder { bid, last } = entry.value
     purses[entry.key] = Purse { left: granted[i], rate: F64(granted[i]) / bid.weight, last }

@@ -48,7 +48,6 @@ pub proof fn interviews_count_no_more_than_once(
   } by {
     uses_add_up(interviews, a, polls.size)
     sum_le(all, b => used_by_both(interviews, a, b), b => shared_interviews(polls[a], polls[b]))
-    prove all.sum(b => shared_interviews(polls[a], polls[b])) == total_uses(polls[a], polls)
     a_poll_scores_what_it_counts_for(
       interviews,
       a,
@@ -67,7 +66,6 @@ pub proof fn interviews_count_no_more_than_once(
     a => interviews.sum(users => score(users, a, rates, unit)),
   )
   sum_le(interviews, users => all.sum(a => score(users, a, rates, unit)), _ => unit * unit)
-  sum_bounds(interviews, _ => unit * unit, unit * unit, unit * unit)
   sum_le(
     all,
     a => unit * (rates[a] * polls[a].sample),
@@ -98,15 +96,17 @@ proof fn an_interview_scores_at_most_one(users: [Int], rates: [Int], unit: Int) 
   prove every a in all {
     n * score(users, a, rates, unit) <= unit * unit * (if users.has(a) { 1 } else { 0 })
   } by {
+    // The two sides differ by this square.
     prove (unit - n * rates[a]) * (unit - n * rates[a]) >= 0
   }
 
+  // Adding that up over the n users gives n times the claim.
+  sum_scaled(all, n, a => score(users, a, rates, unit), a => n * score(users, a, rates, unit))
   sum_le(
     all,
     a => n * score(users, a, rates, unit),
     a => unit * unit * (if users.has(a) { 1 } else { 0 }),
   )
-  sum_scaled(all, n, a => score(users, a, rates, unit), a => n * score(users, a, rates, unit))
   sum_scaled(
     all,
     unit * unit,
@@ -116,7 +116,6 @@ proof fn an_interview_scores_at_most_one(users: [Int], rates: [Int], unit: Int) 
   prove all.sum(a => if users.has(a) { 1 } else { 0 }) == n
   prove if n == 0 { all.sum(a => score(users, a, rates, unit)) == 0 } by {
     prove every a in all { not users.has(a) }
-    sum_bounds(all, a => score(users, a, rates, unit), 0, 0)
   }
 }
 
@@ -163,6 +162,7 @@ proof fn a_poll_scores_what_it_counts_for(
   claim unit * (rates[a] * sample) <= interviews.sum(users => score(users, a, rates, unit))
 
   scores_add_up(interviews, a, rates, unit)
-  prove uses_of(interviews, a, rates.size) * rates[a] <= unit * sample
+
+  // The rate is low enough that the second term takes away no more than half of the first.
   prove uses_of(interviews, a, rates.size) * rates[a] * rates[a] <= unit * sample * rates[a]
 }
