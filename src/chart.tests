@@ -171,6 +171,22 @@ test "the panel names methods where it has to, and shows no lean that it couldn'
   expect svg.count(">–</text>") == 2
 }
 
+test "a lean is pale exactly when its range takes in zero" (entries: Entries) {
+  for cell in all_between(draw(file_of(entries)), "<rect class=\"", "</text>") {
+    whisker = all_between(cell, `<line class="whisker"`, "/>").first() else continue
+    (from, to) = (number(whisker, "x1"), number(whisker, "x2"))
+
+    // The bar is as long as the lean, and the whisker reaches its margin to either side.
+    excess = number(cell, "width") - (to - from) / 2
+    if excess.abs() > 0.02 { expect cell.starts_with("unclear") == (excess < 0) }
+  }
+}
+
+test "the panel's weights are those of the top party that's still polled" {
+  svg = draw(header + row("a", 0, 30) + "b,{date(60)},{date(60)},1000,,30,,\n")
+  expect texts(svg, "party") == ["Blue", "Red"] and texts(svg, "weight") == ["0%", "100%"]
+}
+
 test "every number in the picture is finite" (entries: Entries) {
   svg = draw(file_of(entries)).lower_ascii()
   expect not svg.contains("nan") and not svg.contains("inf")

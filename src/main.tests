@@ -39,6 +39,7 @@ test "the limit and the window reach the latest figures" with scenarios {
     write_file("three", polls + "Clio,2027-01-05,2027-01-05,90000,online,50,30\n")
     for (options, weights) in [
       ("", "22% 38% 40%"),
+      (" --max-share 35", "30% 35% 35%"),
       (" --max-share 50", "18% 32% 50%"),
       (" --window 1", "0% 50% 50%"),
     ] {
