@@ -1,10 +1,11 @@
 # Notes
 
 ## Open questions about the spec
-- **Should the band allow for a fast swing?** It doesn't. The latest figure lags by about half a window,
-  so at 2 points a week its band misses half of the time or more, and the headline can name a party
-  that has just been overtaken. The footnote warns of the lag, and README.md has the figures. Following
-  the line's slope would mend it, but would change the latest figure or margin on every chart.
+- **Should the band allow for a fast swing?** It doesn't. The latest figure lags by about half a
+  window, so at 2 points a week its band misses half of the time or more, and the headline can name
+  a party that has just been overtaken. The footnote warns of the lag, and README.md has the
+  figures. Following the line's slope would mend it, but would change the latest figure or margin on
+  every chart.
 - **When are "enough others available"?** Taken to mean that on the day in question, enough
   pollsters have a poll within the window for their shares to reach 100%: three at a limit of 40%.
   With fewer, those that are there count equally, which is as near to the limit as they can get,
@@ -17,19 +18,19 @@
   party's error is often the other's in reverse. It errs toward "too close to call".
 - **Which polls reuse interviews?** The input doesn't say, so any two from one pollster that were in
   the field on the same days are taken to share those days' interviews.
-- **Does each reused interview count once, or all of them on average?** A poll gives only its totals,
-  so its discount falls on all of its interviews alike. If two three-day polls share one day, that
-  day's interviews count 1.5 times and the others 0.75. Rule 5 is taken to be about the total. To
-  hold for each interview, it would have to halve both polls.
+- **Does each reused interview count once, or all of them on average?** A poll gives only its
+  totals, so its discount falls on all of its interviews alike. If two three-day polls share one
+  day, that day's interviews count 1.5 times and the others 0.75. Rule 5 is taken to be about the
+  total. To hold for each interview, it would have to halve both polls.
 - **Is a party that's no longer polled still a rival?** Taken to be no, so that one that has
   withdrawn can't keep the race open for ever. If it has no poll within the window of the latest
   poll, its line stops, its label gives the date, and the headline says that it's left out.
 - **Who are "the rest"?** The panel shows each lean as it's corrected for, from a consensus that
   includes that pollster. So two pollsters that are 4 points apart are shown as about +2 and −2.
-- **Should a newcomer revise the past?** It joins the consensus, so the whole line shifts, back to its
-  start, by up to lean ÷ N plus the move in rule 6. Say that three weekly pollsters give 35 for half a
-  year, and a fourth gives 41 in the last four weeks. The line then starts at about 36 and ends 0.3
-  higher. Taken to be right, since nothing says that the older three are the accurate ones.
+- **Should a newcomer revise the past?** It joins the consensus, so the whole line shifts, back to
+  its start, by up to lean ÷ N plus the move in rule 6. Say that three weekly pollsters give 35 for
+  half a year, and a fourth gives 41 in the last four weeks. The line then starts at about 36 and
+  ends 0.3 higher. Taken to be right, since nothing says that the older three are the accurate ones.
 
 ## Rules that must always hold
 1. Every dot shows a figure just as it was published, and every published figure has its dot.
@@ -39,9 +40,9 @@
 5. An interview that several rolling polls reuse counts no more than once, on average: a
    pollster's polls together never count for more interviews than it did.
 6. A pollster that starts or stops publishing moves the line only by the part of its lean that isn't
-   yet believed. Among N pollsters in all, three or more, that each poll 1,000 people or more at least
-   weekly, one that's there for W weeks moves it by at most lean ÷ N × 2 ÷ (W + 2), at a window of 14
-   to 90 days.
+   yet believed. Say that it's one of N, and the others, two or more, poll weekly throughout. If it
+   polls by one method at least weekly for W weeks, it moves the line by at most
+   lean ÷ N × 2 ÷ (W + 2). That's for samples of 1,000 or more, and a window of 14 to 90 days.
 7. No label covers another.
 
 ## Other rules

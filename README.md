@@ -55,16 +55,16 @@ Each party is estimated by itself, from the polls that report it.
 A leader is named only if its gap to every rival exceeds their two margins added together.
 
 ## How far to trust the bands
-They're tested on simulated campaigns, in which each pollster has a steady lean and the leans average
-out to about nothing.
+They're tested on simulated campaigns, in which each pollster has a steady lean, and the
+industry as a whole has none.
 
 **While opinion only wanders,** by 0.2 to 0.4 points a day in no set direction, the bands hold the
 truth on 90 to 98 days in 100. That's with 1 to 12 pollsters, who poll weekly or monthly.
 
 **In a fast swing, the latest band often misses.** The latest figure averages polls that are already
-past, so it's really that of about half a window ago, and its band holds that 95 times in 100 or more.
-The headline goes by the same figures. With six weekly pollsters, and a party that gains steadily for
-the last four weeks:
+past, so it's really that of about half a window ago, and its band holds that instead. The headline
+goes by the same figures. With six weekly pollsters, and a party that gains steadily for the last
+four weeks:
 
 | Gain a week | They poll on | Window | The latest band holds the latest truth |
 |-|-|-|-|
@@ -76,35 +76,42 @@ the last four weeks:
 So when a race is moving, use a shorter window.
 
 ## What's proved, and what's only tested
-Proved, for every input:
-- No poll is held twice once a file has been read. Dropping repeats keeps each poll exactly once, and entering a poll again further down leaves that
-  list as it was. Reading a row as a poll, and getting the same SVG byte for byte, are only tested.
-- On each day, the polls' weights add up to the whole, and no pollster's polls have more than the
-  limit between them when enough pollsters have a poll within the window. That still holds once the
-  line's corners are rounded, which blends neighboring days. The proof stops at the weights: telling
-  whose poll is whose, and multiplying the figures by their weights, are only tested.
-- Among two or more parties, a leader is chosen exactly when its gap to every rival exceeds their
-  two margins. So if the truth is within the margins, it really is ahead. The headline is given every
-  party whose line reaches the latest poll, and it names the top one with either the second or a
-  rival that's too close. Where a line ends, the margins and the wording are only tested.
-- Two polls share interviews exactly when they have one pollster and overlap in the field, and never
-  more than either has. Once they're discounted, polls together never count for more interviews than
-  were done, so long as no two share more than they're taken to. The proof is in exact fractions. The
-  division in floating point, and giving each poll its own discount, are only tested.
-- The latest figures' labels are given rows that are a set distance apart and within the plot, and
-  events' labels that overlap are given different rows.
+Proved, for every input on which the program doesn't crash:
+- **Repeats.** No poll is held twice once a file has been read. Dropping repeats keeps each poll
+  exactly once, and entering a poll again further down leaves that list as it was. Reading a row as
+  a poll, and getting the same SVG byte for byte, are only tested.
+- **The limit.** On each day that has a poll within the window, the polls' weights add up to the
+  whole. If enough pollsters have one, no pollster's polls have more than the limit between them.
+  That still holds of the blend of neighboring days that rounds the line's corners. The proof stops
+  at the weights. Telling whose poll is whose, and applying the weights and the blend to the
+  figures, are only tested. It's no bound on a pollster's sway over the leans.
+- **The leader.** Among two or more parties, a leader is chosen exactly when its gap to every rival
+  exceeds their two margins. So if the truth is within the margins, it really is ahead. No party
+  that's still in the race is left out of that comparison, and the headline is given the top one
+  with either the second or a rival that's too close. Telling who's still in the race, the figures
+  and margins themselves, and the wording are only tested.
+- **Reuse.** Two polls share interviews exactly when they have one pollster and overlap in the
+  field, and never more than either has. Once they're discounted, polls together never count for
+  more interviews than were done, so long as no two really share more than they're taken to. The
+  proof is in exact fractions. The division in floating point, and giving each poll its own
+  discount, are only tested.
+- **Labels.** The latest figures' labels are given rows that are a set distance apart and within the
+  plot, and events' labels that overlap are given different rows. The widths of text are estimates,
+  and drawing the labels in those rows is only tested.
 
-Only tested:
+Only tested. The first three are read back from the SVG, on generated polls:
 - Every published figure has one dot, at that figure, at the middle of its fieldwork and in its
-  party's color. The tests read this back from the SVG.
+  party's color.
 - The headline is the one that a reader would work out from the labels, and the labels give the ends
-  of the lines and the bands. The tests read all of these from the SVG.
+  of the lines and the bands.
+- No text covers another or leaves the page, be it a heading, a date, a label or a part of the
+  panel. The tests go by Arial's real widths, for ASCII and ten other characters. A wider font, or a
+  script that Arial lacks, isn't tested.
 - A pollster that comes or goes moves the line only a little, but not by nothing. As one of four
-  weekly pollsters, it moves it by at most a twelfth of its lean if it's there for four weeks, and by
-  less if it stays longer. It also shifts the whole line, since it joins the consensus. NOTES.md has
-  the bound, which is tested with 3 to 9 pollsters over half a year.
-- The leans, the lines and the bands. On simulated campaigns in which opinion only wanders, the leans'
-  ranges hold the truth about 95 times in 100. A race that stays tied seldom gets a leader.
-- No text covers another or leaves the page, be it a heading, a date, a label or a part of the panel.
-  The tests go by Arial's real widths. A wider font, or a script that Arial lacks, isn't tested.
+  weekly pollsters, it moves it by at most a twelfth of its lean if it's there for four weeks, and
+  by less if it stays longer. It also shifts the whole line, since it joins the consensus. NOTES.md
+  has the bound, which is tested with 3 to 9 pollsters over half a year.
+- The leans, the lines and the bands (see above). On simulated campaigns in which opinion only
+  wanders, the leans' ranges hold the truth about 95 times in 100. A race that stays tied seldom
+  gets a leader.
 - The panel, the axes and the messages. The largest test has 20,000 polls by 100 pollsters.
