@@ -129,7 +129,7 @@ test "while opinion only wanders, the band holds it with few pollsters or many, 
 
 // These are the figures in README.md. If a change moves them, even for the better, change those
 // too.
-test "in a fast swing, the latest band holds the truth of half a window ago, and often not today's" {
+test "in a fast swing, the latest band holds the truth of half a window ago, not today's" {
   (weekly_gain, is_same_day, window, expected) = each<(F64, Bool, Int?, Int)>(
     (1.0, false, none, 84),
     (2.0, false, none, 52),
