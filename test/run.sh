@@ -30,6 +30,11 @@ expect_text chart.svg 'Red 45.5%: Best, online, 4 Jan 2027 to 5 Jan 2027, sample
 { cat polls.csv; tail -n +2 polls.csv; } | expect_exit 0 "$PROGRAM" -
 cmp chart.svg out
 
+# The chart doesn't replace the polls that came on standard input.
+cp polls.csv kept.csv
+expect_exit 2 "$PROGRAM" - --out polls.csv < polls.csv
+cmp polls.csv kept.csv
+
 expect_exit 2 "$PROGRAM" missing
 expect_text err 'no such file or folder'
 
