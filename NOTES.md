@@ -59,4 +59,5 @@
 - "Weight now" in the panel is the weight in the top party's latest figure.
 - A name that's too long for its place is cut short with an ellipsis.
 - The twelve default colors go by the order of the columns, and then repeat.
-- `--out` refuses to overwrite an input, and a run that fails leaves an earlier chart as it was.
+- `--out` refuses to overwrite an input, even one that was piped in unchanged, or an exact copy of
+  one. A run that fails leaves an earlier chart as it was.

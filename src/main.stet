@@ -39,8 +39,21 @@ const bad_data: u8 = 1
 const bad_command: u8 = 2
 const lost_output: u8 = 3
 
-fn read_text(path: Path?, name: Str) -> Text {
-  bytes = io.reader_or_stdin(path).read_all() catch e {
+fn file_holds(path: Path, bytes: [u8]) -> Bool {
+  found = io.stat(path) else return false
+  found.kind is :file and found.size == bytes.size and io.read(path) == bytes
+}
+
+// An input that comes through a pipe has no path to compare with `out`, so this compares contents.
+fn read_input(path: Path?, name: Str, out: cli.File?) -> Text {
+  bytes = {
+    contents = io.reader_or_stdin(path).read_all()
+    if out is some(target) and not contents.is_empty() and file_holds(target.path(), contents) {
+      fail Failure { exit_code: bad_command, message: "--out would overwrite {target.text()}" }
+    }
+
+    contents
+  } catch io.Error(e) {
     fail Failure { exit_code: bad_command, message: "{e}" }
   }
 
@@ -51,21 +64,10 @@ fn failure_in(name: Str, mistake: Mistake) -> Failure {
   Failure { exit_code: bad_data, message: "{name}, line {mistake.line}: {mistake.message}" }
 }
 
-fn read_events(file: cli.File?) -> List<Event> {
+fn read_events(file: cli.File?, out: cli.File?) -> List<Event> {
   named = file else return []
-  events.read(read_text(named.path(), named.text())) catch Mistake(e) {
+  events.read(read_input(named.path(), named.text(), out)) catch Mistake(e) {
     fail failure_in(named.text(), e)
-  }
-}
-
-fn refuse_to_overwrite(input: cli.File?, out: cli.File?) {
-  (some(source), some(target)) = (input, out) else return
-  is_same = io.is_same_file(source.path(), target.path()) catch e {
-    fail Failure { exit_code: bad_command, message: "{e}" }
-  }
-
-  if is_same {
-    fail Failure { exit_code: bad_command, message: "--out would overwrite {source.text()}" }
   }
 }
 
@@ -74,12 +76,9 @@ fn warn(message: Str) {
 }
 
 fn run(options: Options) {
-  refuse_to_overwrite(options.polls.file(), options.out)
-  refuse_to_overwrite(options.events, options.out)
-
   name: Text = options.polls.file()?.text() else "standard input"
   published = archive.read(
-    read_text(options.polls.path(), name),
+    read_input(options.polls.path(), name, options.out),
     options.ignored,
   ) catch Mistake(e) {
     fail failure_in(name, e)
@@ -90,7 +89,7 @@ fn run(options: Options) {
     fail Failure { exit_code: bad_command, message }
   }
 
-  news = read_events(options.events)
+  news = read_events(options.events, options.out)
   window = options.window else weights.usual_window(published.polls)
   estimates = trend.estimate(published, Averaging { window, limit: options.max_share })
   drawn = Chart { title: options.title, published, estimates, colors: chosen, events: news }
