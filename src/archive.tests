@@ -20,6 +20,17 @@ test "a poll that's entered again is held once, however it's typed" {
   expect read(header + acme + again + acme) == read(header + acme)
 }
 
+test "a space, an invisible character or a dash for a blank doesn't make a second poll" {
+  first = "Ipsos/Reuters,2027-01-01,2027-01-03,1000,,44,36\n"
+  again = each(
+    first.replace("/", " / "),
+    first.replace("Reuters", "Reuters\u{200b}"),
+    first.replace(",,", ",-,"),
+  )
+
+  expect read(header + first + again) == read(header + first)
+}
+
 test "columns may be in any order, and some may be empty or ignored" {
   text =
     "Red;End;Link;Start;Green;Sample;Pollster;\n40;2027-01-02;x;2027-01-01;;500;Acme;\n;;;;;;;\n"
