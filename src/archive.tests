@@ -1,3 +1,5 @@
+import unicode
+
 const header = "pollster,start,end,sample,method,Red,Blue\n"
 const acme = "Acme,2027-01-01,2027-01-03,1000,phone,41.25,38\n"
 
@@ -29,6 +31,61 @@ test "a space, an invisible character or a dash for a blank doesn't make a secon
   )
 
   expect read(header + first + again) == read(header + first)
+}
+
+// Spaces of several kinds, and characters that don't show at all.
+const unseen: List<Text> = [
+  " ",
+  "\t",
+  "\u{a0}",
+  "\u{3000}",
+  "\u{ad}",
+  "\u{200b}",
+  "\u{200e}",
+  "\u{2060}",
+  "\u{feff}",
+]
+
+const blanks: List<Text> = ["", "-", "–", "—"]
+const letters: List<Text> = ["a", "b", "é", "ж", "7", "/", "."]
+
+// One letter of a name, and how it's typed the second time.
+data Keystroke { letter: u8, is_capital: Bool, after: List<u8> }
+
+fn pick(choices: [Text], drawn: u8) -> Text { choices[Int(drawn) % choices.size] }
+
+fn plain(name: [Keystroke]) -> Text { name.map(key => pick(letters, key.letter)).join("") }
+
+fn retyped(name: [Keystroke]) -> Text {
+  var text = ""
+  for key in name {
+    letter = pick(letters, key.letter)
+    text.add(if key.is_capital { unicode.upper(letter) } else { letter })
+    for drawn in key.after { text.add(pick(unseen, drawn)) }
+  }
+
+  text
+}
+
+fn poll_by(pollster: Str, method: Str, blue: Str = "") -> Text {
+  "{pollster},2027-01-01,2027-01-03,1000,{method},44,{blue}\n"
+}
+
+test "a name is its letters, whatever is typed between them, and any blank is the same" (
+  pollster: List<Keystroke>,
+  method: List<Keystroke>,
+  blank: u8,
+  extra: u8,
+) {
+  first = header + poll_by("x{plain(pollster)}", plain(method))
+  (name, dash) = ("X{retyped(pollster)}", pick(blanks, blank))
+  again = poll_by(name, if method.is_empty() { dash } else { retyped(method) }, dash)
+  expect read(first + again) == read(first)
+
+  // One more letter does make another pollster, or another method.
+  letter = pick(letters, extra)
+  others = poll_by(name + letter, retyped(method)) + poll_by(name, retyped(method) + letter)
+  expect read(first + others).polls.size == 3
 }
 
 test "columns may be in any order, and some may be empty or ignored" {
