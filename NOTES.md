@@ -46,10 +46,10 @@
 7. No label covers another.
 
 ## Other rules
-- Names are compared without regard to case or spacing, and are shown as they were first spelled.
-  Otherwise the order of the rows makes no difference.
+- Names are compared without regard to case, spaces or invisible characters, and are shown as they
+  were first spelled. Otherwise the order of the rows makes no difference.
 - Cells may be separated by commas, semicolons, tabs or bars. A figure has a decimal point and may
-  end in %, a sample may have thousands commas, and a dash counts as blank.
+  end in %, a sample may have thousands commas, and a dash in any cell counts as blank.
 - A column with no figures is skipped, and a row with no figures is a mistake.
 - Figures are never scaled to add up to 100. A poll whose figures exceed it by more than rounding
   explains gets a warning.

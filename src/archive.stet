@@ -36,7 +36,7 @@ fn find_columns(table: Sheet, ignored: [Text]) -> Columns {
   if columns.method is some(column) { taken.push(column) }
   for name in ignored { taken.push(table.column(name)) }
   for column, heading in table.headings {
-    if taken.has(column) or table.rows.all(row => is_unreported(row.cells[column])) { continue }
+    if taken.has(column) or table.rows.all(row => row.cells[column].is_empty()) { continue }
     if heading.is_empty() {
       fail Mistake { line: 1, message: "column {column + 1} has no name" }
     }
@@ -46,8 +46,6 @@ fn find_columns(table: Sheet, ignored: [Text]) -> Columns {
 
   columns
 }
-
-fn is_unreported(cell: Str) -> Bool { cell is "" | "-" | "–" | "—" }
 
 fn read_figure(cell: Str) -> Figure? { Figure.of(try Percent.read(cell.trim_suffix("%").trim())) }
 
@@ -76,7 +74,7 @@ fn read_poll(row: Row, columns: Columns, parties: [Text]) -> Poll {
   var findings = List<Finding>()
   for party, column in columns.parties {
     cell = row.cells[column]
-    if is_unreported(cell) { continue }
+    if cell.is_empty() { continue }
     figure = read_figure(cell)
       else fail row.mistake("\"{cell}\" under \"{parties[party]}\" isn't a figure from 0 to 100")
     findings.push(Finding { party, figure })

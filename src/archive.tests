@@ -111,7 +111,7 @@ expect mistake_in(header) == "1: there are no polls"
 expect mistake_with("Blue", "") == "1: column 7 has no name"
 expect mistake_with("Blue", "RED").starts_with("1: ")
 expect mistake_with(",38", "").starts_with("2: ")
-expect mistake_with("Acme", " ") == "2: the pollster is missing"
+expect mistake_with("Acme", each(" ", "-", "\u{200b}")) == "2: the pollster is missing"
 expect mistake_with("01-03", "02-30") == `2: "2027-02-30" isn't a date such as 2027-01-31`
 expect mistake_with("01-01", "01-04") == "2: the fieldwork ends before it starts"
 expect mistake_with("1000", "0") == `2: "0" isn't a number of people interviewed`

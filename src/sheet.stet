@@ -12,8 +12,18 @@ pub data Sheet { headings: List<Text>, rows: List<Row> }
 // Trims a cell, and turns each run of spaces or line breaks inside it into one space.
 fn tidy(cell: Str) -> Text { unicode.words(cell).join(" ") }
 
-// Two names are the same if they have the same key.
-pub fn key_of(name: Str) -> Text { unicode.name_key(tidy(name)) }
+// A dash counts as blank, in any column.
+fn read_cell(typed: Str) -> Text {
+  cell = tidy(typed)
+  if cell is "-" | "–" | "—" { "" } else { cell }
+}
+
+// Two names are the same if they have the same key. It leaves out spaces, and the invisible
+// characters that come with text that's pasted from a web page.
+pub fn key_of(name: Str) -> Text {
+  visible = unicode.split_where(name, c => c.is_space() or unicode.is_default_ignorable(c))
+  unicode.name_key(visible.join(""))
+}
 
 pub fn read(text: Str) -> Sheet {
   {
@@ -21,7 +31,7 @@ pub fn read(text: Str) -> Sheet {
     headings = reader.names.map(name => tidy(name))
     reader.rename_columns(name => key_of(name))  // This refuses a heading that's used twice.
     while reader.next() {
-      cells = reader.row.map(cell => tidy(cell))
+      cells = reader.row.map(cell => read_cell(cell))
       if cells.any(cell => not cell.is_empty()) { rows.push(Row { line: reader.line, cells }) }
     }
 
