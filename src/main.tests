@@ -34,6 +34,13 @@ test "the title and the colors can be chosen" with scenarios {
   })
 }
 
+test "the method can be ignored" with scenarios {
+  with_tool(() => {
+    write_file("mixed", polls.replace("Best", "Acme"))
+    expect texts(run_command("mixed --ignore method").stdout, "house") == ["Acme"]
+  })
+}
+
 test "the limit and the window reach the latest figures" with scenarios {
   with_tool(() => {
     write_file("three", polls + "Clio,2027-01-05,2027-01-05,90000,online,50,30\n")
