@@ -41,6 +41,24 @@ test "the method can be ignored" with scenarios {
   })
 }
 
+test "ignoring a column is like deleting it, or else it's a wrong option" with scenarios {
+  with_tool(() => {
+    rows = polls.lines().map(line => line.split(',').list())
+    column = each(0..rows[0].size)
+    without = rows.map(cells => (cells[..column] + cells[column + 1..]).join(",")).join("\n")
+
+    deleted = run_command("-", input: without)
+    ignored = run_command("in --ignore {rows[0][column]}")
+    if deleted.exit_code == 0 {
+      expect ignored == deleted
+    } else {
+      expect ignored == refusal(2, "--ignore {rows[0][column]}: the chart needs this column")
+    }
+
+    expect run_command("in --ignore link") == refusal(2, "--ignore link: there's no such column")
+  })
+}
+
 test "the limit and the window reach the latest figures" with scenarios {
   with_tool(() => {
     write_file("three", polls + "Clio,2027-01-05,2027-01-05,90000,online,50,30\n")
