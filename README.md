@@ -30,7 +30,7 @@ percentage, left blank if the poll didn't report it. The events file has `date` 
 | `--window DAYS` | How long a poll counts as recent. More is smoother and slower to react. By default it's 14, or up to 90 where polls are sparse. |
 | `--title TEXT` | The heading. |
 | `--color PARTY=#RRGGBB` | A party's color. It can be repeated. |
-| `--ignore COLUMN` | Skips a column that isn't a party's, such as a link. It can be repeated. |
+| `--ignore COLUMN` | Skips a column, such as a link or the method. It can be repeated. |
 
 It exits with 1 for a mistake in the data, 2 for a wrong option or a file that can't be read, and 3
 if the chart can't be written. Likely typos get a warning on standard error.

@@ -21,6 +21,9 @@ data Columns {
   parties: List<Size>,
 }
 
+// `name` is as it was typed.
+pub data CantIgnore { name: Text, reason: Text }
+
 // Every column that has figures and no other job is a party's, unless it's in `ignored`.
 fn find_columns(table: Sheet, ignored: [Text]) -> Columns {
   var columns = Columns {
@@ -32,9 +35,19 @@ fn find_columns(table: Sheet, ignored: [Text]) -> Columns {
     parties: [],
   }
 
-  var taken: List<Size> = [columns.pollster, columns.start, columns.end, columns.sample]
+  needed: List<Size> = [columns.pollster, columns.start, columns.end, columns.sample]
+  var taken = copy needed
   if columns.method is some(column) { taken.push(column) }
-  for name in ignored { taken.push(table.column(name)) }
+  for name in ignored {
+    column = table.find_column(name) else fail CantIgnore { name, reason: "there's no such column" }
+    if needed.has(column) {
+      fail CantIgnore { name, reason: "the chart needs this column" }
+    }
+
+    if columns.method == column { columns.method = none }
+    taken.push(column)
+  }
+
   for column, heading in table.headings {
     if taken.has(column) or table.rows.all(row => row.cells[column].is_empty()) { continue }
     if heading.is_empty() {

@@ -4,7 +4,7 @@ const header = "pollster,start,end,sample,method,Red,Blue\n"
 const acme = "Acme,2027-01-01,2027-01-03,1000,phone,41.25,38\n"
 
 fn mistake_in(text: Str) -> Text {
-  _ = read(text) catch e { return "{e.line}: {e.message}" }
+  _ = read(text) catch Mistake(e) { return "{e.line}: {e.message}" }
   "none"
 }
 

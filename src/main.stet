@@ -2,7 +2,7 @@
 import cli
 import io
 import system
-import ./archive
+import ./archive { Archive, CantIgnore }
 import ./chart { Chart }
 import ./colors
 import ./events { Event }
@@ -64,6 +64,20 @@ fn failure_in(name: Str, mistake: Mistake) -> Failure {
   Failure { exit_code: bad_data, message: "{name}, line {mistake.line}: {mistake.message}" }
 }
 
+fn read_polls(options: Options) -> Archive {
+  name: Text = options.polls.file()?.text() else "standard input"
+  text = read_input(options.polls.path(), name, options.out)
+  archive.read(text, options.ignored) catch e {
+    fail match e {
+      Mistake(mistake) => failure_in(name, mistake)
+      CantIgnore(wrong) => Failure {
+        exit_code: bad_command,
+        message: "--ignore {wrong.name}: {wrong.reason}",
+      }
+    }
+  }
+}
+
 fn read_events(file: cli.File?, out: cli.File?) -> List<Event> {
   named = file else return []
   events.read(read_input(named.path(), named.text(), out)) catch Mistake(e) {
@@ -76,14 +90,7 @@ fn warn(message: Str) {
 }
 
 fn run(options: Options) {
-  name: Text = options.polls.file()?.text() else "standard input"
-  published = archive.read(
-    read_input(options.polls.path(), name, options.out),
-    options.ignored,
-  ) catch Mistake(e) {
-    fail failure_in(name, e)
-  }
-
+  published = read_polls(options)
   chosen = colors.choose(published.parties, options.colors) catch e {
     message = "--color {e.request}: expected one of the parties, then = and a color such as #e4003b"
     fail Failure { exit_code: bad_command, message }
