@@ -13,6 +13,11 @@ expect verdict_on(row("a", 0, 30)) == "Blue leads Red by 20.0 points (±8.9)."
 expect verdict_on(row("a", 0, 38))
   == "Too close to call: the 4.0-point gap between Red and Blue is within its uncertainty (±9.1)."
 
+test "one interview doesn't make a leader, and nobody in a hundred doesn't rule out 3%" {
+  expect verdict_on("a,{date(0)},{date(0)},1,,100,0,\n").starts_with("Too close to call")
+  expect verdict_on("a,{date(0)},{date(0)},100,,0,,\n") == "Red is on 0.0% (±3.9)."
+}
+
 test "a party that's no longer polled is left out of the race, and the verdict says so" {
   expect verdict_on(row("a", 0, 30) + "a,{date(60)},{date(60)},1000,,30,,\n")
     == "Red is on 30.0% (±4.3). Left out for lack of recent polls: Blue."
