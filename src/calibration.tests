@@ -77,6 +77,31 @@ test "a race that's really tied seldom gets a leader" {
   expect named <= 10
 }
 
+// Sampling is the only error here, so the chance of each result can be worked out exactly.
+test "a lone poll's band usually holds the truth, however small the poll or the party" {
+  sample = each(1, 2, 3, 5, 10, 30, 100, 300)
+  results = List.filled_by(sample + 1, supporters => {
+    percent = 100 * F64(supporters) / F64(sample)
+    published = archive.read(header + "a,{date(0)},{date(0)},{sample},,{percent.to_fixed(4)},,\n")
+    latest.last_point(trend.estimate(published, Averaging { window: 14, limit: 40 }), 0)
+  })
+
+  for halves in 1..200 {
+    truth = F64(halves) / 2
+    var held = 0.0, ways = 1.0
+    for supporters, point in results {
+      if point.low() <= truth <= point.high() {
+        held += ways * (truth / 100).powi(supporters) * (1 - truth / 100).powi(sample - supporters)
+      }
+
+      ways *= F64(sample - supporters) / F64(supporters + 1)
+    }
+
+    // A poll this small has so few possible results that a band can't be at 95% for every truth.
+    expect held >= 0.85
+  }
+}
+
 // Each pollster polls every `gap` days, either all on the same day or each on its own.
 data Schedule { pollsters: Int, gap: Int, is_same_day: Bool = false }
 
