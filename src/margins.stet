@@ -17,6 +17,15 @@ fn interview_variance(percent: F64) -> F64 {
   share * (100 - share)
 }
 
+// A small sample can land near either end of the scale by chance, where an interview's variance is
+// low. So it's taken to be at least as far from the ends as it can't rule out, as in Wilson's
+// interval.
+fn cautious_variance(percent: F64, interviews: F64) -> F64 {
+  unseen = standard_errors.powi(2)
+  nearest = 100 * unseen / (interviews + 2 * unseen)
+  max(interview_variance(percent), interview_variance(nearest))
+}
+
 // How many times larger each source of error has proved in these polls than it's assumed to be.
 // None is less than 1, since polls that agree too well are no more accurate for it.
 // `usual_variance` is that of one interview, at the party's usual level.
@@ -86,10 +95,12 @@ pub fn Noise.margin(
   found: [Reading],
   fitted: Leans,
 ) -> F64 {
-  sampling = @scatter * blend.sum(weight => weight.share().powi(2) / found[weight.reading].worth())
+  interviews = 1 / blend.sum(weight => weight.share().powi(2) / found[weight.reading].worth())
+  sampling = @scatter / interviews
   leaning = max(@scatter, @leans) * fitted.covariance.quadratic(house_shares(blend, found))
   drifting = @drift * days_of_drift(day, blend, found) / drift_interviews
-  standard_errors * (interview_variance(percent) * (sampling + leaning + drifting)).sqrt()
+  standard_errors
+    * (cautious_variance(percent, interviews) * (sampling + leaning + drifting)).sqrt()
 }
 
 test "drift adds up over the days between the polls and the estimate" {
