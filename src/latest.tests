@@ -1,5 +1,5 @@
 import ./archive
-import ./samples { date, header, row }
+import ./samples { date, header, row, weekly }
 import ./trend
 import ./weights { Averaging }
 
@@ -16,6 +16,12 @@ expect verdict_on(row("a", 0, 38))
 test "one interview doesn't make a leader, and nobody in a hundred doesn't rule out 3%" {
   expect verdict_on("a,{date(0)},{date(0)},1,,100,0,\n").starts_with("Too close to call")
   expect verdict_on("a,{date(0)},{date(0)},100,,0,,\n") == "Red is on 0.0% (±3.9)."
+}
+
+test "a party that trails in all six of this week's polls isn't named the leader" {
+  names = ["a", "b", "c", "d", "e", "f"]
+  rows = names.flat_map(name => weekly(name, 26, day => if day < 7 * 25 { 46.0 } else { 38 }))
+  expect verdict_on(rows.join("")).starts_with("Too close to call")
 }
 
 test "a party that's no longer polled is left out of the race, and the verdict says so" {
