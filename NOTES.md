@@ -1,11 +1,10 @@
 # Notes
 
 ## Open questions about the spec
-- **Should the band allow for a fast swing?** It doesn't. The latest figure lags by about half a
-  window, so at 2 points a week its band misses half of the time or more, and the headline can name
-  a party that has just been overtaken. The footnote warns of the lag, and README.md has the
-  figures. Following the line's slope would mend it, but would change the latest figure or margin on
-  every chart.
+- **Should the latest figure follow a fast swing?** It doesn't, and lags by about half a window.
+  Its margin widens instead, so that a party that has been overtaken isn't named the leader. The
+  margin is the same on both sides, so a lead that's growing fast can be "too close to call" too.
+  Following the slope would mend both, but could give the newest poll more weight than the limit.
 - **When are "enough others available"?** Taken to mean that on the day in question, enough
   pollsters have a poll within the window for their shares to reach 100%: three at a limit of 40%.
   With fewer, those that are there count equally, which is as near to the limit as they can get,

@@ -49,8 +49,8 @@ Each party is estimated by itself, from the polls that report it.
    trend and taken out of its polls. Leans are measured from a consensus in which publishing more
    often gives little more say. With few polls, a lean is only partly believed.
 6. **The band** allows for sampling error, doubt about the leans and the consensus, and opinion
-   having moved since the polls. It can't allow for an error that the whole industry shares, and it
-   doesn't allow for a fast, steady swing (see "How far to trust the bands").
+   having moved since the polls. It widens where the nearest polls show a swing that the line hasn't
+   caught up with. It can't allow for an error that the whole industry shares.
 
 A leader is named only if its gap to every rival exceeds their two margins added together.
 
@@ -61,19 +61,19 @@ industry as a whole has none.
 **While opinion only wanders,** by 0.2 to 0.4 points a day in no set direction, the bands hold the
 truth on 90 to 98 days in 100. That's with 1 to 12 pollsters, who poll weekly or monthly.
 
-**In a fast swing, the latest band often misses.** The latest figure averages polls that are already
-past, so it's really that of about half a window ago, and its band holds that instead. The headline
-goes by the same figures. With six weekly pollsters, and a party that gains steadily for the last
-four weeks:
+**In a fast swing, the latest figure lags, and its band widens.** It averages polls that are already
+past, so it's really the figure of about half a window ago. With six weekly pollsters, and a party
+that gains steadily for the last four weeks:
 
 | Gain a week | They poll on | Window | The latest band holds the latest truth |
 |-|-|-|-|
-| 1 point | different days | 14, the default | about 85 times in 100 |
-| 2 points | different days | 14, the default | about 50 times in 100 |
-| 2 points | the same day | 28, the default | almost never |
-| 2 points | different days | `--window 5` | about 90 times in 100 |
+| 1 point | different days | 14, the default | about 90 times in 100 |
+| 2 points | different days | 14, the default | about 95 times in 100 |
+| 2 points | the same day | 28, the default | about 95 times in 100 |
+| 2 points | different days | `--window 5` | about 95 times in 100 |
 
-So when a race is moving, use a shorter window.
+A swing that only a poll or two have seen can still be missed. The band widens on both sides, so a
+lead that's growing fast can be "too close to call". When a race is moving, use a shorter window.
 
 ## What's proved, and what's only tested
 Proved, for every input on which the program doesn't crash:
@@ -113,5 +113,5 @@ Only tested. The first three are read back from the SVG, on generated polls:
   has the bound, which is tested with 3 to 9 pollsters over half a year.
 - The leans, the lines and the bands (see above). On simulated campaigns in which opinion only
   wanders, the leans' ranges hold the truth about 95 times in 100. A race that stays tied seldom
-  gets a leader.
+  gets a leader, and a party that's been overtaken is seldom named.
 - The panel, the axes and the messages. The largest test has 20,000 polls by 100 pollsters.

@@ -154,12 +154,12 @@ test "while opinion only wanders, the band holds it with few pollsters or many, 
 
 // These are the figures in README.md. If a change moves them, even for the better, change those
 // too.
-test "in a fast swing, the latest band holds the truth of half a window ago, not today's" {
+test "in a fast swing, the latest band widens to hold today's truth as well as the recent past's" {
   (weekly_gain, is_same_day, window, expected) = each<(F64, Bool, Int?, Int)>(
-    (1.0, false, none, 84),
-    (2.0, false, none, 52),
-    (2.0, true, none, 0),
-    (2.0, false, some(5), 92),
+    (1.0, false, none, 91),
+    (2.0, false, none, 94),
+    (2.0, true, none, 97),
+    (2.0, false, some(5), 93),
   )
 
   schedule = Schedule { pollsters: 6, gap: 7, is_same_day }
@@ -167,4 +167,17 @@ test "in a fast swing, the latest band holds the truth of half a window ago, not
     List.filled_by(200, seed => scheduled_campaign(seed, schedule, 0, weekly_gain, window))
   expect campaigns.count(it => it.is_latest_held(it.estimates.averaging.window / 2)) / 2 >= 95
   expect (campaigns.count(it => it.is_latest_held()) / 2 - expected).abs() <= 5
+}
+
+// Blue starts 8 points ahead. If Red gains 1.25 a week, Blue ends 2 behind.
+test "a lead that holds or grows is named, and one that's been lost seldom is" {
+  schedule = Schedule { pollsters: 6, gap: 7, is_same_day: each(false, true) }
+  (weekly_gain, least, most) = each((0.0, 95, 100), (-2.0, 95, 100), (1.25, 0, 5))
+  named = List
+    .filled_by(100, seed => scheduled_campaign(seed, schedule, 0, weekly_gain))
+    .count(it => {
+      latest.verdict(it.estimates, ["Red", "Blue"]).starts_with("Blue leads")
+    })
+
+  expect least <= named <= most
 }

@@ -70,7 +70,7 @@ fn Chart.method(self) -> Text {
   lag = window.ceil_div(2).with_noun("day", "days")
   reading = "Dots are polls as published, and larger samples have larger dots. Lines are running "
     + "averages with 95% bands, corrected for each pollster’s lean and for reused interviews. "
-    + "The latest figures can lag a fast swing by about {lag}, which their margins don’t allow for."
+    + "The latest figures can lag a fast swing by about {lag}. Margins widen where polls show one."
 
   rule = "No pollster has more than {limit}% of the weight when enough have polled within {days}."
   unmet = latest.standings(@estimates)

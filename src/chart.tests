@@ -194,7 +194,7 @@ test "every number in the picture is finite" (entries: Entries) {
 
 fn notes(svg: Str) -> Text { texts(svg, "note").join(" ") }
 
-expect notes(draw(header + row("a", 0, 40))).contains("can lag a fast swing by about 7 days,")
+expect notes(draw(header + row("a", 0, 40))).contains("can lag a fast swing by about 7 days.")
 
 test "the footnote says when there were too few pollsters to keep the limit" {
   two = header + row("a", 0, 40, sample: 9000) + row("b", 0, 40)

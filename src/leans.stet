@@ -21,6 +21,11 @@ pub data Lean { points: F64, variance: F64, is_compared: Bool }
 // `covariance` includes the doubt about the baseline, as all of the houses may lean one way.
 pub data Leans { by_house: List<Lean>, covariance: Matrix }
 
+// A reading's figure, less its house's lean.
+pub fn Leans.corrected(self, reading: Reading) -> F64 {
+  reading.percent - @by_house[reading.house].points
+}
+
 // Adds up a day's weights for each house.
 pub fn house_shares(blend: [Weight], found: [Reading]) -> List<Term> {
   var totals = Map<Size, F64>()

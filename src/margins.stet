@@ -2,10 +2,11 @@
 import ./leans { Lean, Leans, house_shares, prior_interviews }
 import ./readings { Reading }
 import ./shares
+import ./swings
 import ./weights { Weight }
 
 // This many standard errors hold the truth 95 times in 100.
-const standard_errors = 1.96
+pub const standard_errors = 1.96
 
 // Opinion is taken to wander each day by at least the error of this sample, which is 0.2 points
 // for a party on 40%.
@@ -31,13 +32,13 @@ fn cautious_variance(percent: F64, interviews: F64) -> F64 {
 // `usual_variance` is that of one interview, at the party's usual level.
 pub data Noise { scatter: F64, leans: F64, drift: F64, usual_variance: F64 }
 
-// `averages` has the corrected average on each day that has one. Changes are measured over `lag`
+// `averages` has the corrected average on each day that has one. Changes are measured over `span`
 // days, which has to be long enough that the smoothing doesn't hide them.
-pub fn Noise.measure(found: [Reading], fitted: Leans, averages: Map<Int, F64>, lag: Int) -> Noise {
+pub fn Noise.measure(found: [Reading], fitted: Leans, averages: Map<Int, F64>, span: Int) -> Noise {
   var squares = 0.0, polls = 0.0
   for reading in found {
     average = averages.get(reading.day) else panic("a poll's own day has an average")
-    miss = reading.percent - fitted.by_house[reading.house].points - average
+    miss = fitted.corrected(reading) - average
     squares += miss * miss * reading.worth() / interview_variance(average)
     polls += 1 / reading.reuse
   }
@@ -52,9 +53,9 @@ pub fn Noise.measure(found: [Reading], fitted: Leans, averages: Map<Int, F64>, l
 
   var changes = 0.0, pairs = 0
   for day, average in averages {
-    later = averages.get(day + lag) else continue
+    later = averages.get(day + span) else continue
     variance = interview_variance((average + later) / 2)
-    changes += (later - average).powi(2) / F64(lag) * drift_interviews / variance
+    changes += (later - average).powi(2) / F64(span) * drift_interviews / variance
     pairs += 1
   }
 
@@ -99,8 +100,9 @@ pub fn Noise.margin(
   sampling = @scatter / interviews
   leaning = max(@scatter, @leans) * fitted.covariance.quadratic(house_shares(blend, found))
   drifting = @drift * days_of_drift(day, blend, found) / drift_interviews
-  standard_errors
-    * (cautious_variance(percent, interviews) * (sampling + leaning + drifting)).sqrt()
+  variance = cautious_variance(percent, interviews)
+  standard_errors * (variance * (sampling + leaning + drifting)).sqrt()
+    + swings.lag(day, blend, found, fitted, @scatter * variance)
 }
 
 test "drift adds up over the days between the polls and the estimate" {

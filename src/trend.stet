@@ -40,14 +40,14 @@ fn follow(found: [Reading], house_count: Size, averaging: Averaging, last_day: I
   proved require is_in_day_order(found)
 
   fitted = leans.fit(found, house_count, averaging)
-  corrected = found.map(reading => reading.percent - fitted.by_house[reading.house].points)
+  corrected = found.map(reading => fitted.corrected(reading))
 
   // The line of a party that's no longer being polled stops at its last poll.
   last_polled = found[found.size - 1].day
   end = if last_day - last_polled <= averaging.window { last_day } else { last_polled }
 
   averages = daily_averages(corrected, found, averaging, end)
-  noise = Noise.measure(found, fitted, averages, lag: averaging.reach())
+  noise = Noise.measure(found, fitted, averages, span: averaging.reach())
   points = averages.map((day, percent) => {
     margin = noise.margin(day, percent, averaging.weights_on(day, found), found, fitted)
     Point { day, percent, margin }
