@@ -5,6 +5,16 @@
   Its margin widens instead, so that a party that has been overtaken isn't named the leader. The
   margin is the same on both sides, so a lead that's growing fast can be "too close to call" too.
   Following the slope would mend both, but could give the newest poll more weight than the limit.
+- **Should the default window go by the recent polls?** It goes by the whole file, and is the same
+  on every day. Four years of two polls a month make it 60, even if a campaign with daily polls
+  follows, so the latest figures lag by a month. And one daily tracker makes it 14, so that monthly
+  pollsters are often not available, and the tracker can have most of the weight.
+- **Should the limit cover a pollster's sway over the leans?** It covers only the weights. Say that a
+  daily tracker has 40% of the weight, two newcomers have one poll each, and the other pollsters
+  have stopped. The newcomers' leans are measured against the tracker, so a rise of 10 points in its
+  recent polls alone can raise the latest figure by 7.
+- **Should an odd date get a warning?** It gets none. A poll that's typed a month late becomes the
+  whole of the latest figure, and one whose start has last year's number stands half a year early.
 - **When are "enough others available"?** Taken to mean that on the day in question, enough
   pollsters have a poll within the window for their shares to reach 100%: three at a limit of 40%.
   With fewer, those that are there count equally, which is as near to the limit as they can get,
@@ -12,11 +22,12 @@
   than the window takes up less and less of what the others can't, and none at twice the window.
 - **What is "the same poll"?** Taken to be the same pollster, method, dates, sample and figures.
   Rows that differ only in sample or figures may be a typo or two published versions, so both are
-  drawn, they share their interviews, and the command warns about them.
+  drawn, they share their interviews, and the command warns about them. Rows that differ in their
+  method are two polls, even if one method is just left blank, and get no warning.
 - **What is the gap's uncertainty?** Taken to be the sum of the two parties' 95% margins, since one
   party's error is often the other's in reverse. It errs toward "too close to call".
 - **Which polls reuse interviews?** The input doesn't say, so any two from one pollster that were in
-  the field on the same days are taken to share those days' interviews.
+  the field on the same days are taken to share those days' interviews, whatever their methods.
 - **Does each reused interview count once, or all of them on average?** A poll gives only its
   totals, so its discount falls on all of its interviews alike. If two three-day polls share one
   day, that day's interviews count 1.5 times and the others 0.75. Rule 5 is taken to be about the
@@ -24,6 +35,8 @@
 - **Is a party that's no longer polled still a rival?** Taken to be no, so that one that has
   withdrawn can't keep the race open for ever. If it has no poll within the window of the latest
   poll, its line stops, its label gives the date, and the headline says that it's left out.
+  That applies even to the top party, so after a lull, one poll that omits it can hand the lead to
+  the second.
 - **Who are "the rest"?** The panel shows each lean as it's corrected for, from a consensus that
   includes that pollster. So two pollsters that are 4 points apart are shown as about +2 and −2.
 - **Should a newcomer revise the past?** It joins the consensus, so the whole line shifts, back to

@@ -61,6 +61,9 @@ industry as a whole has none.
 **While opinion only wanders,** by 0.2 to 0.4 points a day in no set direction, the bands hold the
 truth on 90 to 98 days in 100. That's with 1 to 12 pollsters, who poll weekly or monthly.
 
+**With one small poll,** of 1 to 300 people, the band holds the truth at least 85 times in 100,
+whatever the party's size.
+
 **In a fast swing, the latest figure lags, and its band widens.** It averages polls that are already
 past, so it's really the figure of about half a window ago. With six weekly pollsters, and a party
 that gains steadily for the last four weeks:
@@ -78,8 +81,9 @@ lead that's growing fast can be "too close to call". When a race is moving, use 
 ## What's proved, and what's only tested
 Proved, for every input on which the program doesn't crash:
 - **Repeats.** No poll is held twice once a file has been read. Dropping repeats keeps each poll
-  exactly once, and entering a poll again further down leaves that list as it was. Reading a row as
-  a poll, and getting the same SVG byte for byte, are only tested.
+  exactly once, and entering a poll again further down leaves that list as it was. Reading each row
+  as a poll, telling that two spellings are one name, and getting the same SVG byte for byte are
+  only tested.
 - **The limit.** On each day that has a poll within the window, the polls' weights add up to the
   whole. If enough pollsters have one, no pollster's polls have more than the limit between them.
   That still holds of the blend of neighboring days that rounds the line's corners. The proof stops
