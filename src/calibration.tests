@@ -5,7 +5,8 @@ import ./latest
 import ./lead
 import ./samples { date, header, row }
 import ./trend { Estimates, Point }
-import ./weights { Averaging }
+import ./weights
+import ./windows { Smoothing }
 
 // `truth` has Red's support on each day, and `leans` has each pollster's lean toward Red.
 data Campaign { truth: List<F64>, leans: List<F64>, estimates: Estimates }
@@ -31,11 +32,7 @@ fn campaign(seed: Int, daily_drift: F64) -> Campaign {
   }
 
   published = archive.read(header + rows.join(""))
-  Campaign {
-    truth,
-    leans,
-    estimates: trend.estimate(published, Averaging { window: 14, limit: 40 }),
-  }
+  Campaign { truth, leans, estimates: trend.estimate(published, Smoothing.fixed(14, 40)) }
 }
 
 test "the band holds the truth about 95 times in 100, and isn't much wider than it need be" {
@@ -83,7 +80,7 @@ test "a lone poll's band usually holds the truth, however small the poll or the 
   results = List.filled_by(sample + 1, supporters => {
     percent = 100 * F64(supporters) / F64(sample)
     published = archive.read(header + "a,{date(0)},{date(0)},{sample},,{percent.to_fixed(4)},,\n")
-    latest.last_point(trend.estimate(published, Averaging { window: 14, limit: 40 }), 0)
+    latest.last_point(trend.estimate(published, Smoothing.fixed(14, 40)), 0)
   })
 
   for halves in 1..200 {
@@ -129,8 +126,8 @@ fn scheduled_campaign(
   }
 
   published = archive.read(header + rows.join(""))
-  averaging = Averaging { window: window else weights.usual_window(published.polls), limit: 40 }
-  Campaign { truth, leans, estimates: trend.estimate(published, averaging) }
+  smoothing = Smoothing.fixed(window else weights.usual_window(published.polls), 40)
+  Campaign { truth, leans, estimates: trend.estimate(published, smoothing) }
 }
 
 fn Campaign.is_held(self, point: Point, days_before: Int = 0) -> Bool {
@@ -165,7 +162,9 @@ test "in a fast swing, the latest band widens to hold today's truth as well as t
   schedule = Schedule { pollsters: 6, gap: 7, is_same_day }
   campaigns =
     List.filled_by(200, seed => scheduled_campaign(seed, schedule, 0, weekly_gain, window))
-  expect campaigns.count(it => it.is_latest_held(it.estimates.averaging.window / 2)) / 2 >= 95
+  expect campaigns.count(
+    it => it.is_latest_held(it.estimates.smoothing.on(it.estimates.last_day).window / 2)
+  ) / 2 >= 95
   expect (campaigns.count(it => it.is_latest_held()) / 2 - expected).abs() <= 5
 }
 

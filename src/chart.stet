@@ -36,8 +36,9 @@ fn Chart.fieldwork(self) -> (Date, Date) {
 // The plot stretches to take in an event that's within the window of the polls, but no further.
 pub fn Chart.has_room_for(self, event: Event) -> Bool {
   (first, last) = @fieldwork()
-  window = @estimates.averaging.window
-  first.day_number() - window <= event.date.day_number() <= last.day_number() + window
+  earliest = first.day_number() - @estimates.smoothing.on(first.day_number()).window
+  furthest = last.day_number() + @estimates.smoothing.on(last.day_number()).window
+  earliest <= event.date.day_number() <= furthest
 }
 
 fn Chart.percent_axis(self) -> PercentAxis {
@@ -65,7 +66,7 @@ fn Chart.sources(self) -> Text {
 
 // Says how to read the chart, and owns up if the limit couldn't be kept in the latest figures.
 fn Chart.method(self) -> Text {
-  Averaging { window, limit } = @estimates.averaging
+  Averaging { window, limit } = @estimates.smoothing.on(@estimates.last_day)
   days = window.with_noun("day", "days")
   lag = window.ceil_div(2).with_noun("day", "days")
   reading = "Dots are polls as published, and larger samples have larger dots. Lines are running "

@@ -7,7 +7,7 @@ import ./panel { Panel }
 import ./samples { Entries, Share, date, file_of, header, row }
 import ./trend
 import ./viewer { all_between, draw, number }
-import ./weights { Averaging }
+import ./windows { Smoothing }
 
 fn check_no_collisions(svg: Str) {
   found = lettering.find_all(svg)
@@ -90,7 +90,7 @@ test "the dates stay apart on the narrowest plot" {
 
 test "a long name leaves room for a very large number of polls" {
   var published = archive.read(header + row("Q".repeat(50), 0, 40))
-  estimates = trend.estimate(published, Averaging { window: 14, limit: 40 })
+  estimates = trend.estimate(published, Smoothing.fixed(14, 40))
   published.polls = List.filled(100_000, published.polls[0])
 
   style = all_between(draw(header + row("a", 0, 40)), "<style>", "</style>")[0]

@@ -48,7 +48,7 @@ pub fn is_over_limit(estimates: Estimates, party: Size) -> Bool {
   }
 
   // The allowance is for rounding in these sums, and is less than one part of the whole.
-  totals.any((_, total) => total > F64(estimates.averaging.limit) / 100 + 1e-10)
+  totals.any((_, total) => total > F64(estimates.smoothing.limit) / 100 + 1e-10)
 }
 
 pub fn verdict(estimates: Estimates, parties: [Text]) -> Text {

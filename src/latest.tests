@@ -1,11 +1,11 @@
 import ./archive
 import ./samples { date, header, row, weekly }
 import ./trend
-import ./weights { Averaging }
+import ./windows { Smoothing }
 
 fn verdict_on(rows: Str) -> Text {
   published = archive.read(header + rows)
-  verdict(trend.estimate(published, Averaging { window: 14, limit: 40 }), published.parties)
+  verdict(trend.estimate(published, Smoothing.fixed(14, 40)), published.parties)
 }
 
 expect verdict_on(row("a", 0, 30)) == "Blue leads Red by 20.0 points (±8.9)."

@@ -10,6 +10,7 @@ import ./matrix { Matrix, Term }
 import ./readings { Reading, is_in_day_order }
 import ./shares { Bid, Limit, fully_present }
 import ./weights { Averaging, Weight }
+import ./windows { Smoothing }
 
 // Before its polls are seen, a house's lean is expected to be the size of this sample's error. That
 // keeps one odd poll from being taken for a habit.
@@ -99,7 +100,7 @@ fn baseline(certainties: [F64], found: [Reading], limit: Limit) -> List<F64> {
   parts
 }
 
-pub fn fit(found: [Reading], house_count: Size, averaging: Averaging) -> Leans {
+pub fn fit(found: [Reading], house_count: Size, smoothing: Smoothing) -> Leans {
   proved require is_in_day_order(found)
 
   var equations = Equations {
@@ -109,8 +110,8 @@ pub fn fit(found: [Reading], house_count: Size, averaging: Averaging) -> Leans {
 
   // The comparisons go without the limit. It can lend one poll the weight of many, and that poll's
   // noise would then show up in all of its neighbors' distances and pass for evidence of a lean.
-  unlimited = Averaging { ..averaging, limit: 100 }
   for today in found.chunks_by(reading => reading.day) {
+    unlimited = Averaging { ..smoothing.on(today[0].day), limit: 100 }
     equations.add_day(today, unlimited.weights_on(today[0].day, found), found)
   }
 
@@ -118,7 +119,7 @@ pub fn fit(found: [Reading], house_count: Size, averaging: Averaging) -> Leans {
   covariance = equations.information.inverse()
   solved = covariance.times(equations.evidence)
 
-  parts = baseline(certainties, found, averaging.limit)
+  parts = baseline(certainties, found, smoothing.limit)
   zero = math.dot(parts, solved)
   with_zero = covariance.times(parts)
   zero_variance = math.dot(parts, with_zero)

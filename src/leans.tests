@@ -5,10 +5,7 @@ import ./samples { header, row, weekly }
 fn leans_of(rows: [Text]) -> List<Lean> {
   polls = archive.read(header + rows.join("")).polls
   houses = readings.houses(polls)
-  fit(readings.of_party(polls, 0, houses), houses.size, Averaging {
-    window: 14,
-    limit: 40,
-  }).by_house
+  fit(readings.of_party(polls, 0, houses), houses.size, Smoothing.fixed(14, 40)).by_house
 }
 
 fn are_near(leans: [Lean], expected: [F64], tolerance: F64) -> Bool {

@@ -9,7 +9,8 @@ import ./events { Event }
 import ./shares { Limit }
 import ./sheet { Mistake }
 import ./trend
-import ./weights { Averaging, Window }
+import ./weights { Window }
+import ./windows { Smoothing }
 
 // Draws opinion polls and their running average as an SVG chart.
 data Options {
@@ -98,7 +99,7 @@ fn run(options: Options) {
 
   news = read_events(options.events, options.out)
   window = options.window else weights.usual_window(published.polls)
-  estimates = trend.estimate(published, Averaging { window, limit: options.max_share })
+  estimates = trend.estimate(published, Smoothing.fixed(window, options.max_share))
   drawn = Chart { title: options.title, published, estimates, colors: chosen, events: news }
 
   for warning in drawn.published.warnings() { warn(warning) }

@@ -4,6 +4,7 @@ import ./readings { Reading }
 import ./shares
 import ./swings
 import ./weights { Weight }
+import ./windows { Smoothing }
 
 // This many standard errors hold the truth 95 times in 100.
 pub const standard_errors = 1.96
@@ -32,9 +33,14 @@ fn cautious_variance(percent: F64, interviews: F64) -> F64 {
 // `usual_variance` is that of one interview, at the party's usual level.
 pub data Noise { scatter: F64, leans: F64, drift: F64, usual_variance: F64 }
 
-// `averages` has the corrected average on each day that has one. Changes are measured over `span`
-// days, which has to be long enough that the smoothing doesn't hide them.
-pub fn Noise.measure(found: [Reading], fitted: Leans, averages: Map<Int, F64>, span: Int) -> Noise {
+// `averages` has the corrected average on each day that has one. Changes are measured over that
+// day's reach, which is long enough that the smoothing doesn't hide them.
+pub fn Noise.measure(
+  found: [Reading],
+  fitted: Leans,
+  averages: Map<Int, F64>,
+  smoothing: Smoothing,
+) -> Noise {
   var squares = 0.0, polls = 0.0
   for reading in found {
     average = averages.get(reading.day) else panic("a poll's own day has an average")
@@ -53,6 +59,7 @@ pub fn Noise.measure(found: [Reading], fitted: Leans, averages: Map<Int, F64>, s
 
   var changes = 0.0, pairs = 0
   for day, average in averages {
+    span = smoothing.on(day).reach()
     later = averages.get(day + span) else continue
     variance = interview_variance((average + later) / 2)
     changes += (later - average).powi(2) / F64(span) * drift_interviews / variance

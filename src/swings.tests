@@ -4,7 +4,7 @@ import ./latest
 import ./samples { header, row }
 import ./shares { Limit }
 import ./trend
-import ./weights { Averaging }
+import ./windows { Smoothing }
 
 type Weekday = Int where 0 <= it < 7
 type Sample = Int where 500 <= it <= 5000
@@ -39,6 +39,6 @@ test "a party that trails in every pollster's latest poll isn't named the leader
   }
 
   published = archive.read(file)
-  estimates = trend.estimate(published, Averaging { window, limit })
+  estimates = trend.estimate(published, Smoothing.fixed(window, limit))
   expect not latest.verdict(estimates, published.parties).starts_with("Red leads")
 }

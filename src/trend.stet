@@ -4,7 +4,8 @@ import ./leans
 import ./margins { Noise }
 import ./readings { House, Reading, is_in_day_order }
 import ./shares { is_fair, whole }
-import ./weights { Averaging, Weight, available, parts_of }
+import ./weights { Weight, available, parts_of }
+import ./windows { Smoothing }
 
 // `margin` is for 95% confidence.
 pub data Point { day: Int, percent: F64, margin: F64 }
@@ -24,32 +25,32 @@ pub data HouseReport { habit: Habit?, latest_share: F64 }
 pub data Trend { points: List<Point>, houses: List<HouseReport> }
 
 // There's a trend for each party. `last_day` is the day of the latest poll.
-pub data Estimates { averaging: Averaging, last_day: Int, houses: List<House>, trends: List<Trend> }
+pub data Estimates { smoothing: Smoothing, last_day: Int, houses: List<House>, trends: List<Trend> }
 
-pub fn estimate(published: Archive, averaging: Averaging) -> Estimates {
+pub fn estimate(published: Archive, smoothing: Smoothing) -> Estimates {
   houses = readings.houses(published.polls)
   last_day = published.polls.map(poll => poll.day()).max() else panic("there's a poll")
   trends = List.filled_by(published.parties.size, party => {
-    follow(readings.of_party(published.polls, party, houses), houses.size, averaging, last_day)
+    follow(readings.of_party(published.polls, party, houses), houses.size, smoothing, last_day)
   })
 
-  Estimates { averaging, last_day, houses, trends }
+  Estimates { smoothing, last_day, houses, trends }
 }
 
-fn follow(found: [Reading], house_count: Size, averaging: Averaging, last_day: Int) -> Trend {
+fn follow(found: [Reading], house_count: Size, smoothing: Smoothing, last_day: Int) -> Trend {
   proved require is_in_day_order(found)
 
-  fitted = leans.fit(found, house_count, averaging)
+  fitted = leans.fit(found, house_count, smoothing)
   corrected = found.map(reading => fitted.corrected(reading))
 
   // The line of a party that's no longer being polled stops at its last poll.
   last_polled = found[found.size - 1].day
-  end = if last_day - last_polled <= averaging.window { last_day } else { last_polled }
+  end = if last_day - last_polled <= smoothing.on(last_day).window { last_day } else { last_polled }
 
-  averages = daily_averages(corrected, found, averaging, end)
-  noise = Noise.measure(found, fitted, averages, span: averaging.reach())
+  averages = daily_averages(corrected, found, smoothing, end)
+  noise = Noise.measure(found, fitted, averages, smoothing)
   points = averages.map((day, percent) => {
-    margin = noise.margin(day, percent, averaging.weights_on(day, found), found, fitted)
+    margin = noise.margin(day, percent, smoothing.on(day).weights_on(day, found), found, fitted)
     Point { day, percent, margin }
   })
 
@@ -58,25 +59,25 @@ fn follow(found: [Reading], house_count: Size, averaging: Averaging, last_day: I
     HouseReport { habit: if lean.is_compared { habit } else { none }, latest_share: 0 }
   })
 
-  for term in leans.house_shares(averaging.weights_on(end, found), found) {
+  for term in leans.house_shares(smoothing.on(end).weights_on(end, found), found) {
     houses[term.at].latest_share = term.value
   }
 
-  Trend { points: round_corners(points, averaging.rounding()), houses }
+  Trend { points: round_corners(points, smoothing), houses }
 }
 
 // Averages `figures`, which has one for each reading, on each day up to `end` that has weights.
 fn daily_averages(
   figures: [F64],
   found: [Reading],
-  averaging: Averaging,
+  smoothing: Smoothing,
   end: Int,
 ) -> Map<Int, F64> {
   proved require is_in_day_order(found)
 
   var averages = Map<Int, F64>()
   for day in found[0].day..=end {
-    blend = averaging.weights_on(day, found)
+    blend = smoothing.on(day).weights_on(day, found)
     if blend.is_empty() { continue }
 
     // Taking a lean from a figure near either end of the scale can push it past that end.
@@ -91,19 +92,24 @@ data Neighbor { at: Size, nearness: Int }
 
 // Returns the points that one is blended with, itself among them. It takes as many from each side,
 // so a point at the end of a stretch, such as the latest, stays as it is.
-fn neighbors(points: [Point], at: Size, radius: Int) -> List<Neighbor> {
-  require at < points.size and radius >= 0
+fn neighbors(points: [Point], at: Size, smoothing: Smoothing) -> List<Neighbor> {
+  require at < points.size
   claim not result.is_empty()
   claim every near in result {
     near.nearness > 0
       and near.at < points.size
-      and (points[near.at].day - points[at].day).abs() <= radius
+      and smoothing.can_blend(points[at].day, points[near.at].day)
   }
 
   day = points[at].day
+  radius = smoothing.on(day).rounding()
   var span = 0
   for step in 1..min(radius, min(at, points.size - 1 - at)) + 1 {
     if points[at - step].day != day - step or points[at + step].day != day + step { break }
+    if not smoothing.can_blend(day, day - step) or not smoothing.can_blend(day, day + step) {
+      break
+    }
+
     span = step
   }
 
@@ -114,10 +120,10 @@ fn neighbors(points: [Point], at: Size, radius: Int) -> List<Neighbor> {
 }
 
 // The line turns a corner wherever a pollster reaches the limit or leaves it. This blends each
-// point with its neighbors, up to `radius` days away.
-fn round_corners(points: [Point], radius: Int) -> List<Point> {
+// point with its neighbors.
+fn round_corners(points: [Point], smoothing: Smoothing) -> List<Point> {
   List.filled_by(points.size, at => {
-    around = neighbors(points, at, radius)
+    around = neighbors(points, at, smoothing)
     total = around.sum(near => near.nearness)
 
     var blended = Point { day: points[at].day, percent: 0, margin: 0 }
@@ -134,7 +140,7 @@ fn round_corners(points: [Point], radius: Int) -> List<Point> {
 // If enough pollsters are available on a point's day, none has more than the limit of the weight in
 // that point once its corners are rounded. `blends` has each point's weights before the rounding.
 pub proof fn the_rounded_line_keeps_the_limit(
-  averaging: Averaging,
+  smoothing: Smoothing,
   found: [Reading],
   points: [Point],
   blends: [List<Weight>],
@@ -142,21 +148,26 @@ pub proof fn the_rounded_line_keeps_the_limit(
   pollster: Size,
 ) {
   require is_in_day_order(found) and at < points.size and blends.size == points.size
-  require every i, point in points { blends[i] == averaging.weights_on(point.day, found) }
-  require available(found, points[at].day, averaging.window).size * averaging.limit >= 100
+  require every i, point in points {
+    blends[i] == smoothing.on(point.day).weights_on(point.day, found)
+  }
 
-  spec around = neighbors(points, at, averaging.rounding())
+  spec on_hand = available(found, points[at].day, smoothing.on(points[at].day).window)
+
+  require on_hand.size * smoothing.limit >= 100
+
+  spec around = neighbors(points, at, smoothing)
   claim around.sum(near => near.nearness * parts_of(pollster, blends[near.at], found)) * 100
-    <= around.sum(near => near.nearness) * whole * averaging.limit
+    <= around.sum(near => near.nearness) * whole * smoothing.limit
 
-  most = whole / 100 * averaging.limit
+  most = whole / 100 * smoothing.limit
 
   // Whoever is available on this day still counts on each neighbor's, so each of those keeps the
   // limit, and then so does any blend of them.
   prove every near in around { parts_of(pollster, blends[near.at], found) <= most } by {
     day = points[near.at].day
-    others = available(found, day, averaging.window + averaging.rounding())
-    pigeonhole(available(found, points[at].day, averaging.window), each => each, others)
+    others = available(found, day, smoothing.on(day).window + smoothing.on(day).rounding())
+    pigeonhole(on_hand, each => each, others)
   }
 
   sum_le(

@@ -1,8 +1,9 @@
 import ./archive
 import ./samples { Entries, date, file_of, header, row, weekly }
+import ./weights { Window }
 
 fn estimates_for(rows: [Text], limit: Int = 40) -> Estimates {
-  estimate(archive.read(header + rows.join("")), Averaging { window: 14, limit })
+  estimate(archive.read(header + rows.join("")), Smoothing.fixed(14, limit))
 }
 
 fn red(rows: [Text], limit: Int = 40) -> List<Point> { estimates_for(rows, limit).trends[0].points }
@@ -68,34 +69,38 @@ test "the band widens at the ends, and when polls scatter or pollsters disagree"
 test "corners are rounded, but not across a gap or at an end" {
   corner = [(0, 0.0), (1, 0.0), (2, 0.0), (3, 36.0), (4, 72.0), (9, 5.0)]
   points = corner.map(((day, percent)) => Point { day, percent, margin: 1 })
-  expect round_corners(points, 2).map(point => point.percent.round_to(9)) == [0, 0, 16, 36, 72, 5]
+  expect round_corners(points, Smoothing.fixed(8, 40)).map(point => point.percent.round_to(9))
+    == [0, 0, 16, 36, 72, 5]
 }
 
 // If one pollster's polls all said 100 and the others' said 0, the line would be at that pollster's
 // weight, in percent.
-fn weight_in_line(pollster: Str, published: Archive, averaging: Averaging) -> List<Point> {
+fn weight_in_line(pollster: Str, published: Archive, smoothing: Smoothing) -> List<Point> {
   houses = readings.houses(published.polls)
   found = readings.of_party(published.polls, 0, houses)
   figures = found.map(reading => if houses[reading.house].pollster == pollster { 100.0 } else { 0 })
-  averages = daily_averages(figures, found, averaging, found[found.size - 1].day)
-  round_corners(
-    averages.map((day, percent) => Point { day, percent, margin: 0 }),
-    averaging.rounding(),
-  )
+  averages = daily_averages(figures, found, smoothing, found[found.size - 1].day)
+  round_corners(averages.map((day, percent) => Point { day, percent, margin: 0 }), smoothing)
 }
 
 type ShortWindow = Int where 1 <= it <= 40
+type Windows = List<ShortWindow> where it.size > 0
 
 test "no pollster is over the limit on any day of the rounded line" (
   entries: Entries,
-  window: ShortWindow,
+  drawn: Windows,
 ) {
   published = archive.read(file_of(entries))
+
+  // The drawn windows take turns from day to day, so one alone is a fixed window.
+  windows = List.filled_by(100, day => Window(drawn[day % drawn.size]))
   for limit in [20, 25, 34, 40, 50] {
+    smoothing = Smoothing { first_day: i32(date(0).day_number()), windows, limit }
     var totals = Map<Int, F64>()
     for pollster in published.pollster_names.keys() {
-      for point in weight_in_line(pollster, published, Averaging { window, limit }) {
+      for point in weight_in_line(pollster, published, smoothing) {
         today = point.day - date(0).day_number()
+        window = windows[today]
         recent = entries.filter(entry => (entry.start + entry.length / 2 - today).abs() <= window)
         count = Set.of(recent.map(entry => entry.pollster)).size
         expect point.percent <= max(F64(limit), 100 / F64(count)) + 2e-7
@@ -109,14 +114,15 @@ test "no pollster is over the limit on any day of the rounded line" (
 
 test "the line is those same weights, applied to the polls less their leans" (entries: Entries) {
   published = archive.read(file_of(entries))
-  averaging = Averaging { window: 14, limit: 40 }
-  Estimates { houses, trends, last_day, .. } = estimate(published, averaging)
+  smoothing = Smoothing.fixed(14, 40)
+  Estimates { houses, trends, last_day, .. } = estimate(published, smoothing)
 
   found = readings.of_party(published.polls, 0, houses)
   figures =
     found.map(reading => reading.percent - (trends[0].houses[reading.house].habit?.points else 0))
-  averages = daily_averages(figures, found, averaging, last_day)
-  expected = round_corners(averages.map((day, percent) => Point { day, percent, margin: 0 }), 3)
+  averages = daily_averages(figures, found, smoothing, last_day)
+  expected =
+    round_corners(averages.map((day, percent) => Point { day, percent, margin: 0 }), smoothing)
   expect trends[0].points.map(point => (point.day, point.percent))
     == expected.map(point => (point.day, point.percent))
 }

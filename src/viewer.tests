@@ -5,7 +5,7 @@ import ./chart { Chart }
 import ./colors
 import ./events { Event }
 import ./trend
-import ./weights { Averaging }
+import ./windows { Smoothing }
 
 pub fn draw(
   polls: Str,
@@ -14,7 +14,7 @@ pub fn draw(
   title: Str = "Test",
 ) -> Text {
   published = archive.read(polls)
-  estimates = trend.estimate(published, Averaging { window: 14, limit: 40 })
+  estimates = trend.estimate(published, Smoothing.fixed(14, 40))
   palette = colors.choose(published.parties, color_requests)
   Chart { title, published, estimates, colors: palette, events: news.sorted() }.svg()
 }
