@@ -3,7 +3,7 @@ import time { Date }
 import ./archive
 import ./chart { Chart }
 import ./latest
-import ./samples { header }
+import ./samples { header, row }
 import ./trend { Point }
 import ./viewer { texts }
 import ./weights
@@ -45,5 +45,52 @@ test "four quiet years don't make a campaign's latest figures stale" {
     expect is_unbroken(points)
     expect points.all(point => point.day >= october or point.percent.is_near(before, 0.5))
     expect latest.last_point(drawn.estimates, party).percent.is_near(after, 0.5)
+  }
+}
+
+// The days from one poll to the next, in quiet times.
+type Gap = Int where 1 <= it <= 180
+type Gaps = List<Gap> where it.size <= 100
+type CampaignDays = Int where 28 <= it <= 120
+
+// Six pollsters take turns. `red` gives Red's figure for a day.
+fn polls_on(days: [Int], red: fn(Int) -> F64) -> List<Text> {
+  List.filled_by(days.size, i => row("p{i % 6}", days[i], red(days[i]), sample: 1500))
+}
+
+// The days of polls that come at these gaps, from day 0 on.
+fn days_at(gaps: [Int]) -> List<Int> { List.filled_by(gaps.size + 1, i => gaps[..i].sum()) }
+
+fn daily(days: Int) -> List<Int> { List.filled(days - 1, 1) }
+
+test "whatever came before, four weeks of daily polls decide the latest figures" (
+  quiet: Gaps,
+  campaign: CampaignDays,
+) {
+  days = days_at(quiet.map(gap => Int(gap)) + daily(campaign))
+  swing = days[days.size - 28]
+  drawn = chart_of(polls_on(days, day => if day < swing { 43.0 } else { 37 }))
+  expect drawn.footnote().contains("within 14 days")
+  expect latest.last_point(drawn.estimates, 0).percent.is_near(37, 0.5)
+}
+
+test "a campaign doesn't break the line of the quiet times around it, however irregular" (
+  before: Gaps,
+  campaign: CampaignDays,
+  after: Gaps,
+) {
+  days = days_at(before.map(gap => Int(gap)) + daily(campaign) + after.map(gap => Int(gap)))
+  expect is_unbroken(chart_of(polls_on(days, _ => 40)).estimates.trends[0].points)
+}
+
+type Pace = Int where 1 <= it <= 400
+type Polls = Int where 5 <= it <= 40
+
+test "polls at one pace have a window of four gaps, from 14 to 90 days" (gap: Pace, polls: Polls) {
+  drawn = chart_of(polls_on(days_at(List.filled(polls - 1, Int(gap))), _ => 40))
+  expected = (4 * gap).clamp(14, 90)
+  expect drawn.footnote().contains("within {expected} days")
+  for point in drawn.estimates.trends[0].points {
+    expect expected <= drawn.estimates.smoothing.on(point.day).window <= min(expected + 2, 90)
   }
 }
