@@ -5,10 +5,6 @@
   Its margin widens instead, so that a party that has been overtaken isn't named the leader. The
   margin is the same on both sides, so a lead that's growing fast can be "too close to call" too.
   Following the slope would mend both, but could give the newest poll more weight than the limit.
-- **Should the default window go by the recent polls?** It goes by the whole file, and is the same
-  on every day. Four years of two polls a month make it 60, even if a campaign with daily polls
-  follows, so the latest figures lag by a month. And one daily tracker makes it 14, so that monthly
-  pollsters are often not available, and the tracker can have most of the weight.
 - **Should the limit cover a pollster's sway over the leans?** It covers only the weights. Say that a
   daily tracker has 40% of the weight, two newcomers have one poll each, and the other pollsters
   have stopped. The newcomers' leans are measured against the tracker, so a rise of 10 points in its
@@ -47,7 +43,8 @@
 ## Rules that must always hold
 1. Every dot shows a figure just as it was published, and every published figure has its dot.
 2. Entering the same poll twice changes nothing.
-3. No pollster gets more than the set share of the weight when enough others are available.
+3. On every day, whatever its window, no pollster gets more than the set share of the weight when
+   enough others are available.
 4. A leader is named only when its gap to every rival exceeds that gap's uncertainty.
 5. An interview that several rolling polls reuse counts no more than once, on average: a
    pollster's polls together never count for more interviews than it did.
@@ -66,8 +63,11 @@
 - Figures are never scaled to add up to 100. A poll whose figures exceed it by more than rounding
   explains gets a warning.
 - The latest figures are for the middle of the latest poll's fieldwork, and not for today.
+- The default window goes by all of the polls, and is the same for every party. A daily tracker
+  shortens it, so monthly pollsters are then often not available, and it can have most of the weight.
 - On a day with no poll within the window there's no line or band, just a dotted bridge.
 - An event that's more than a window outside the fieldwork isn't marked, and gets a warning.
+  That's the window of the first poll's day, or of the latest's.
 - "Weight now" in the panel is the weight in the top party's latest figure.
 - A name that's too long for its place is cut short with an ellipsis.
 - The twelve default colors go by the order of the columns, and then repeat.

@@ -27,7 +27,7 @@ percentage, left blank if the poll didn't report it. The events file has `date` 
 | `-o`, `--out FILE` | Saves the chart instead of printing it. |
 | `--events FILE` | Marks news events. |
 | `--max-share PERCENT` | The most of the weight that one pollster may have. It's 40 by default. |
-| `--window DAYS` | How long a poll counts as recent. More is smoother and slower to react. By default it's 14, or up to 90 where polls are sparse. |
+| `--window DAYS` | How long a poll counts as recent. More is smoother and slower to react. It's then the same on every day. By default each day has its own, from 14 to 90 (see below). |
 | `--title TEXT` | The heading. |
 | `--color PARTY=#RRGGBB` | A party's color. It can be repeated. |
 | `--ignore COLUMN` | Skips a column, such as a link or the method. It can be repeated. |
@@ -51,6 +51,17 @@ Each party is estimated by itself, from the polls that report it.
 6. **The band** allows for sampling error, doubt about the leans and the consensus, and opinion
    having moved since the polls. It widens where the nearest polls show a swing that the line hasn't
    caught up with. It can't allow for an error that the whole industry shares.
+
+**The window.** Without `--window`, each day has its own, which goes by how often polls come around
+that day. Every rule that speaks of the window goes by that day's, and the footnote gives the latest.
+- Around each poll, it's how long polls usually take to come on four more days, from 14 to 90. That's
+  the mean of the middle third of those waits, over that poll's day and the 12 days with polls on
+  either side, or the first or last 25. So it's 28 for weekly polls, about 60 for two a month, and 14
+  after four weeks of daily polls, even if they're all one tracker's.
+- That holds for a week either side of the poll, and then rises by a day every two days. Each day
+  takes the least that any poll gives it, so the window narrows gradually toward a campaign.
+- In a lull of up to 180 days it stretches to reach the nearer poll, so the line doesn't break there.
+  It never changes by more than a day from one day to the next.
 
 A leader is named only if its gap to every rival exceeds their two margins added together.
 
@@ -86,7 +97,8 @@ Proved, for every input on which the program doesn't crash:
   only tested.
 - **The limit.** On each day that has a poll within the window, the polls' weights add up to the
   whole. If enough pollsters have one, no pollster's polls have more than the limit between them.
-  That still holds of the blend of neighboring days that rounds the line's corners. The proof stops
+  That still holds of the blend of neighboring days that rounds the line's corners, whatever window
+  each of those days has. The proof stops
   at the weights. Telling whose poll is whose, and applying the weights and the blend to the
   figures, are only tested. It's no bound on a pollster's sway over the leans.
 - **The leader.** Among two or more parties, a leader is chosen exactly when its gap to every rival
@@ -118,4 +130,5 @@ Only tested. The first three are read back from the SVG, on generated polls:
 - The leans, the lines and the bands (see above). On simulated campaigns in which opinion only
   wanders, the leans' ranges hold the truth about 95 times in 100. A race that stays tied seldom
   gets a leader, and a party that's been overtaken is seldom named.
+- How each day's window is chosen, on campaigns among quiet times of any pace.
 - The panel, the axes and the messages. The largest test has 20,000 polls by 100 pollsters.

@@ -5,7 +5,6 @@ import ./latest
 import ./lead
 import ./samples { date, header, row }
 import ./trend { Estimates, Point }
-import ./weights
 import ./windows { Smoothing }
 
 // `truth` has Red's support on each day, and `leans` has each pollster's lean toward Red.
@@ -126,7 +125,7 @@ fn scheduled_campaign(
   }
 
   published = archive.read(header + rows.join(""))
-  smoothing = Smoothing.fixed(window else weights.usual_window(published.polls), 40)
+  smoothing = Smoothing.choose(window, published.polls, 40)
   Campaign { truth, leans, estimates: trend.estimate(published, smoothing) }
 }
 

@@ -18,7 +18,7 @@ data Options {
   out: cli.File?,  // where to save the chart, instead of printing it
   events: cli.File?,  // CSV of date and label, for news to mark
   max_share: Limit = 40,  // the most of the weight that one pollster may have
-  window: Window?,  // how long a poll is recent, chosen from the data if left out
+  window: Window?,  // how long a poll is recent, chosen for each day if left out
   title: Text = "Opinion poll trend",  // the chart's heading
   colors: List<Text>,  // a party's color, as in Labour=#e4003b
   ignored: List<Text>,  // a column that isn't a party's
@@ -98,8 +98,8 @@ fn run(options: Options) {
   }
 
   news = read_events(options.events, options.out)
-  window = options.window else weights.usual_window(published.polls)
-  estimates = trend.estimate(published, Smoothing.fixed(window, options.max_share))
+  smoothing = Smoothing.choose(options.window, published.polls, options.max_share)
+  estimates = trend.estimate(published, smoothing)
   drawn = Chart { title: options.title, published, estimates, colors: chosen, events: news }
 
   for warning in drawn.published.warnings() { warn(warning) }

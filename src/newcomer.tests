@@ -3,10 +3,12 @@ import ./archive
 import ./samples { header, row, weekly }
 import ./shares { Limit }
 import ./trend
+import ./weights { Window }
 import ./windows { Smoothing }
 
-fn red_line(rows: [Text], smoothing: Smoothing) -> List<F64> {
-  estimates = trend.estimate(archive.read(header + rows.join("")), smoothing)
+fn red_line(rows: [Text], window: Window?, limit: Limit) -> List<F64> {
+  published = archive.read(header + rows.join(""))
+  estimates = trend.estimate(published, Smoothing.choose(window, published.polls, limit))
   estimates.trends[0].points.map(point => point.percent)
 }
 
@@ -44,12 +46,12 @@ fn Newcomer.rows(self, figure: F64) -> List<Text> {
 test "a lean moves the line by less the longer that its pollster has been compared" (
   regulars: Regulars,
   newcomer: Newcomer,
-  window: DefaultWindow,
+  window: DefaultWindow?,
   limit: Limit,
 ) {
   others = List.filled_by(regulars.size, i => regulars[i].rows("p{i}")).flat_map(rows => rows)
-  plain = red_line(others + newcomer.rows(35), Smoothing.fixed(window, limit))
-  leaning = red_line(others + newcomer.rows(45), Smoothing.fixed(window, limit))
+  plain = red_line(others + newcomer.rows(35), window, limit)
+  leaning = red_line(others + newcomer.rows(45), window, limit)
 
   // How much of the 10 points shows in the line on each day.
   shown = List.filled_by(plain.size, day => (leaning[day] - plain[day]) / 10)
@@ -66,7 +68,7 @@ test "a lean moves the line by less the longer that its pollster has been compar
 test "four weeks of a newcomer that's 6 points high raise the whole line by 1, and its end by 0.3" {
   others = ["a", "b", "c"].flat_map(name => weekly(name, 26, _ => 35))
   newcomer = List.filled_by(4, week => row("new", 7 * (22 + week), 41))
-  line = red_line(others + newcomer, Smoothing.fixed(each(14, 28), 40))
+  line = red_line(others + newcomer, each(14, 28), 40)
   (first, last) = (line[0], line[line.size - 1])
   expect first.is_near(36, 0.1) and (last - first).is_near(0.3, 0.05)
 }

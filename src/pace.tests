@@ -2,18 +2,17 @@
 import time { Date }
 import ./archive
 import ./chart { Chart }
+import ./events { Event }
 import ./latest
-import ./samples { header, row }
+import ./samples { date, header, row }
 import ./trend { Point }
 import ./viewer { texts }
-import ./weights
 import ./windows { Smoothing }
 
 fn chart_of(rows: [Text]) -> Chart {
   published = archive.read(header + rows.join(""))
-  smoothing = Smoothing.fixed(weights.usual_window(published.polls), 40)
-  estimates = trend.estimate(published, smoothing)
-  Chart { title: "Test", published, estimates, colors: ["#c00", "#00c"], events: [] }
+  estimates = trend.estimate(published, Smoothing.choose(none, published.polls, 40))
+  Chart { title: "Test", published, estimates, colors: ["#c00", "#00c", "#070"], events: [] }
 }
 
 fn Chart.footnote(self) -> Text { texts(@svg(), "note").join(" ") }
@@ -83,6 +82,13 @@ test "a campaign doesn't break the line of the quiet times around it, however ir
   expect is_unbroken(chart_of(polls_on(days, _ => 40)).estimates.trends[0].points)
 }
 
+test "the window widens for polls that are far apart" {
+  for (gap, window) in [(0, 14), (3, 14), (7, 28), (30, 90), (365, 90)] {
+    drawn = chart_of(List.filled_by(5, i => row("a", i * gap, 40)))
+    expect drawn.footnote().contains("within {window} days")
+  }
+}
+
 type Pace = Int where 1 <= it <= 400
 type Polls = Int where 5 <= it <= 40
 
@@ -93,4 +99,49 @@ test "polls at one pace have a window of four gaps, from 14 to 90 days" (gap: Pa
   for point in drawn.estimates.trends[0].points {
     expect expected <= drawn.estimates.smoothing.on(point.day).window <= min(expected + 2, 90)
   }
+}
+
+test "the window is 14 to 90 days, moves by at most one a day, and is 14 at a campaign's end" (
+  before: List<Pace>,
+  campaign: CampaignDays,
+  after: List<Pace>,
+) {
+  until_end = before.map(gap => Int(gap)) + daily(campaign)
+  days = days_at(until_end + after.map(gap => Int(gap)))
+  polls = archive.read(header + polls_on(days, _ => 40).join("")).polls
+  smoothing = Smoothing.choose(none, polls, 40)
+  windows = List.filled_by(days[days.size - 1] + 1, day => {
+    Int(smoothing.on(date(day).day_number()).window)
+  })
+
+  expect windows.all(window => 14 <= window <= 90) and windows[until_end.sum()] == 14
+  for day in 1..windows.size { expect (windows[day] - windows[day - 1]).abs() <= 1 }
+}
+
+test "the line doesn't start to follow a campaign's swing early and then turn back" {
+  days = days_at(List.filled(40, each(7, 15, 30)) + daily(90))
+  swing = days[40] + each(14, 28, 45)
+  points =
+    chart_of(polls_on(days, day => if day < swing { 43.0 } else { 37 })).estimates.trends[0].points
+  for i in 1..points.size { expect points[i].percent <= points[i - 1].percent + 0.02 }
+}
+
+// Monthly polls have a window of 90 days, and daily ones of 14.
+test "an event goes by the window at its end of the chart" {
+  drawn = chart_of(polls_on(days_at(List.filled(30, 30) + daily(28)), _ => 40))
+  marked = [-91, -90, 927 + 14, 927 + 15].map(day => drawn.has_room_for(Event {
+    date: date(day),
+    label: "Vote",
+  }))
+
+  expect marked == [false, true, true, false]
+}
+
+test "whether a party has a recent poll goes by the latest window" {
+  (gaps, window) =
+    each((List.filled(30, 30) + daily(28), 14), (daily(28) + List.filled(30, 30), 90))
+  age = window + each(0, 1)
+  green = "g,{date(927 - age)},{date(927 - age)},1000,,,,10\n"
+  drawn = chart_of(polls_on(days_at(gaps), _ => 40) + [green])
+  expect latest.is_current(drawn.estimates, 2) == (age == window)
 }

@@ -27,7 +27,7 @@ fn Swing.red(self, days_ago: Int) -> F64 {
 test "a party that trails in every pollster's latest poll isn't named the leader" (
   pollsters: Pollsters,
   swing: Swing,
-  window: DefaultWindow,
+  window: DefaultWindow?,
   limit: Limit,
 ) {
   last_day = 7 * 25 + (pollsters.map(it => it.weekday).max() else panic("there's a pollster"))
@@ -39,6 +39,6 @@ test "a party that trails in every pollster's latest poll isn't named the leader
   }
 
   published = archive.read(file)
-  estimates = trend.estimate(published, Smoothing.fixed(window, limit))
+  estimates = trend.estimate(published, Smoothing.choose(window, published.polls, limit))
   expect not latest.verdict(estimates, published.parties).starts_with("Red leads")
 }

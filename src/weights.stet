@@ -1,5 +1,4 @@
 // Decides how much each poll counts in one day's average.
-import ./polls { Poll }
 import ./readings { Reading, is_in_day_order }
 import ./shares { Bid, Limit, Presence, fully_present, is_fair, whole }
 
@@ -14,15 +13,6 @@ pub fn Averaging.reach(self) -> Int { 2 * @window }
 
 // The line's corners are rounded by blending each day with those up to this far from it.
 pub fn Averaging.rounding(self) -> Int { @window / 4 }
-
-// Two weeks, or up to three months if that's how long it usually takes for polls to come on four
-// more days.
-pub fn usual_window(polls: [Poll]) -> Window {
-  days = Set.of(polls.map(poll => poll.day())).keys().sorted()
-  steps = min(days.size - 1, 4)
-  waits = List.filled_by(days.size - steps, i => days[i + steps] - days[i]).sorted()
-  waits[waits.size / 2].clamp(14, 90)
-}
 
 // `reading` is a position in the list of readings, and it has this many `parts` of the whole.
 pub data Weight { reading: Size, parts: Int }

@@ -84,10 +84,3 @@ test "a pollster's polls divide its share by their size and distance" (entries: 
     }
   }
 }
-
-test "the window widens for polls that are far apart" {
-  for (gap, window) in [(0, 14), (3, 14), (7, 28), (30, 90), (365, 90)] {
-    file = header + List.filled_by(5, i => row("a", i * gap, 40)).join("")
-    expect usual_window(archive.read(file).polls) == window
-  }
-}
