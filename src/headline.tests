@@ -1,6 +1,10 @@
 // Checks the headline as a reader could, from nothing but the labels beside the lines.
-import ./samples { Entries, Entry, date, file_of, header, row, squeezed }
+import ./archive
+import ./latest
+import ./samples { Entries, Entry, Share, date, file_of, header, row, squeezed }
+import ./trend
 import ./viewer { all_between, attribute, draw_in_color, party_colors, percents_along, texts }
+import ./windows { Smoothing }
 
 type Tenths = Decimal(1)
 
@@ -20,7 +24,20 @@ fn read_labels(svg: Str) -> List<Label> {
 
 fn doubt(a: Label, b: Label) -> Tenths { (a.margin else 0) + (b.margin else 0) }
 
-fn race_in_words(racing: [Label]) -> Text {
+// A label that gives a date has no margin, so this looks it up. It returns none if three polls have
+// come since the party's last.
+fn as_rival(label: Label, polls: Str) -> Label? {
+  published = archive.read(polls)
+  party = published.parties.find(label.party) else panic("it has a column")
+  reporting = published.polls.filter(poll => poll.figure(party) is not none)
+  since = published.polls.count(poll => reporting.all(earlier => earlier.day() < poll.day()))
+  if since >= 3 { return none }
+
+  end = latest.last_point(trend.estimate(published, Smoothing.fixed(14, 40)), party)
+  Label { ..label, margin: Tenths.from_float(end.margin, :up) }
+}
+
+fn race_in_words(racing: [Label], unpolled: [Label]) -> Text {
   top = racing[0]
   if racing.size == 1 {
     return "{top.party} is on {top.percent}% (±{top.margin else 0})."
@@ -30,6 +47,10 @@ fn race_in_words(racing: [Label]) -> Text {
   rival = close.first() else racing[1]
   (gap, uncertainty) = (top.percent - rival.percent, "(±{doubt(top, rival)})")
   if close.is_empty() {
+    if unpolled.any(other => top.percent - other.percent <= doubt(top, other)) {
+      return "No leader can be named."
+    }
+
     return "{top.party} leads {rival.party} by {gap} points {uncertainty}."
   }
 
@@ -62,10 +83,13 @@ fn checked_headline(polls: Str) -> Text {
   expect labels.map(label => -label.percent).is_sorted()
   for label in labels { check_against_line(svg, label) }
 
-  var expected = race_in_words(labels.filter(label => label.margin is not none))
-  lapsed = labels.filter(label => label.margin is none).map(label => label.party)
+  lapsed = labels.filter(label => label.margin is none)
+  unpolled = lapsed.filter_map(label => as_rival(label, polls))
+  var expected = race_in_words(labels.filter(label => label.margin is not none), unpolled)
   if not lapsed.is_empty() {
-    expected.add(" Left out for lack of recent polls: {lapsed.join(", ")}.")
+    expected.add(
+      " Left out for lack of recent polls: {lapsed.map(label => label.party).join(", ")}."
+    )
   }
 
   headline = texts(svg, "verdict").join(" ")
@@ -89,6 +113,20 @@ test "the headline agrees with the labels in a close race" (entries: Entries) {
   _ = checked_headline(file_of(close))
 }
 
+type Few = List<Entry> where 1 <= it.size <= 4
+
+// Red is well ahead of Blue, and Green was last seen anywhere from well behind Red to well ahead.
+test "the headline agrees with the labels when Green goes unpolled after a lull" (
+  earlier: Few,
+  later: Few,
+  green: Share,
+) {
+  poll = Entry { ..earlier[0], sample: 1000, red: 40, blue: 10, green: none }
+  before = earlier.map(it => Entry { ..poll, pollster: it.pollster, start: it.start % 5, green })
+  after = later.map(it => Entry { ..poll, pollster: it.pollster, start: 15 + it.start % 15 })
+  _ = checked_headline(file_of(before + after))
+}
+
 test "a gap that just equals its uncertainty has no leader, and a tenth more has" {
   expect checked_headline(header + "a,{date(0)},{date(0)},1000,,35,44,\n")
     == "Too close to call: the 9.0-point gap between Red and Blue is within its uncertainty (±9.0)."
@@ -96,10 +134,23 @@ test "a gap that just equals its uncertainty has no leader, and a tenth more has
     == "Blue leads Red by 9.1 points (±9.0)."
 }
 
-test "a party is a rival until its last poll is more than a window old" {
+test "a party can be named until its last poll is more than a window old" {
   (first, rest) = (header + "a,{date(0)},{date(0)},1000,,30,10,50\n", ",1000,,30,10,\n")
   expect checked_headline(first + "a,{date(14)},{date(14)}" + rest).starts_with("Green leads Red")
-  expect checked_headline(first + "a,{date(15)},{date(15)}" + rest).starts_with("Red leads Blue")
+  expect checked_headline(first + "a,{date(15)},{date(15)}" + rest).starts_with("No leader")
+}
+
+test "a leader has to exceed an unpolled rival by more than their two margins" {
+  (first, later) = ("a,{date(0)},{date(0)},1000,,,,35\n", "a,{date(30)},{date(30)},1000,,")
+  expect checked_headline(header + first + later + "44,10,\n").starts_with("No leader")
+  expect checked_headline(header + first + later + "44.1,10,\n").starts_with("Red leads Blue")
+}
+
+test "only distinct polls on later days count toward the three that omit a party" {
+  first = header + "a,{date(0)},{date(0)},1000,,30,10,60\n" + row("b", 30, 60) + row("c", 30, 60)
+  expect checked_headline(first + each(row("d", -1, 60), row("d", 0, 60), row("c", 30, 60)))
+    .starts_with("No leader")
+  expect checked_headline(first + row("d", 1, 60)).starts_with("Red leads Blue")
 }
 
 test "a third party's wide margin keeps the race open, in the headline too" {
