@@ -28,11 +28,6 @@
   totals, so its discount falls on all of its interviews alike. If two three-day polls share one
   day, that day's interviews count 1.5 times and the others 0.75. Rule 5 is taken to be about the
   total. To hold for each interview, it would have to halve both polls.
-- **Is a party that's no longer polled still a rival?** Taken to be no, so that one that has
-  withdrawn can't keep the race open for ever. If it has no poll within the window of the latest
-  poll, its line stops, its label gives the date, and the headline says that it's left out.
-  That applies even to the top party, so after a lull, one poll that omits it can hand the lead to
-  the second.
 - **Who are "the rest"?** The panel shows each lean as it's corrected for, from a consensus that
   includes that pollster. So two pollsters that are 4 points apart are shown as about +2 and −2.
 - **Should a newcomer revise the past?** It joins the consensus, so the whole line shifts, back to
@@ -45,7 +40,8 @@
 2. Entering the same poll twice changes nothing.
 3. On every day, whatever its window, no pollster gets more than the set share of the weight when
    enough others are available.
-4. A leader is named only when its gap to every rival exceeds that gap's uncertainty.
+4. A leader is named only when its gap to every rival exceeds that gap's uncertainty. That
+   includes a party with no recent poll, until three polls on later days have omitted it.
 5. An interview that several rolling polls reuse counts no more than once, on average: a
    pollster's polls together never count for more interviews than it did.
 6. A pollster that starts or stops publishing moves the line only by the part of its lean that isn't
@@ -63,6 +59,8 @@
 - Figures are never scaled to add up to 100. A poll whose figures exceed it by more than rounding
   explains gets a warning.
 - The latest figures are for the middle of the latest poll's fieldwork, and not for today.
+- If a party has no poll within the window of the latest poll, its line stops, its label gives the
+  date, and the headline says that it's left out.
 - The default window goes by all of the polls, and is the same for every party. A daily tracker
   shortens it, so monthly pollsters are then often not available, and it can have most of the weight.
 - On a day with no poll within the window there's no line or band, just a dotted bridge.

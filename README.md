@@ -63,7 +63,10 @@ that day. Every rule that speaks of the window goes by that day's, and the footn
 - In a lull of up to 180 days it stretches to reach the nearer poll, so the line doesn't break there.
   It never changes by more than a day from one day to the next.
 
-A leader is named only if its gap to every rival exceeds their two margins added together.
+A leader is named only if its gap to every rival exceeds their two margins added together. A party
+with no poll within the window is never named, but it stays a rival, at its last figure and margin,
+until three polls on later days have omitted it. If only such a rival stands in the way, the
+headline says "No leader can be named."
 
 ## How far to trust the bands
 They're tested on simulated campaigns, in which each pollster has a steady lean, and the
@@ -101,11 +104,13 @@ Proved, for every input on which the program doesn't crash:
   each of those days has. The proof stops
   at the weights. Telling whose poll is whose, and applying the weights and the blend to the
   figures, are only tested. It's no bound on a pollster's sway over the leans.
-- **The leader.** Among two or more parties, a leader is chosen exactly when its gap to every rival
-  exceeds their two margins. So if the truth is within the margins, it really is ahead. No party
-  that's still in the race is left out of that comparison, and the headline is given the top one
-  with either the second or a rival that's too close. Telling who's still in the race, the figures
-  and margins themselves, and the wording are only tested.
+- **The leader.** Among two or more parties with recent polls, a leader is chosen exactly when its
+  gap to every rival exceeds their two margins. So if the truth is within the margins, it really is
+  ahead of them. The leader has a recent poll, and no rival is left out, even one that
+  has just gone unpolled. The headline is given the top party with either the second or a rival
+  that's too close, or else is told that only an unpolled rival is in the way. Telling who has a
+  recent poll, counting the polls that omit a party, dropping it at the third, the figures and
+  margins themselves, and the wording are only tested.
 - **Reuse.** Two polls share interviews exactly when they have one pollster and overlap in the
   field, and never more than either has. Once they're discounted, polls together never count for
   more interviews than were done, so long as no two really share more than they're taken to. The
@@ -118,8 +123,8 @@ Proved, for every input on which the program doesn't crash:
 Only tested. The first three are read back from the SVG, on generated polls:
 - Every published figure has one dot, at that figure, at the middle of its fieldwork and in its
   party's color.
-- The headline is the one that a reader would work out from the labels, and the labels give the ends
-  of the lines and the bands.
+- The headline is the one that a reader would work out from the labels and any unpolled rival's
+  last margin, and the labels give the ends of the lines and the bands.
 - No text covers another or leaves the page, be it a heading, a date, a label or a part of the
   panel. The tests go by Arial's real widths, for ASCII and ten other characters. A wider font, or a
   script that Arial lacks, isn't tested.

@@ -1,5 +1,5 @@
 // The latest figures, and the sentence that sums them up.
-import ./lead { Race, Standing, gap_uncertainty, has_highest_first }
+import ./lead { Race, Standing, gap_uncertainty, has_highest_first, is_clear_of }
 import ./trend { Estimates, Point }
 
 pub fn last_point(estimates: Estimates, party: Size) -> Point {
@@ -40,6 +40,28 @@ pub fn current_standings(estimates: Estimates) -> List<Standing> {
   standings(estimates).filter(standing => is_current(estimates, standing.party))
 }
 
+// A party with no recent poll stays a rival until this many later polls have omitted it.
+const omissions_to_drop_out = 3
+
+fn race_of(estimates: Estimates) -> Race {
+  // A leader has a recent poll, and is clear of every rival, even one that has just gone unpolled.
+  claim if result is :led(top, _) {
+    is_current(estimates, top.party) and every party in 0..estimates.trends.size {
+      if party != top.party
+          and (is_current(estimates, party) or estimates.trends[party].omissions < 3) {
+        is_clear_of(top, standing_of(estimates, party))
+      }
+    }
+  }
+
+  unpolled = standings(estimates).filter(standing => {
+    not is_current(estimates, standing.party)
+      and estimates.trends[standing.party].omissions < omissions_to_drop_out
+  })
+
+  lead.race(current_standings(estimates), unpolled)
+}
+
 // Whether some pollster has more than the limit in a party's last figure, for want of others.
 pub fn is_over_limit(estimates: Estimates, party: Size) -> Bool {
   var totals = Map<Text, F64>()
@@ -52,7 +74,7 @@ pub fn is_over_limit(estimates: Estimates, party: Size) -> Bool {
 }
 
 pub fn verdict(estimates: Estimates, parties: [Text]) -> Text {
-  race = race_summary(lead.race(current_standings(estimates)), parties)
+  race = race_summary(race_of(estimates), parties)
   lapsed = standings(estimates).filter(standing => not is_current(estimates, standing.party))
   if lapsed.is_empty() { return race }
 
@@ -67,6 +89,7 @@ fn race_summary(race: Race, parties: [Text]) -> Text {
       gap = "{top.percent - second.percent} points (±{gap_uncertainty(top, second)})"
       "{parties[top.party]} leads {parties[second.party]} by {gap}."
     }
+    :withheld => "No leader can be named."
     :too_close(top, rival) => {
       // The two are named in the order of their columns, so that neither seems to be ahead.
       pair = "{parties[min(top.party, rival.party)]} and {parties[max(top.party, rival.party)]}"

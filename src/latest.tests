@@ -51,5 +51,6 @@ test "a small party that's gone unpolled doesn't keep a leader from being named"
 
 test "the rival that keeps the race open needn't be the second" {
   ranked = [Standing.rounded(2, 40, 1), Standing.rounded(0, 35, 1), Standing.rounded(1, 34, 6)]
-  expect race_summary(lead.race(ranked), ["A", "B", "C"]).contains("6.0-point gap between B and C")
+  expect race_summary(lead.race(ranked, []), ["A", "B", "C"])
+    .contains("6.0-point gap between B and C")
 }

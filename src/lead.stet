@@ -19,10 +19,13 @@ pub fn Standing.rounded(party: Size, percent: F64, margin: F64) -> Standing {
 // The margins are added, since a poll that overstates one party tends to understate its rival.
 pub fn gap_uncertainty(a: Standing, b: Standing) -> Points { a.margin + b.margin }
 
+pub spec fn is_clear_of(top: Standing, rival: Standing) -> Bool {
+  top.percent - rival.percent > top.margin + rival.margin
+}
+
 spec fn is_clear_of_all(standings: [Standing], at: Int) -> Bool {
-  0 <= at < standings.size and every other, rival in standings {
-    other == at or standings[at].percent - rival.percent > standings[at].margin + rival.margin
-  }
+  0 <= at < standings.size
+    and every other, rival in standings { other == at or is_clear_of(standings[at], rival) }
 }
 
 // Returns the position of the party whose gap to every other exceeds that gap's uncertainty. A
@@ -49,19 +52,28 @@ pub spec fn has_highest_first(standings: [Standing]) -> Bool {
   }
 }
 
-// What the headline says, with the parties that it names.
+// What the headline says, with the parties that it names. A lead is `withheld` if only a rival with
+// no recent poll stands in its way.
 pub type Race =
   | alone(only: Standing)
   | led(top: Standing, second: Standing)
   | too_close(top: Standing, rival: Standing)
+  | withheld
 
-pub fn race(ranked: [Standing]) -> Race {
+// The `unpolled` are rivals that can't be named themselves.
+pub fn race(ranked: [Standing], unpolled: [Standing]) -> Race {
   require not ranked.is_empty()
   proved require has_highest_first(ranked)
   claim match result {
     :alone(only) => ranked.size == 1 and only == ranked[0]
-    :led(top, second) =>
-      ranked.size >= 2 and is_clear_of_all(ranked, 0) and top == ranked[0] and second == ranked[1]
+    :led(top, second) => ranked.size >= 2
+      and is_clear_of_all(ranked, 0)
+      and top == ranked[0]
+      and second == ranked[1]
+      and unpolled.all(rival => is_clear_of(top, rival))
+    :withheld => ranked.size >= 2
+      and is_clear_of_all(ranked, 0)
+      and unpolled.any(rival => not is_clear_of(ranked[0], rival))
     :too_close(top, rival) => top == ranked[0]
       and ranked[1..].has(rival)
       and 0 <= top.percent - rival.percent <= top.margin + rival.margin
@@ -69,7 +81,10 @@ pub fn race(ranked: [Standing]) -> Race {
 
   top = ranked[0]
   if ranked.size == 1 { return :alone(top) }
-  if leader(ranked) is not none { return :led(top, ranked[1]) }
+  if leader(ranked) is not none {
+    is_blocked = unpolled.any(other => top.percent - other.percent <= gap_uncertainty(top, other))
+    return if is_blocked { :withheld } else { :led(top, ranked[1]) }
+  }
 
   rival = ranked[1..].first_where(
     other => top.percent - other.percent <= gap_uncertainty(top, other)

@@ -21,23 +21,32 @@ pub data Habit { points: F64, margin: F64 }
 pub data HouseReport { habit: Habit?, latest_share: F64 }
 
 // There's a point for each day on which a pollster was available, in order, and a report for each
-// house.
-pub data Trend { points: List<Point>, houses: List<HouseReport> }
+// house. `omissions` counts the polls that stand on later days than the party's last.
+pub data Trend { points: List<Point>, houses: List<HouseReport>, omissions: Size }
 
 // There's a trend for each party. `last_day` is the day of the latest poll.
 pub data Estimates { smoothing: Smoothing, last_day: Int, houses: List<House>, trends: List<Trend> }
 
 pub fn estimate(published: Archive, smoothing: Smoothing) -> Estimates {
   houses = readings.houses(published.polls)
-  last_day = published.polls.map(poll => poll.day()).max() else panic("there's a poll")
+  days = published.polls.map(poll => poll.day())
+  last_day = days.max() else panic("there's a poll")
   trends = List.filled_by(published.parties.size, party => {
-    follow(readings.of_party(published.polls, party, houses), houses.size, smoothing, last_day)
+    found = readings.of_party(published.polls, party, houses)
+    omissions = days.count(day => day > found[found.size - 1].day)
+    follow(found, houses.size, smoothing, last_day, omissions)
   })
 
   Estimates { smoothing, last_day, houses, trends }
 }
 
-fn follow(found: [Reading], house_count: Size, smoothing: Smoothing, last_day: Int) -> Trend {
+fn follow(
+  found: [Reading],
+  house_count: Size,
+  smoothing: Smoothing,
+  last_day: Int,
+  omissions: Size,
+) -> Trend {
   proved require is_in_day_order(found)
 
   fitted = leans.fit(found, house_count, smoothing)
@@ -63,7 +72,7 @@ fn follow(found: [Reading], house_count: Size, smoothing: Smoothing, last_day: I
     houses[term.at].latest_share = term.value
   }
 
-  Trend { points: round_corners(points, smoothing), houses }
+  Trend { points: round_corners(points, smoothing), houses, omissions }
 }
 
 // Averages `figures`, which has one for each reading, on each day up to `end` that has weights.
