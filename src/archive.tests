@@ -33,6 +33,11 @@ test "a space, an invisible character or a dash for a blank doesn't make a secon
   expect read(header + first + again) == read(header + first)
 }
 
+test "a poll that's entered with its method and without is held once, with it" {
+  bare = acme.replace("phone", "")
+  expect read(header + each(bare + acme, acme + bare)).polls == read(header + acme).polls
+}
+
 // Spaces of several kinds, and characters that don't show at all.
 const unseen: List<Text> = [
   " ",

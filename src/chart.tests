@@ -79,6 +79,11 @@ test "entering every poll again, typed another way, changes no byte" (entries: E
   expect draw(first + again.join("")) == draw(first)
 }
 
+test "a poll that's entered without its method too gets no second dots or row" {
+  (bare, rest) = (row("Acme", 0, 45), row("Acme", 0, 45, method: "online") + row("Best", 0, 40))
+  expect draw(header + bare + rest) == draw(header + rest)
+}
+
 test "a dot stands at the middle of its fieldwork" {
   svg = draw("pollster,start,end,sample,Red\nAcme,2027-01-01,2027-01-05,500,40\n")
   tick = all_between(svg, `<text class="date"`, "</text>").first_where(it => it.ends_with(">3 Jan"))
