@@ -98,9 +98,7 @@ fn read_poll(row: Row, columns: Columns, parties: [Text]) -> Poll {
 }
 
 pub fn read(text: Str, ignored: [Text] = []) -> Archive {
-  claim if succeeds {
-    every poll in result.polls { result.polls.count_of(poll) == 1 }
-  }
+  claim if succeeds { polls.holds_each_once(result.polls) }
 
   table = sheet.read(text)
   columns = find_columns(table, ignored)

@@ -38,6 +38,20 @@ pub fn Poll.figure(self, party: Size) -> Figure? {
   @findings.first_where(finding => finding.party == party)?.figure
 }
 
+// Two entries are of one poll if they agree in all else, and don't give two different methods.
+pub spec fn is_same_poll(a: Poll, b: Poll) -> Bool {
+  (a.start, a.end, a.pollster, a.sample, a.findings)
+      == (b.start, b.end, b.pollster, b.sample, b.findings)
+    and (a.method == b.method or a.method == "" or b.method == "")
+}
+
+pub spec fn holds_each_once(polls: [Poll]) -> Bool {
+  every poll in polls {
+    polls.count_of(poll) == 1
+      and every other in polls { other == poll or not is_same_poll(poll, other) }
+  }
+}
+
 // The first entry of each poll. That's all of the polls, with none of them twice.
 spec fn first_entries(entered: [Poll]) -> [Poll] {
   claim every poll in entered { result.has(poll) }
@@ -50,6 +64,12 @@ spec fn first_entries(entered: [Poll]) -> [Poll] {
 
 pub fn without_repeats(entered: [Poll]) -> List<Poll> {
   claim result == first_entries(entered)
+  claim holds_each_once(result) and every poll in result { entered.has(poll) }
+
+  // Only a repeat is dropped, and never for one that says less.
+  claim every poll in entered {
+    result.has(poll) or (poll.method == "" and any kept in result { is_same_poll(poll, kept) })
+  }
 
   var seen = Set<Poll>(), polls = List<Poll>()
   for at, poll in entered {
