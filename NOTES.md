@@ -16,10 +16,6 @@
   With fewer, those that are there count equally, which is as near to the limit as they can get,
   and the footnote says so if it affects the latest figures. A pollster whose last poll is older
   than the window takes up less and less of what the others can't, and none at twice the window.
-- **What is "the same poll"?** Taken to be the same pollster, method, dates, sample and figures.
-  Rows that differ only in sample or figures may be a typo or two published versions, so both are
-  drawn, they share their interviews, and the command warns about them. Rows that differ in their
-  method are two polls, even if one method is just left blank, and get no warning.
 - **What is the gap's uncertainty?** Taken to be the sum of the two parties' 95% margins, since one
   party's error is often the other's in reverse. It errs toward "too close to call".
 - **Which polls reuse interviews?** The input doesn't say, so any two from one pollster that were in
@@ -37,7 +33,8 @@
 
 ## Rules that must always hold
 1. Every dot shows a figure just as it was published, and every published figure has its dot.
-2. Entering the same poll twice changes nothing.
+2. Entering the same poll twice changes nothing, and only a repeat is ever dropped. The same poll has
+   the same pollster, dates, sample and figures, and either the same method or none in one entry.
 3. On every day, whatever its window, no pollster gets more than the set share of the weight when
    enough others are available.
 4. A leader is named only when its gap to every rival exceeds that gap's uncertainty. That
@@ -53,6 +50,9 @@
 ## Other rules
 - Names are compared without regard to case, spaces or invisible characters, and are shown as they
   were first spelled. Otherwise the order of the rows makes no difference.
+- Rows that differ only in sample or figures may be a typo or two published versions, so both are
+  drawn, they share their interviews, and the command warns about them. If their methods differ too,
+  even by one being blank, there's no warning.
 - Cells may be separated by commas, semicolons, tabs or bars. A figure has a decimal point and may
   end in %, a sample may have thousands commas, and a dash in any cell counts as blank.
 - A column with no figures is skipped, and a row with no figures is a mistake.

@@ -21,6 +21,9 @@ The example's polls are made up. In a browser, hover over a dot to see its poll.
 `start` and `end` are the field dates, and `method` is optional. Every other column is a party's
 percentage, left blank if the poll didn't report it. The events file has `date` and `label`.
 
+A poll that's entered twice counts once. A row with no method is a repeat of a row that has one and
+is otherwise the same, and the one with the method is kept. Two different methods make two polls.
+
 | Option | What it does |
 |-|-|
 | `POLLS` | The file of polls, or `-` for standard input. |
@@ -94,10 +97,10 @@ lead that's growing fast can be "too close to call". When a race is moving, use 
 
 ## What's proved, and what's only tested
 Proved, for every input on which the program doesn't crash:
-- **Repeats.** No poll is held twice once a file has been read. Dropping repeats keeps each poll
-  exactly once, and entering a poll again further down leaves that list as it was. Reading each row
-  as a poll, telling that two spellings are one name, and getting the same SVG byte for byte are
-  only tested.
+- **Repeats.** No poll is held twice once a file has been read, even with its method and without.
+  Dropping repeats drops nothing else, and keeps each entry that has a method. Entering an equal
+  poll again further down leaves that list as it was. Reading each row as a poll, telling that two
+  spellings are one name, and getting the same SVG byte for byte are only tested.
 - **The limit.** On each day that has a poll within the window, the polls' weights add up to the
   whole. If enough pollsters have one, no pollster's polls have more than the limit between them.
   That still holds of the blend of neighboring days that rounds the line's corners, whatever window

@@ -38,6 +38,21 @@ test "a poll that's entered with its method and without is held once, with it" {
   expect read(header + each(bare + acme, acme + bare)).polls == read(header + acme).polls
 }
 
+test "a poll with no method isn't a repeat if anything else differs, and two methods are two polls" {
+  (bare, online) = (acme.replace("phone", ""), acme.replace("phone", "online"))
+  expect read(header + bare + acme + online).polls.map(poll => poll.method) == ["online", "phone"]
+
+  (was, now) = each(
+    ("Acme", "Best"),
+    ("01-01", "01-02"),
+    ("01-03", "01-04"),
+    ("1000", "999"),
+    ("38", "39"),
+    ("38", ""),
+  )
+  expect read(header + acme + bare.replace(was, now)).polls.size == 2
+}
+
 // Spaces of several kinds, and characters that don't show at all.
 const unseen: List<Text> = [
   " ",
@@ -87,10 +102,10 @@ test "a name is its letters, whatever is typed between them, and any blank is th
   again = poll_by(name, if method.is_empty() { dash } else { retyped(method) }, dash)
   expect read(first + again) == read(first)
 
-  // One more letter does make another pollster, or another method.
+  // One more letter does make another pollster, or another method if there was one.
   letter = pick(letters, extra)
   others = poll_by(name + letter, retyped(method)) + poll_by(name, retyped(method) + letter)
-  expect read(first + others).polls.size == 3
+  expect read(first + others).polls.size == if method.is_empty() { 2 } else { 3 }
 }
 
 test "columns may be in any order, and some may be empty or ignored" {

@@ -64,6 +64,12 @@ test "repeating and reordering rows changes no byte" (entries: Entries, repeats:
   expect draw(file_of(again)) == draw(file_of(entries))
 }
 
+test "entering every poll without its method too changes no byte" (entries: Entries) {
+  rows = file_of(entries).trim_prefix(header)
+  bare = rows.replace("phone", "").replace("online", "")
+  expect draw(header + each(bare + rows, rows + bare)) == draw(header + rows)
+}
+
 test "entering every poll again, typed another way, changes no byte" (entries: Entries) {
   first = file_of(entries)
   again = first.lines()[1..].map(line => {

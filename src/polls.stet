@@ -62,14 +62,8 @@ spec fn first_entries(entered: [Poll]) -> [Poll] {
   if earlier.has(last) { first_entries(earlier) } else { first_entries(earlier) + [last] }
 }
 
-pub fn without_repeats(entered: [Poll]) -> List<Poll> {
+fn without_copies(entered: [Poll]) -> List<Poll> {
   claim result == first_entries(entered)
-  claim holds_each_once(result) and every poll in result { entered.has(poll) }
-
-  // Only a repeat is dropped, and never for one that says less.
-  claim every poll in entered {
-    result.has(poll) or (poll.method == "" and any kept in result { is_same_poll(poll, kept) })
-  }
 
   var seen = Set<Poll>(), polls = List<Poll>()
   for at, poll in entered {
@@ -81,6 +75,36 @@ pub fn without_repeats(entered: [Poll]) -> List<Poll> {
   }
 
   polls
+}
+
+// Leaves out each poll that has no method, if it's also there with one.
+spec fn fullest(polls: [Poll]) -> [Poll] { polls.filter(poll => not is_bare_repeat(poll, polls)) }
+
+spec fn is_bare_repeat(poll: Poll, polls: [Poll]) -> Bool {
+  poll.method == "" and any other in polls { other.method != "" and is_same_poll(poll, other) }
+}
+
+// Of a poll that's entered both with its method and without, this keeps the entry that has it.
+pub fn without_repeats(entered: [Poll]) -> List<Poll> {
+  claim result == fullest(first_entries(entered))
+  claim holds_each_once(result) and every poll in result { entered.has(poll) }
+
+  // Only a repeat is dropped, and never for one that says less.
+  claim every poll in entered {
+    result.has(poll) or (poll.method == "" and any kept in result { is_same_poll(poll, kept) })
+  }
+
+  polls = without_copies(entered)
+  var repeats = Set<Poll>()
+  for at, poll in polls {
+    invariant every any_poll: Poll {
+      repeats.has(any_poll) == is_bare_repeat(any_poll, polls[..at])
+    }
+
+    if poll.method != "" { repeats.add(Poll { ..copy poll, method: "" }) }
+  }
+
+  polls.filter(poll => not repeats.has(poll))
 }
 
 // Entering a poll again, anywhere further down, makes no difference.
