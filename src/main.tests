@@ -81,6 +81,22 @@ test "a likely typo gets a warning and a chart" with scenarios {
   })
 }
 
+test "a mistyped year gets a warning, and the poll is used as it stands" with scenarios {
+  with_tool(() => {
+    (start, end, warning) = each(
+      ("2062-03-04", "2062-03-06", "comes 13,152 days after the poll before it"),
+      ("2025-03-04", "2026-03-06", "was in the field for 368 days"),
+    )
+
+    rows = ["Acme", "Best", "Civic"].map(name => "{name},2026-03-01,2026-03-03,1000,45,30,10\n")
+    file =
+      "pollster,start,end,sample,Red,Blue,Green\n{rows.join("")}Delta,{start},{end},1000,30,45,10\n"
+    done = run_command("-", input: file)
+    expect done.stderr == "polltrend: warning: Delta's poll of {start} to {end} {warning}\n"
+    expect done.exit_code == 0 and done.stdout.contains("Blue 45%: Delta")
+  })
+}
+
 test "each mistake has its message and exit code, and leaves the files alone" with scenarios {
   with_tool(() => {
     write_file("old.svg", "old")
