@@ -9,8 +9,6 @@
   daily tracker has 40% of the weight, two newcomers have one poll each, and the other pollsters
   have stopped. The newcomers' leans are measured against the tracker, so a rise of 10 points in its
   recent polls alone can raise the latest figure by 7.
-- **Should an odd date get a warning?** It gets none. A poll that's typed a month late becomes the
-  whole of the latest figure, and one whose start has last year's number stands half a year early.
 - **When are "enough others available"?** Taken to mean that on the day in question, enough
   pollsters have a poll within the window for their shares to reach 100%: three at a limit of 40%.
   With fewer, those that are there count equally, which is as near to the limit as they can get,

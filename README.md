@@ -36,7 +36,13 @@ is otherwise the same, and the one with the method is kept. Two different method
 | `--ignore COLUMN` | Skips a column, such as a link or the method. It can be repeated. |
 
 It exits with 1 for a mistake in the data, 2 for a wrong option or a file that can't be read, and 3
-if the chart can't be written. Likely typos get a warning on standard error.
+if the chart can't be written.
+
+Likely typos get a warning on standard error, and the poll is still used as it stands. A date gets
+one if a poll's fieldwork lasts more than 90 days, counting both ends, or if the polls on the latest
+day stand more than 180 days after the poll before them. Smaller slips aren't caught, so a poll that's
+typed a month late can become the whole of the latest figure. Nor is a poll that's dated too early,
+or two that are dated far too late but on different days close together.
 
 ## How the average is made
 Each party is estimated by itself, from the polls that report it.

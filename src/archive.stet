@@ -1,4 +1,5 @@
 // Reads the newsroom's file of polls.
+import ./overlap { field_days }
 import ./polls { Figure, Finding, Percent, Poll, Sample }
 import ./sheet { Mistake, Row, Sheet, key_of }
 
@@ -124,8 +125,16 @@ pub fn Archive.method_name(self, key: Str) -> Text {
   @method_names.get(key) else panic("every poll's method has a name")
 }
 
+// Beyond these, a date is likely to have been mistyped.
+const longest_fieldwork = 90
+const longest_last_gap = 180
+
 // Describes the polls that look like typing mistakes. They're still used as they stand.
 pub fn Archive.warnings(self) -> List<Text> {
+  days = @polls.map(poll => poll.day())
+  last_day = days.max() else panic("there's a poll")
+  last_gap = last_day - (days.filter(day => day < last_day).max() else last_day)
+
   var warnings = List<Text>()
   for versions in @polls.chunks_by(poll => (poll.start, poll.end, poll.pollster, poll.method)) {
     first = versions[0]
@@ -136,6 +145,14 @@ pub fn Archive.warnings(self) -> List<Text> {
 
     if versions.any(poll => adds_up_too_high(poll)) {
       warnings.push("the figures in {name} add up to more than 100")
+    }
+
+    if field_days(first) > longest_fieldwork {
+      warnings.push("{name} was in the field for {field_days(first).with_commas()} days")
+    }
+
+    if first.day() == last_day and last_gap > longest_last_gap {
+      warnings.push("{name} comes {last_gap.with_commas()} days after the poll before it")
     }
   }
 

@@ -6,7 +6,7 @@ part proofs/overlap
 
 import ./polls { Poll }
 
-fn field_days(poll: Poll) -> Int { poll.end.day_number() - poll.start.day_number() + 1 }
+pub fn field_days(poll: Poll) -> Int { poll.end.day_number() - poll.start.day_number() + 1 }
 
 fn shared_interviews(a: Poll, b: Poll) -> Int {
   claim never panics
