@@ -18,6 +18,13 @@ test "figures are read exactly, and a party may be left out" {
   expect found.warnings().is_empty()
 }
 
+fn figure_in(cell: Str) -> Figure? {
+  found = read(header + acme.replace("38", cell)) catch Mistake(_) { return none }
+  found.polls[0].figure(1)
+}
+
+expect figure_in("0.30000000000000004") == 0.3
+
 test "a poll that's entered again is held once, however it's typed" {
   again = " ACME ,2027-01-01,2027-01-03,\"1,000\",Phone,41.250,38.0%\n"
   expect read(header + acme + again + acme) == read(header + acme)
