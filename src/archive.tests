@@ -24,6 +24,30 @@ fn figure_in(cell: Str) -> Figure? {
 }
 
 expect figure_in("0.30000000000000004") == 0.3
+expect figure_in(each("99.99999999999999995", "100.00000000000000004%")) == 100
+expect figure_in(each("1e-999", "-0.00000000000000004")) == 0
+expect figure_in("5.551115123125783E-17") == 0.0000000000000001
+
+expect figure_in(each("100.00000000000000005", "-0.00000000000000005", "0.30000000000000004x"))
+  is none
+
+expect figure_in(each("922.33720368547758075", "{"9".repeat(30)}.00000000000000001")) is none
+
+type Units = Int where 0 <= it <= 1_010_000_000_000_000_000
+type Digit = Int where 0 <= it <= 9
+
+test "a figure is the nearest with 16 decimals, however many it has and wherever its point is" (
+  units: Units,
+  beyond: List<Digit>,
+  point: u8,
+) {
+  digits = units.zero_pad(19) + beyond.map(digit => "{digit}").join("")
+  nearest = Figure.of(Percent.units(if (beyond.first() else 0) < 5 { units } else { units + 1 }))
+  expect figure_in("{digits[..3]}.{digits[3..]}") == nearest
+
+  at = Int(point) % digits.size
+  expect figure_in("{digits[..at]}.{digits[at..]}e{3 - at}") == nearest
+}
 
 test "a poll that's entered again is held once, however it's typed" {
   again = " ACME ,2027-01-01,2027-01-03,\"1,000\",Phone,41.250,38.0%\n"
