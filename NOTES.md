@@ -30,7 +30,8 @@
   ends 0.3 higher. Taken to be right, since nothing says that the older three are the accurate ones.
 
 ## Rules that must always hold
-1. Every dot shows a figure just as it was published, and every published figure has its dot.
+1. Every dot shows a figure just as it was published, to 16 decimals, and every published figure has
+   its dot.
 2. Entering the same poll twice changes nothing, and only a repeat is ever dropped. The same poll has
    the same pollster, dates, sample and figures, and either the same method or none in one entry.
 3. On every day, whatever its window, no pollster gets more than the set share of the weight when

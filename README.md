@@ -19,7 +19,8 @@ The example's polls are made up. In a browser, hover over a dot to see its poll.
     Daily Pulse,2027-01-04,2027-01-06,1500,online,29.4,36.9,12.8
 
 `start` and `end` are the field dates, and `method` is optional. Every other column is a party's
-percentage, left blank if the poll didn't report it. The events file has `date` and `label`.
+percentage, left blank if the poll didn't report it. One with more than 16 decimals is rounded to 16.
+The events file has `date` and `label`.
 
 A poll that's entered twice counts once. A row with no method is a repeat of a row that has one and
 is otherwise the same, and the one with the method is kept. Two different methods make two polls.

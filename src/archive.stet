@@ -1,4 +1,5 @@
 // Reads the newsroom's file of polls.
+import decimal
 import ./overlap { field_days }
 import ./polls { Figure, Finding, Percent, Poll, Sample }
 import ./sheet { Mistake, Row, Sheet, key_of }
@@ -61,7 +62,20 @@ fn find_columns(table: Sheet, ignored: [Text]) -> Columns {
   columns
 }
 
-fn read_figure(cell: Str) -> Figure? { Figure.of(try Percent.read(cell.trim_suffix("%").trim())) }
+// Rounds to the places that a Percent has, with a half going away from zero.
+fn read_rounded(number: Str) -> Percent? {
+  written = try decimal.split(number)
+  (digits, power) = written.significant()
+  kept = digits.size + power + Percent.places
+  if kept >= digits.size { return Percent.read(number) }
+  if kept < 0 { return 0 }
+
+  cut_off = try "0{digits[..kept]}".to_int()
+  units = if digits[kept] < '5' { cut_off } else { try cut_off.checked_add(1) }
+  Percent.units(if written.is_negative { -units } else { units })
+}
+
+fn read_figure(cell: Str) -> Figure? { Figure.of(try read_rounded(cell.trim_suffix("%").trim())) }
 
 // Commas may separate the thousands.
 fn read_sample(cell: Str) -> Sample? {

@@ -1,7 +1,7 @@
 // Polls as they were published, with each one held once.
 import time { Date }
 
-// A percentage. It has enough places for any figure that a spreadsheet exports.
+// A percentage. A figure that has more places is rounded as it's read.
 pub type Percent = Decimal(16)
 pub type Figure = Percent where 0 <= it <= 100
 
