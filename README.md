@@ -31,7 +31,7 @@ is otherwise the same, and the one with the method is kept. Two different method
 | `-o`, `--out FILE` | Saves the chart instead of printing it. |
 | `--events FILE` | Marks news events. |
 | `--max-share PERCENT` | The most of the weight that one pollster may have. It's 40 by default. |
-| `--window DAYS` | How long a poll counts as recent. More is smoother and slower to react. It's then the same on every day. By default each day has its own, from 14 to 90 (see below). |
+| `--window DAYS` | How long a poll counts as recent, on every day. More is smoother and slower to react. By default each day has its own, from 14 to 90 (see below). |
 | `--title TEXT` | The heading. |
 | `--color PARTY=#RRGGBB` | A party's color. It can be repeated. |
 | `--ignore COLUMN` | Skips a column, such as a link or the method. It can be repeated. |
@@ -43,7 +43,7 @@ Likely typos get a warning on standard error, and the poll is still used as it s
 one if a poll's fieldwork lasts more than 90 days, counting both ends, or if the polls on the latest
 day stand more than 180 days after the poll before them. Smaller slips aren't caught, so a poll that's
 typed a month late can become the whole of the latest figure. Nor is a poll that's dated too early,
-or two that are dated far too late but on different days close together.
+or two that are dated far too late but stand on different days, within 180 of each other.
 
 ## How the average is made
 Each party is estimated by itself, from the polls that report it.
@@ -83,7 +83,8 @@ They're tested on simulated campaigns, in which each pollster has a steady lean,
 industry as a whole has none.
 
 **While opinion only wanders,** by 0.2 to 0.4 points a day in no set direction, the bands hold the
-truth on 90 to 98 days in 100. That's with 1 to 12 pollsters, who poll weekly or monthly.
+truth on 90 to 98 days in 100. That's with 1 to 12 pollsters, who poll weekly or monthly, and
+also with two years of irregular polls that end in a daily campaign.
 
 **With one small poll,** of 1 to 300 people, the band holds the truth at least 85 times in 100,
 whatever the party's size.

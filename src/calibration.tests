@@ -148,6 +148,36 @@ test "while opinion only wanders, the band holds it with few pollsters or many, 
   expect campaigns.count(it => it.is_latest_held()) >= 88
 }
 
+test "the band holds the truth both in quiet years and in the campaign that follows them" {
+  daily_drift = each(0.2, 0.4)
+  campaigns = List.filled_by(100, seed => {
+    // Opinion wanders far in two years, so it starts in the middle of the scale.
+    var rng = random.new(u64(seed)), truth: List<F64> = [50], rows = List<Text>()
+    leans = List.filled_by(6, _ => 1.5 * rng.normal())
+    for day in 0..790 {
+      truth.push(truth[day] + daily_drift * rng.normal())
+      if day < 730 and rng.below(15) > 0 { continue }
+      at = rng.below(6)
+      red = truth[day] + leans[at] + 1.7 * rng.normal()
+      rows.push("p{at},{date(day)},{date(day)},1000,,{red.to_fixed(2)},,\n")
+    }
+
+    published = archive.read(header + rows.join(""))
+    estimates = trend.estimate(published, Smoothing.choose(none, published.polls, 40))
+    Campaign { truth, leans, estimates }
+  })
+
+  for is_quiet in [true, false] {
+    held = campaigns.flat_map(it => {
+      it.estimates.trends[0].points
+        .filter(point => (point.day < date(730).day_number()) == is_quiet)
+        .map(point => it.is_held(point))
+    })
+
+    expect 90 <= held.count(it => it) * 100 / held.size <= 98
+  }
+}
+
 // These are the figures in README.md. If a change moves them, even for the better, change those
 // too.
 test "in a fast swing, the latest band widens to hold today's truth as well as the recent past's" {
