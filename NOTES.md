@@ -5,7 +5,7 @@ None.
 
 ## Rules that must always hold
 1. Every dot shows a figure just as it was published, to 16 decimals, and every published figure has
-   its dot.
+   its dot, unless `--as-of` or `--from` leaves its poll out.
 2. Entering the same poll twice changes nothing, and only a repeat is ever dropped. The same poll has
    the same pollster, dates, sample and figures, and either the same method or none in one entry.
 3. On every day, whatever its window, no pollster gets more than the set share of the weight when
@@ -21,6 +21,10 @@ None.
    polls by one method at least weekly for W weeks, it moves the line by at most
    lean ÷ N × 2 ÷ (W + 2). That's for samples of 1,000 or more, and a window of 14 to 90 days.
 7. No label covers another.
+8. Polls that end after a date never change the race as it stood on that date.
+9. `--from` changes what's shown, and never a figure or who leads.
+10. A party is said to have moved only when its change exceeds its uncertainty, and the table and the
+    chart always agree.
 
 ## Other rules
 - Names are compared without regard to case, spaces or invisible characters, and are shown as they
@@ -61,6 +65,13 @@ None.
   That's the window of the first poll's day, or of the latest's.
 - "Weight now" in the panel is the weight in the top party's latest figure.
 - A name that's too long for its place is cut short with an ellipsis.
-- The twelve default colors go by the order of the columns, and then repeat.
+- The twelve default colors go by the order of the columns, and then repeat. With `--as-of`, a party
+  that's polled only later takes none, so the parties after it can have other colors than today's.
+- With `--from`, the panel's count of polls and the scale of its bars, the footnote and the warnings
+  about polls still go by every poll that counts. A row's "weight now" is the one in the panel.
+- If `--from` falls in a gap in a line, the dotted bridge starts on that day, part of the way along.
+- `--since` adds no warnings about the race as it stood. `--since` may be before `--from`.
+- `--table` gives the same warnings and refusals as the chart would. A party that's alone in the race
+  isn't its leader. A name is written as it is, even if a spreadsheet would take it for a formula.
 - `--out` refuses to overwrite an input, even one that was piped in unchanged, or an exact copy of
   one. A run that fails leaves an earlier chart as it was.
