@@ -35,6 +35,7 @@ is otherwise the same, and the one with the method is kept. Two different method
 | `--title TEXT` | The heading. |
 | `--color PARTY=#RRGGBB` | A party's color. It can be repeated. |
 | `--ignore COLUMN` | Skips a column, such as a link or the method. It can be repeated. |
+| `--as-of DATE` | Gives the race as it stood on a date, such as 2026-03-01. |
 
 It exits with 1 for a mistake in the data, 2 for a wrong option or a file that can't be read, and 3
 if the chart can't be written.
@@ -44,6 +45,11 @@ one if a poll's fieldwork lasts more than 90 days, counting both ends, or if the
 day stand more than 180 days after the poll before them. Smaller slips aren't caught, so a poll that's
 typed a month late can become the whole of the latest figure. Nor is a poll that's dated too early,
 or two that are dated far too late but stand on different days, within 180 of each other.
+
+## Reporting on a period
+**`--as-of`** makes everything, warnings included, as if the polls whose fieldwork ended after that
+date, and the events after it, had been deleted. But a mistake in any row is still refused, and
+`--color` may name a party that's polled only later. Some poll has to have ended by then.
 
 ## How the average is made
 Each party is estimated by itself, from the polls that report it.

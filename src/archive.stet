@@ -1,5 +1,6 @@
 // Reads the newsroom's file of polls.
 import decimal
+import time { Date }
 import ./overlap { field_days }
 import ./polls { Figure, Finding, Percent, Poll, Sample }
 import ./sheet { Mistake, Row, Sheet, key_of }
@@ -112,10 +113,9 @@ fn read_poll(row: Row, columns: Columns, parties: [Text]) -> Poll {
   Poll { start, end, pollster, method: key_of(columns.method_in(row)), sample, findings }
 }
 
-pub fn read(text: Str, ignored: [Text] = []) -> Archive {
+fn from_sheet(table: Sheet, ignored: [Text]) -> Archive {
   claim if succeeds { polls.holds_each_once(result.polls) }
 
-  table = sheet.read(text)
   columns = find_columns(table, ignored)
   if table.rows.is_empty() { fail Mistake { line: 1, message: "there are no polls" } }
 
@@ -129,6 +129,30 @@ pub fn read(text: Str, ignored: [Text] = []) -> Archive {
   }
 
   Archive { parties, polls: polls.without_repeats(entered).sorted(), pollster_names, method_names }
+}
+
+pub fn read(text: Str, ignored: [Text] = []) -> Archive {
+  claim if succeeds { polls.holds_each_once(result.polls) }
+
+  from_sheet(sheet.read(text), ignored)
+}
+
+pub data NoPollYet { date: Date }
+
+// Deletes the rows whose date in the column `end` is after `date`.
+fn ended_by(date: Date, rows: [Row], end: Size) -> List<Row> {
+  rows.filter(row => row.date(end) <= date)
+}
+
+// Reads the file as if the polls that ended after `date` had been deleted, so they have no say even
+// in which columns are parties or how a name is spelled. Only `read` finds the mistakes in them.
+pub fn read_as_of(date: Date, text: Str, ignored: [Text] = []) -> Archive {
+  claim if succeeds { polls.holds_each_once(result.polls) }
+
+  var table = sheet.read(text)
+  table.rows = ended_by(date, table.rows, table.column("end"))
+  if table.rows.is_empty() { fail NoPollYet { date } }
+  from_sheet(table, ignored)
 }
 
 pub fn Archive.pollster_name(self, key: Str) -> Text {

@@ -2,7 +2,8 @@
 import cli
 import io
 import system
-import ./archive { Archive, CantIgnore }
+import time { Date }
+import ./archive { Archive, CantIgnore, NoPollYet }
 import ./chart { Chart }
 import ./colors
 import ./events { Event }
@@ -22,6 +23,7 @@ data Options {
   title: Text = "Opinion poll trend",  // the chart's heading
   colors: List<Text>,  // a party's color, as in Labour=#e4003b
   ignored: List<Text>,  // a column that isn't a party's
+  as_of: Text?,  // give the race as it stood on this date, such as 2026-03-01
 }
 
 Options is cli.Cli {
@@ -32,6 +34,7 @@ Options is cli.Cli {
   window as "--window DAYS"
   colors as "--color PARTY=COLOR"
   ignored as "--ignore COLUMN"
+  as_of as "--as-of DATE"
 }
 
 data Failure { exit_code: u8, message: Text }
@@ -39,6 +42,21 @@ data Failure { exit_code: u8, message: Text }
 const bad_data: u8 = 1
 const bad_command: u8 = 2
 const lost_output: u8 = 3
+
+data Period { as_of: Date? }
+
+// The dates are read here, since cli's own message for a malformed one doesn't give it.
+fn read_date(option: Str, typed: Text?) -> Date? {
+  text = try typed
+  date = Date.parse(text) else fail Failure {
+    exit_code: bad_command,
+    message: "{option}: \"{text}\" isn't a date such as 2026-03-01",
+  }
+
+  date
+}
+
+fn read_period(options: Options) -> Period { Period { as_of: read_date("--as-of", options.as_of) } }
 
 fn file_holds(path: Path, bytes: [u8]) -> Bool {
   found = io.stat(path) else return false
@@ -65,15 +83,29 @@ fn failure_in(name: Str, mistake: Mistake) -> Failure {
   Failure { exit_code: bad_data, message: "{name}, line {mistake.line}: {mistake.message}" }
 }
 
-fn read_polls(options: Options) -> Archive {
+// `published` is the file as of --as-of, and `later_parties` are polled only after that.
+data Polls { published: Archive, later_parties: List<Text> }
+
+fn read_polls(options: Options, period: Period) -> Polls {
   name: Text = options.polls.file()?.text() else "standard input"
   text = read_input(options.polls.path(), name, options.out)
-  archive.read(text, options.ignored) catch e {
+  {
+    // The whole file is always read, so that a mistake in any row is refused.
+    var published = archive.read(text, options.ignored)
+    all_parties = published.parties
+    if period.as_of is some(date) { published = archive.read_as_of(date, text, options.ignored) }
+    later_parties = all_parties.filter(party => not published.parties.has(party))
+    Polls { published, later_parties }
+  } catch e {
     fail match e {
       Mistake(mistake) => failure_in(name, mistake)
       CantIgnore(wrong) => Failure {
         exit_code: bad_command,
         message: "--ignore {wrong.name}: {wrong.reason}",
+      }
+      NoPollYet(early) => Failure {
+        exit_code: bad_command,
+        message: "no poll had ended by {early.date}",
       }
     }
   }
@@ -91,13 +123,15 @@ fn warn(message: Str) {
 }
 
 fn run(options: Options) {
-  published = read_polls(options)
-  chosen = colors.choose(published.parties, options.colors) catch e {
+  period = read_period(options)
+  Polls { published, later_parties } = read_polls(options, period)
+  chosen = colors.choose(published.parties + later_parties, options.colors) catch e {
     message = "--color {e.request}: expected one of the parties, then = and a color such as #e4003b"
     fail Failure { exit_code: bad_command, message }
   }
 
   news = read_events(options.events, options.out)
+    .filter(event => event.date <= (period.as_of else event.date))
   smoothing = Smoothing.choose(options.window, published.polls, options.max_share)
   estimates = trend.estimate(published, smoothing)
   drawn = Chart { title: options.title, published, estimates, colors: chosen, events: news }
