@@ -36,9 +36,10 @@ is otherwise the same, and the one with the method is kept. Two different method
 | `--color PARTY=#RRGGBB` | A party's color. It can be repeated. |
 | `--ignore COLUMN` | Skips a column, such as a link or the method. It can be repeated. |
 | `--as-of DATE` | Gives the race as it stood on a date, such as 2026-03-01. |
+| `--table` | Prints or saves the latest figures as CSV, instead of the chart. |
 
 It exits with 1 for a mistake in the data, 2 for a wrong option or a file that can't be read, and 3
-if the chart can't be written.
+if the chart or the table can't be written.
 
 Likely typos get a warning on standard error, and the poll is still used as it stands. A date gets
 one if a poll's fieldwork lasts more than 90 days, counting both ends, or if the polls on the latest
@@ -50,6 +51,10 @@ or two that are dated far too late but stand on different days, within 180 of ea
 **`--as-of`** makes everything, warnings included, as if the polls whose fieldwork ended after that
 date, and the events after it, had been deleted. But a mistake in any row is still refused, and
 `--color` may name a party that's polled only later. Some poll has to have ended by then.
+
+**`--table`** has the columns `party,date,percent,margin,leader`, and a row for every party, in the
+labels' order. `date` is the day that the figure is for, and `leader` is yes only for the party that
+the headline names as leading.
 
 ## How the average is made
 Each party is estimated by itself, from the polls that report it.

@@ -62,6 +62,11 @@ fn race_of(estimates: Estimates) -> Race {
   lead.race(current_standings(estimates), unpolled)
 }
 
+// The party that the headline names as leading.
+pub fn named_leader(estimates: Estimates) -> Size? {
+  if race_of(estimates) is :led(top, _) { top.party } else { none }
+}
+
 // Whether some pollster has more than the limit in a party's last figure, for want of others.
 pub fn is_over_limit(estimates: Estimates, party: Size) -> Bool {
   var totals = Map<Text, F64>()

@@ -7,6 +7,7 @@ import ./archive { Archive, CantIgnore, NoPollYet }
 import ./chart { Chart }
 import ./colors
 import ./events { Event }
+import ./figures
 import ./shares { Limit }
 import ./sheet { Mistake }
 import ./trend
@@ -24,6 +25,7 @@ data Options {
   colors: List<Text>,  // a party's color, as in Labour=#e4003b
   ignored: List<Text>,  // a column that isn't a party's
   as_of: Text?,  // give the race as it stood on this date, such as 2026-03-01
+  table: Bool,  // give the latest figures as CSV, instead of the chart
 }
 
 Options is cli.Cli {
@@ -143,9 +145,14 @@ fn run(options: Options) {
     }
   }
 
-  svg = drawn.svg()
-  io.save_or_print(options.out?.path(), add => add(svg)) catch e {
-    fail Failure { exit_code: lost_output, message: "the chart wasn't written: {e}" }
+  (what, output) = if options.table {
+    ("table", figures.as_csv(drawn.estimates, drawn.published.parties))
+  } else {
+    ("chart", drawn.svg())
+  }
+
+  io.save_or_print(options.out?.path(), add => add(output)) catch e {
+    fail Failure { exit_code: lost_output, message: "the {what} wasn't written: {e}" }
   }
 }
 
