@@ -36,6 +36,7 @@ is otherwise the same, and the one with the method is kept. Two different method
 | `--color PARTY=#RRGGBB` | A party's color. It can be repeated. |
 | `--ignore COLUMN` | Skips a column, such as a link or the method. It can be repeated. |
 | `--as-of DATE` | Gives the race as it stood on a date, such as 2026-03-01. |
+| `--from DATE` | Starts the plot on a date. Earlier polls still count. |
 | `--table` | Prints or saves the latest figures as CSV, instead of the chart. |
 
 It exits with 1 for a mistake in the data, 2 for a wrong option or a file that can't be read, and 3
@@ -51,6 +52,11 @@ or two that are dated far too late but stand on different days, within 180 of ea
 **`--as-of`** makes everything, warnings included, as if the polls whose fieldwork ended after that
 date, and the events after it, had been deleted. But a mistake in any row is still refused, and
 `--color` may name a party that's polled only later. Some poll has to have ended by then.
+
+**`--from`** starts the plot on that date, unless it already starts later. The lines, bands, leans,
+latest figures and headline keep their values. Only polls that stand on or after the date get dots,
+and there has to be one. Earlier events get neither a mark nor a warning, and a party whose line ends
+earlier has no label. The line of sources describes the polls shown, and says how many others count.
 
 **`--table`** has the columns `party,date,percent,margin,leader`, and a row for every party, in the
 labels' order. `date` is the day that the figure is for, and `leader` is yes only for the party that

@@ -11,6 +11,7 @@ import ./labels { label_height }
 import ./latest
 import ./lines
 import ./panel { Panel }
+import ./polls { Poll }
 import ./trend { Estimates }
 import ./weights { Averaging }
 
@@ -18,33 +19,48 @@ const style: Html = embed "style.html"
 const plot_left = 64.0
 const min_plot_height = 460.0
 
-// The events are in order of their dates.
+// The events are in order of their dates. `from` hides what's before it, and has to leave a poll.
 pub data Chart {
   title: Text,
   published: Archive,
   estimates: Estimates,
   colors: List<Color>,
   events: List<Event>,
+  from: Date? = none,
 }
 
-fn Chart.fieldwork(self) -> (Date, Date) {
-  first = @published.polls.map(poll => poll.start).min() else panic("there's a poll")
-  last = @published.polls.map(poll => poll.end).max() else panic("there's a poll")
+fn fieldwork(of_polls: [Poll]) -> (Date, Date) {
+  first = of_polls.map(poll => poll.start).min() else panic("there's a poll")
+  last = of_polls.map(poll => poll.end).max() else panic("there's a poll")
   (first, last)
 }
 
 // The plot stretches to take in an event that's within the window of the polls, but no further.
 pub fn Chart.has_room_for(self, event: Event) -> Bool {
-  (first, last) = @fieldwork()
+  (first, last) = fieldwork(@published.polls)
   earliest = first.day_number() - @estimates.smoothing.on(first.day_number()).window
   furthest = last.day_number() + @estimates.smoothing.on(last.day_number()).window
   earliest <= event.date.day_number() <= furthest
 }
 
-fn Chart.percent_axis(self) -> PercentAxis {
-  var shown = @published.polls.flat_map(poll => poll.findings.map(finding => F64(finding.figure)))
+// The events that are too far from the polls to be marked, other than those that `from` hides.
+pub fn Chart.unmarked_events(self) -> List<Event> {
+  @events.filter(event => event.date >= (@from else event.date) and not @has_room_for(event))
+}
+
+// The plot's first and last days. Nothing that's before the first is shown.
+fn Chart.span(self) -> (Int, Int) {
+  (first, last) = fieldwork(@published.polls)
+  dates = @events.filter(event => @has_room_for(event)).map(event => event.date)
+  start = min(first, dates.first() else first)
+  (max(start, @from else start).day_number(), max(last, dates.last() else last).day_number())
+}
+
+fn Chart.percent_axis(self, dotted: [Poll], first_day: Int) -> PercentAxis {
+  var shown = dotted.flat_map(poll => poll.findings.map(finding => F64(finding.figure)))
   for trend in @estimates.trends {
-    for point in trend.points { shown.extend([point.low(), point.high()]) }
+    for point in trend.points_from(first_day) { shown.extend([point.low(), point.high()]) }
+    if lines.bridge_height(trend, first_day) is some(percent) { shown.push(percent) }
   }
 
   least = shown.min() else panic("there's a figure")
@@ -57,11 +73,15 @@ fn Chart.percent_axis(self) -> PercentAxis {
   )
 }
 
-fn Chart.sources(self) -> Text {
-  (first, last) = @fieldwork()
-  polls = @published.polls.size.with_noun("poll", "polls")
-  pollsters = @published.pollster_names.size.with_noun("pollster", "pollsters")
-  "{polls} from {pollsters}, {long_date(first)} to {long_date(last)}."
+fn Chart.sources(self, dotted: [Poll]) -> Text {
+  (first, last) = fieldwork(dotted)
+  count = dotted.size.with_noun("poll", "polls")
+  pollsters = Set.of(dotted.map(poll => poll.pollster)).size.with_noun("pollster", "pollsters")
+  shown = "{count} from {pollsters}, {long_date(first)} to {long_date(last)}."
+
+  earlier = @published.polls.size - dotted.size
+  if earlier == 0 { return shown }
+  "{shown} {earlier.with_noun("earlier poll also counts", "earlier polls also count")}."
 }
 
 // Says how to read the chart, and owns up if the limit couldn't be kept in the latest figures.
@@ -84,18 +104,17 @@ fn Chart.method(self) -> Text {
 }
 
 // The plot, with the events above it, the labels beside it and the dates below it.
-fn Chart.plot(self, top: F64) -> Section {
-  shown = @events.filter(event => @has_room_for(event))
-  (first, last) = @fieldwork()
-  end_labels = labels.for_parties(@estimates, @published.parties)
+fn Chart.plot(self, dotted: [Poll], first_day: Int, last_day: Int, top: F64) -> Section {
+  shown = @events.filter(event => event.date.day_number() >= first_day and @has_room_for(event))
+  end_labels = labels.for_parties(@estimates, @published.parties, first_day)
   var plot = Plot {
     left: plot_left,
     right: page_width - page_margin / 2 - labels.width(end_labels),
     top,
     bottom: top,
-    first_day: min(first, shown.first()?.date else first).day_number(),
-    last_day: max(last, shown.last()?.date else last).day_number(),
-    percents: @percent_axis(),
+    first_day,
+    last_day,
+    percents: @percent_axis(dotted, first_day),
   }
 
   flags = events.arrange(shown, plot)
@@ -104,17 +123,20 @@ fn Chart.plot(self, top: F64) -> Section {
 
   var parts: List<Html> = [plot.grid(), events.draw(flags, plot)]
   for party, trend in @estimates.trends { parts.push(lines.band(trend, @colors[party], plot)) }
-  parts.push(dots.draw(@published, @colors, plot))
+  parts.push(dots.draw(dotted, @published, @colors, plot))
   for party, trend in @estimates.trends { parts.push(lines.line(trend, @colors[party], plot)) }
   parts.push(labels.draw(end_labels, @colors, plot))
   Section { svg: Html.join(parts), bottom: plot.bottom + date_axis_height }
 }
 
 pub fn Chart.svg(self) -> Text {
+  (first_day, last_day) = @span()
+  dotted = @published.polls.filter(poll => poll.day() >= first_day)
+
   title = paragraph(@title, :title, page_margin - 6)
   verdict = paragraph(latest.verdict(@estimates, @published.parties), :verdict, title.bottom)
-  sources = paragraph(@sources(), :note, verdict.bottom + 2)
-  plot = @plot(sources.bottom + 20)
+  sources = paragraph(@sources(dotted), :note, verdict.bottom + 2)
+  plot = @plot(dotted, first_day, last_day, sources.bottom + 20)
   leans =
     Panel { published: @published, estimates: @estimates, colors: @colors }.draw(plot.bottom + 14)
   method = paragraph(@method(), :note, leans.bottom + 20)

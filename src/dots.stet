@@ -15,13 +15,13 @@ fn describe(poll: Poll, published: Archive) -> Text {
   "{published.pollster_name(poll.pollster)}{method}, {dates}, sample {poll.sample.with_commas()}"
 }
 
-pub fn draw(published: Archive, colors: [Color], plot: Plot) -> Html {
+pub fn draw(shown: [Poll], published: Archive, colors: [Color], plot: Plot) -> Html {
   // Crowded dots are paler and smaller, so that the lines still stand out.
-  room = 1 / F64(published.polls.size).sqrt()
+  room = 1 / F64(shown.size).sqrt()
   (opacity, scale) = ((6 * room).clamp(0.12, 0.55), (12 * room).clamp(0.8, 1.6))
 
   var dots = List<Html>()
-  for poll in published.polls {
+  for poll in shown {
     source = describe(poll, published)
     for finding in poll.findings {
       (x, y) = (px(plot.x(poll.day())), px(plot.y(F64(finding.figure))))

@@ -17,9 +17,9 @@ const connector_width = 20.0
 // `detail` is the margin, or for a line that stops early, the date on which it does.
 pub data Label { party: Size, end: Point, is_current: Bool, heading: Text, detail: Text }
 
-// Returns a label for each party, with the highest first.
-pub fn for_parties(estimates: Estimates, parties: [Text]) -> List<Label> {
-  latest.standings(estimates).map(standing => {
+// Returns a label for each party whose line is on the plot, with the highest first.
+pub fn for_parties(estimates: Estimates, parties: [Text], first_day: Int) -> List<Label> {
+  latest.shown_standings(estimates, first_day).map(standing => {
     end = latest.last_point(estimates, standing.party)
     is_current = latest.is_current(estimates, standing.party)
     Label {

@@ -40,6 +40,11 @@ pub fn current_standings(estimates: Estimates) -> List<Standing> {
   standings(estimates).filter(standing => is_current(estimates, standing.party))
 }
 
+// The standings of the parties whose lines reach a plot that starts on `first_day`.
+pub fn shown_standings(estimates: Estimates, first_day: Int) -> List<Standing> {
+  standings(estimates).filter(standing => last_point(estimates, standing.party).day >= first_day)
+}
+
 // A party with no recent poll stays a rival until this many later polls have omitted it.
 const omissions_to_drop_out = 3
 

@@ -28,13 +28,16 @@ fn corner(plot: Plot, day: Int, percent: F64) -> Text { "{px(plot.x(day))},{px(p
 
 pub fn band(trend: Trend, color: Color, plot: Plot) -> Html {
   var parts = List<Html>()
-  for stretch in stretches(trend.points, plot) {
+  for stretch in stretches(trend.points_from(plot.first_day), plot) {
     upper = stretch.map(point => corner(plot, point.day, point.high()))
     lower = stretch.reversed().map(point => corner(plot, point.day, point.low()))
     points = (upper + lower).join(" ")
 
-    // A lone day's band has no width but its outline.
-    outline = if stretch.size == 1 { 14 } else { 1 }
+    // A lone day's band has no width but its outline. If the plot cuts the line short, that stops
+    // at the plot's edge too.
+    room = px(2 * (plot.x(stretch[0].day) - plot.left))
+    is_cut = trend.points[0].day < plot.first_day
+    outline = if stretch.size > 1 { 1.0 } else if is_cut { min(room, 14) } else { 14 }
     parts.push("""
       <polygon class='band' fill='{color}' stroke='{color}' stroke-width='{outline}'
         points='{points}'/>\n
@@ -44,10 +47,22 @@ pub fn band(trend: Trend, color: Color, plot: Plot) -> Html {
   Html.join(parts)
 }
 
+// The height of the bridge on this day, if the day is in a gap in the line.
+pub fn bridge_height(trend: Trend, day: Int) -> F64? {
+  before = try trend.points.last_where(point => point.day <= day)
+  after = try trend.points.first_where(point => point.day >= day)
+  if before.day == after.day { return none }
+
+  along = F64(day - before.day) / F64(after.day - before.day)
+  before.percent + along * (after.percent - before.percent)
+}
+
 // A dotted stroke bridges each gap, so that the eye can follow the party across it.
 pub fn line(trend: Trend, color: Color, plot: Plot) -> Html {
-  var parts = List<Html>(), previous_end: Text? = none
-  for stretch in stretches(trend.points, plot) {
+  var parts = List<Html>()
+  var previous_end =
+    bridge_height(trend, plot.first_day).map(percent => corner(plot, plot.first_day, percent))
+  for stretch in stretches(trend.points_from(plot.first_day), plot) {
     corners = stretch.map(point => corner(plot, point.day, point.percent))
     if previous_end is some(from) {
       parts.push("<polyline class='gap' stroke='{color}' points='{from} {corners[0]}'/>\n")

@@ -25,6 +25,7 @@ data Options {
   colors: List<Text>,  // a party's color, as in Labour=#e4003b
   ignored: List<Text>,  // a column that isn't a party's
   as_of: Text?,  // give the race as it stood on this date, such as 2026-03-01
+  from: Text?,  // start the plot on this date, though earlier polls still count
   table: Bool,  // give the latest figures as CSV, instead of the chart
 }
 
@@ -37,6 +38,7 @@ Options is cli.Cli {
   colors as "--color PARTY=COLOR"
   ignored as "--ignore COLUMN"
   as_of as "--as-of DATE"
+  from as "--from DATE"
 }
 
 data Failure { exit_code: u8, message: Text }
@@ -45,7 +47,7 @@ const bad_data: u8 = 1
 const bad_command: u8 = 2
 const lost_output: u8 = 3
 
-data Period { as_of: Date? }
+data Period { as_of: Date?, from: Date? }
 
 // The dates are read here, since cli's own message for a malformed one doesn't give it.
 fn read_date(option: Str, typed: Text?) -> Date? {
@@ -58,7 +60,9 @@ fn read_date(option: Str, typed: Text?) -> Date? {
   date
 }
 
-fn read_period(options: Options) -> Period { Period { as_of: read_date("--as-of", options.as_of) } }
+fn read_period(options: Options) -> Period {
+  Period { as_of: read_date("--as-of", options.as_of), from: read_date("--from", options.from) }
+}
 
 fn file_holds(path: Path, bytes: [u8]) -> Bool {
   found = io.stat(path) else return false
@@ -127,6 +131,10 @@ fn warn(message: Str) {
 fn run(options: Options) {
   period = read_period(options)
   Polls { published, later_parties } = read_polls(options, period)
+  if period.from is some(date) and published.polls.all(poll => poll.day() < date.day_number()) {
+    fail Failure { exit_code: bad_command, message: "--from {date} leaves no poll to show" }
+  }
+
   chosen = colors.choose(published.parties + later_parties, options.colors) catch e {
     message = "--color {e.request}: expected one of the parties, then = and a color such as #e4003b"
     fail Failure { exit_code: bad_command, message }
@@ -136,13 +144,18 @@ fn run(options: Options) {
     .filter(event => event.date <= (period.as_of else event.date))
   smoothing = Smoothing.choose(options.window, published.polls, options.max_share)
   estimates = trend.estimate(published, smoothing)
-  drawn = Chart { title: options.title, published, estimates, colors: chosen, events: news }
+  drawn = Chart {
+    title: options.title,
+    published,
+    estimates,
+    colors: chosen,
+    events: news,
+    from: period.from,
+  }
 
   for warning in drawn.published.warnings() { warn(warning) }
-  for event in drawn.events {
-    if not drawn.has_room_for(event) {
-      warn("\"{event.label}\" on {event.date} is too far from the polls to be marked")
-    }
+  for event in drawn.unmarked_events() {
+    warn("\"{event.label}\" on {event.date} is too far from the polls to be marked")
   }
 
   (what, output) = if options.table {

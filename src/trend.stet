@@ -24,6 +24,10 @@ pub data HouseReport { habit: Habit?, latest_share: F64 }
 // house. `omissions` counts the polls that stand on later days than the party's last.
 pub data Trend { points: List<Point>, houses: List<HouseReport>, omissions: Size }
 
+pub fn Trend.points_from(self, day: Int) -> [Point] {
+  @points[@points.partition_point(point => point.day < day)..]
+}
+
 // There's a trend for each party. `last_day` is the day of the latest poll.
 pub data Estimates { smoothing: Smoothing, last_day: Int, houses: List<House>, trends: List<Trend> }
 
