@@ -56,7 +56,8 @@ date, and the events after it, had been deleted. But a mistake in any row is sti
 **`--from`** starts the plot on that date, unless it already starts later. The lines, bands, leans,
 latest figures and headline keep their values. Only polls that stand on or after the date get dots,
 and there has to be one. Earlier events get neither a mark nor a warning, and a party whose line ends
-earlier has no label. The line of sources describes the polls shown, and says how many others count.
+earlier has no label or panel column. The panel drops each row that has neither a dot nor any weight
+now. The line of sources describes the polls shown, and says how many others count.
 
 **`--table`** has the columns `party,date,percent,margin,leader`, and a row for every party, in the
 labels' order. `date` is the day that the figure is for, and `leader` is yes only for the party that

@@ -137,8 +137,9 @@ pub fn Chart.svg(self) -> Text {
   verdict = paragraph(latest.verdict(@estimates, @published.parties), :verdict, title.bottom)
   sources = paragraph(@sources(dotted), :note, verdict.bottom + 2)
   plot = @plot(dotted, first_day, last_day, sources.bottom + 20)
-  leans =
-    Panel { published: @published, estimates: @estimates, colors: @colors }.draw(plot.bottom + 14)
+  leans = Panel { published: @published, estimates: @estimates, colors: @colors, first_day }.draw(
+    plot.bottom + 14
+  )
   method = paragraph(@method(), :note, leans.bottom + 20)
 
   parts: List<Html> = [title.svg, verdict.svg, sources.svg, plot.svg, leans.svg, method.svg]

@@ -94,6 +94,7 @@ test "a long name leaves room for a very large number of polls" {
   published.polls = List.filled(100_000, published.polls[0])
 
   style = all_between(draw(header + row("a", 0, 40)), "<style>", "</style>")[0]
-  panel = Panel { published, estimates, colors: ["#000", "#000"] }.draw(0).svg.xml()
+  first_day = date(0).day_number()
+  panel = Panel { published, estimates, colors: ["#000", "#000"], first_day }.draw(0).svg.xml()
   check_no_collisions("<svg width='1000' height='1000'><style>{style}</style>{panel}</svg>")
 }

@@ -21,14 +21,32 @@ test "only the period is shown, and the line of sources says what else counts" w
   })
 }
 
-test "a party has a label until the plot starts after its line has ended" with scenarios {
+test "a party has a label and a column until the plot starts after its line has ended"
+    with scenarios {
   with_campaign(() => {
-    expect texts(run_command("polls.csv --from 2026-03-10").stdout, "latest").size == 5
+    last_shown = run_command("polls.csv --from 2026-03-10").stdout
+    expect texts(last_shown, "latest").size == 5 and texts(last_shown, "party").size == 5
 
     svg = run_command("polls.csv --from 2026-03-11").stdout
     expect texts(svg, "latest").map(label => Text(label.cut('<').0))
       == ["39.1% Blue", "32.7% Red", "11.9% Green", "5.7% Bread, Peace"]
+    expect texts(svg, "party") == ["Blue", "Red", "Green", "Bread, Peace"]
     expect texts(svg, "verdict").join(" ").ends_with("Left out for lack of recent polls: Gray.")
+  })
+}
+
+test "the panel keeps a row that has a dot, or any weight now" with scenarios {
+  with_campaign(() => {
+    expect texts(run_command("polls.csv --from 2026-03-02").stdout, "house")
+      == ["Acme", "Best", "Civic"]
+
+    // Delta's poll stands on 25 February, and has no weight by the end of April.
+    expect texts(run_command("polls.csv --from 2026-02-25").stdout, "house")
+      == ["Acme", "Best", "Civic", "Delta"]
+
+    // In early March, it has weight but no dot.
+    expect texts(run_command("polls.csv --from 2026-03-02 --as-of 2026-03-08").stdout, "house")
+      == ["Acme", "Best", "Civic", "Delta"]
   })
 }
 
@@ -109,6 +127,17 @@ fn heights(svg: Str, start: Str, days: Int, whole_days: Int) -> Map<Text, List<F
   found
 }
 
+// The panel's rows, as each one's name, count, weight and leans. Only the leans for `parties` are
+// kept.
+fn panel_rows(svg: Str, parties: [Text]) -> List<List<Text>> {
+  (columns, leans) = (texts(svg, "party"), texts(svg.replace("'", "\""), "lean"))
+  (names, counts, weights) = (texts(svg, "house"), texts(svg, "count"), texts(svg, "weight"))
+  List.filled_by(names.size, at => {
+    kept = parties.filter_map(party => columns.find(party))
+    [names[at], counts[at], weights[at]] + kept.map(column => leans[at * columns.size + column])
+  })
+}
+
 test "--from shows a part of the same chart, and changes no figure" (
   entries: Entries,
   drawn_day: Day,
@@ -142,6 +171,16 @@ test "--from shows a part of the same chart, and changes no figure" (
     }
 
     for label in texts(part.stdout, "latest") { expect texts(whole.stdout, "latest").has(label) }
+
+    parties = texts(part.stdout, "party")
+    rows = panel_rows(whole.stdout, parties).filter(cells => {
+      cells[2] != "0%" or later.any(entry => {
+        cells[0] == entry.pollster.name or cells[0] == "{entry.pollster.name} ({entry.method.name})"
+      })
+    })
+
+    expect parties.size == texts(part.stdout, "latest").size
+    expect panel_rows(part.stdout, parties) == rows
 
     grid = all_between(part.stdout, `<text class="percent"`, ">").map(label => number(label, "y"))
     for (x, y) in marks(part.stdout) {

@@ -17,7 +17,13 @@ const parties_left = 392.0
 const max_columns = 5
 const figure_width = 40.0
 
-pub data Panel { published: read Archive, estimates: read Estimates, colors: [Color] }
+// `first_day` is the plot's.
+pub data Panel {
+  published: read Archive,
+  estimates: read Estimates,
+  colors: [Color],
+  first_day: Int,
+}
 
 // A house is named by its method too if its pollster has several. It's the pollster's name that's
 // shortened, so that its rows can still be told apart.
@@ -68,9 +74,24 @@ fn Column.cell(self, habit: Habit?, color: Color, y: F64) -> Html {
     """
 }
 
-// Parties may be polled by different pollsters, so the weights shown are the top party's.
-fn Panel.weight(self, house: Size, top_party: Size, y: F64) -> Html {
-  share = @estimates.trends[top_party].houses[house].latest_share
+// `house` is a position in the list of houses, and `share` is its weight now.
+data Row { house: Size, share: F64 }
+
+// A house has a row if it has a dot or any weight now. Parties may be polled by different
+// pollsters, so the weights shown are the top party's.
+fn Panel.rows(self) -> List<Row> {
+  top_party = latest.current_standings(@estimates)[0].party
+  var rows = List<Row>()
+  for at, house in @estimates.houses {
+    share = @estimates.trends[top_party].houses[at].latest_share
+    has_dot = @published.polls.any(poll => house.published(poll) and poll.day() >= @first_day)
+    if has_dot or share > 0 { rows.push(Row { house: at, share }) }
+  }
+
+  rows
+}
+
+fn weight(share: F64, y: F64) -> Html {
   percent = if 0 < share < 0.005 { "<1" } else { (share * 100).to_fixed(0) }
   """
     <text class="weight" x="{weight_left + 32}" y="{px(y + 4.5)}">{percent}%</text>
@@ -79,7 +100,7 @@ fn Panel.weight(self, house: Size, top_party: Size, y: F64) -> Html {
     """
 }
 
-fn Panel.table(self, parties: [Size], cell_width: F64, top: F64) -> Section {
+fn Panel.table(self, rows: [Row], parties: [Size], cell_width: F64, top: F64) -> Section {
   bars_width = cell_width - figure_width - 14
   unit = bars_width / 2 / @scale()
   columns = List.filled_by(parties.size, i => {
@@ -89,7 +110,7 @@ fn Panel.table(self, parties: [Size], cell_width: F64, top: F64) -> Section {
   })
 
   (heading_y, rows_top) = (px(top + 16), px(top + row_height))
-  bottom = px(rows_top + F64(@estimates.houses.size) * row_height)
+  bottom = px(rows_top + F64(rows.size) * row_height)
   var parts: List<Html> = []
   parts.push("""
     <text class="heading" x="{page_margin}" y="{heading_y}">Pollster</text>
@@ -110,8 +131,8 @@ fn Panel.table(self, parties: [Size], cell_width: F64, top: F64) -> Section {
       """)
   }
 
-  top_party = latest.current_standings(@estimates)[0].party
-  for at, house in @estimates.houses {
+  for at, row in rows {
+    house = @estimates.houses[row.house]
     y = px(rows_top + (F64(at) + 0.5) * row_height)
     (rule, baseline) = (px(y - row_height / 2), px(y + 4.5))
     polls = @published.polls.count(poll => house.published(poll)).with_commas()
@@ -121,9 +142,9 @@ fn Panel.table(self, parties: [Size], cell_width: F64, top: F64) -> Section {
       <text class="house" x="{page_margin}" y="{baseline}">{@house_name(house, room)}</text>
       <text class="count" x="{polls_right}" y="{baseline}">{polls}</text>\n
       """)
-    parts.push(@weight(at, top_party, y))
+    parts.push(weight(row.share, y))
     for column in columns {
-      habit = @estimates.trends[column.party].houses[at].habit
+      habit = @estimates.trends[column.party].houses[row.house].habit
       parts.push(column.cell(habit, @colors[column.party], y))
     }
   }
@@ -141,13 +162,14 @@ pub fn Panel.draw(self, top: F64) -> Section {
     heading.bottom,
   )
 
-  ranked = latest.standings(@estimates).map(standing => standing.party)
+  rows = @rows()
+  ranked = latest.shown_standings(@estimates, @first_day).map(standing => standing.party)
   per_table = ranked.size.ceil_div(ranked.size.ceil_div(max_columns))
   cell_width = (page_width - page_margin + 6 - parties_left) / F64(per_table)
 
   var parts: List<Html> = [heading.svg, key.svg], bottom = key.bottom
   for parties in ranked.chunks(per_table) {
-    section = @table(parties, cell_width, bottom + 10)
+    section = @table(rows, parties, cell_width, bottom + 10)
     parts.push(section.svg)
     bottom = section.bottom
   }
