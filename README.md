@@ -37,6 +37,7 @@ is otherwise the same, and the one with the method is kept. Two different method
 | `--ignore COLUMN` | Skips a column, such as a link or the method. It can be repeated. |
 | `--as-of DATE` | Gives the race as it stood on a date, such as 2026-03-01. |
 | `--from DATE` | Starts the plot on a date. Earlier polls still count. |
+| `--since DATE` | Says what has changed since the figures as they stood on a date. |
 | `--table` | Prints or saves the latest figures as CSV, instead of the chart. |
 
 It exits with 1 for a mistake in the data, 2 for a wrong option or a file that can't be read, and 3
@@ -59,9 +60,16 @@ and there has to be one. Earlier events get neither a mark nor a warning, and a 
 earlier has no label or panel column. The panel drops each row that has neither a dot nor any weight
 now. The line of sources describes the polls shown, and says how many others count.
 
+**`--since`** compares the latest figures with those that `--as-of` gives for that date, with the same
+`--window` and `--max-share`. It can't be after `--as-of`. A party has a change only if it has a
+recent poll in both. The change is the difference between the two printed figures, and its uncertainty
+is the square root of the sum of the two printed margins' squares, rounded up to a tenth. The party
+has *moved* only if the change, up or down, exceeds that.
+
 **`--table`** has the columns `party,date,percent,margin,leader`, and a row for every party, in the
 labels' order. `date` is the day that the figure is for, and `leader` is yes only for the party that
-the headline names as leading.
+the headline names as leading. With `--since` it also has `change,uncertainty,moved`, which are blank
+for a party with no change.
 
 ## How the average is made
 Each party is estimated by itself, from the polls that report it.

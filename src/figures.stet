@@ -1,6 +1,7 @@
 // The latest figures as a table, in CSV.
 import csv
 import time { Date }
+import ./changes { Change, Changes }
 import ./latest
 import ./trend { Estimates }
 
@@ -8,20 +9,30 @@ fn yes_or_no(is_so: Bool) -> Text {
   if is_so { "yes" } else { "no" }
 }
 
+fn change_cells(change: Change?) -> List<Text> {
+  known = change else return ["", "", ""]
+  [known.points.text(), known.uncertainty.text(), yes_or_no(known.is_move())]
+}
+
 // Every party has a row, in the order of the labels.
-pub fn as_csv(estimates: Estimates, parties: [Text]) -> Text {
+pub fn as_csv(estimates: Estimates, parties: [Text], compared: Changes?) -> Text {
   var out = csv.Writer.for_programs(',', line_ending: :lf)
-  out.write_row(["party", "date", "percent", "margin", "leader"])
+  var headings: List<Text> = ["party", "date", "percent", "margin", "leader"]
+  if compared is not none { headings.extend(["change", "uncertainty", "moved"]) }
+  out.write_row(headings)
 
   leader = latest.named_leader(estimates)
   for standing in latest.standings(estimates) {
-    out.write_row([
+    var cells: List<Text> = [
       parties[standing.party],
       "{Date.from_day_number(latest.last_point(estimates, standing.party).day)}",
       standing.percent.text(),
       standing.margin.text(),
       yes_or_no(leader == standing.party),
-    ])
+    ]
+
+    if compared is some(found) { cells.append(change_cells(found.by_party[standing.party])) }
+    out.write_row(cells)
   }
 
   out.take_text()

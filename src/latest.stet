@@ -11,7 +11,7 @@ pub fn is_current(estimates: Estimates, party: Size) -> Bool {
   last_point(estimates, party).day == estimates.last_day
 }
 
-fn standing_of(estimates: Estimates, party: Size) -> Standing {
+pub fn standing_of(estimates: Estimates, party: Size) -> Standing {
   point = last_point(estimates, party)
   Standing.rounded(party, point.percent, point.margin)
 }

@@ -4,13 +4,14 @@ import io
 import system
 import time { Date }
 import ./archive { Archive, CantIgnore, NoPollYet }
+import ./changes { Changes }
 import ./chart { Chart }
 import ./colors
 import ./events { Event }
 import ./figures
 import ./shares { Limit }
 import ./sheet { Mistake }
-import ./trend
+import ./trend { Estimates }
 import ./weights { Window }
 import ./windows { Smoothing }
 
@@ -26,6 +27,7 @@ data Options {
   ignored: List<Text>,  // a column that isn't a party's
   as_of: Text?,  // give the race as it stood on this date, such as 2026-03-01
   from: Text?,  // start the plot on this date, though earlier polls still count
+  since: Text?,  // say what has changed since the figures as they stood on this date
   table: Bool,  // give the latest figures as CSV, instead of the chart
 }
 
@@ -39,6 +41,7 @@ Options is cli.Cli {
   ignored as "--ignore COLUMN"
   as_of as "--as-of DATE"
   from as "--from DATE"
+  since as "--since DATE"
 }
 
 data Failure { exit_code: u8, message: Text }
@@ -47,7 +50,7 @@ const bad_data: u8 = 1
 const bad_command: u8 = 2
 const lost_output: u8 = 3
 
-data Period { as_of: Date?, from: Date? }
+data Period { as_of: Date?, from: Date?, since: Date? }
 
 // The dates are read here, since cli's own message for a malformed one doesn't give it.
 fn read_date(option: Str, typed: Text?) -> Date? {
@@ -61,7 +64,14 @@ fn read_date(option: Str, typed: Text?) -> Date? {
 }
 
 fn read_period(options: Options) -> Period {
-  Period { as_of: read_date("--as-of", options.as_of), from: read_date("--from", options.from) }
+  as_of = read_date("--as-of", options.as_of)
+  from = read_date("--from", options.from)
+  since = read_date("--since", options.since)
+  if since is some(start) and as_of is some(end) and start > end {
+    fail Failure { exit_code: bad_command, message: "--since {start} is after --as-of {end}" }
+  }
+
+  Period { as_of, from, since }
 }
 
 fn file_holds(path: Path, bytes: [u8]) -> Bool {
@@ -89,8 +99,9 @@ fn failure_in(name: Str, mistake: Mistake) -> Failure {
   Failure { exit_code: bad_data, message: "{name}, line {mistake.line}: {mistake.message}" }
 }
 
-// `published` is the file as of --as-of, and `later_parties` are polled only after that.
-data Polls { published: Archive, later_parties: List<Text> }
+// `published` is the file as of --as-of, and `later_parties` are polled only after that. `earlier`
+// is the file as of --since.
+data Polls { published: Archive, later_parties: List<Text>, earlier: Archive? }
 
 fn read_polls(options: Options, period: Period) -> Polls {
   name: Text = options.polls.file()?.text() else "standard input"
@@ -101,7 +112,8 @@ fn read_polls(options: Options, period: Period) -> Polls {
     all_parties = published.parties
     if period.as_of is some(date) { published = archive.read_as_of(date, text, options.ignored) }
     later_parties = all_parties.filter(party => not published.parties.has(party))
-    Polls { published, later_parties }
+    earlier = period.since.map(date => archive.read_as_of(date, text, options.ignored))
+    Polls { published, later_parties, earlier }
   } catch e {
     fail match e {
       Mistake(mistake) => failure_in(name, mistake)
@@ -128,9 +140,13 @@ fn warn(message: Str) {
   Log.line("polltrend: warning: {system.unquoted_line(message)}")
 }
 
+fn estimate(published: Archive, options: Options) -> Estimates {
+  trend.estimate(published, Smoothing.choose(options.window, published.polls, options.max_share))
+}
+
 fn run(options: Options) {
   period = read_period(options)
-  Polls { published, later_parties } = read_polls(options, period)
+  Polls { published, later_parties, earlier } = read_polls(options, period)
   if period.from is some(date) and published.polls.all(poll => poll.day() < date.day_number()) {
     fail Failure { exit_code: bad_command, message: "--from {date} leaves no poll to show" }
   }
@@ -142,8 +158,13 @@ fn run(options: Options) {
 
   news = read_events(options.events, options.out)
     .filter(event => event.date <= (period.as_of else event.date))
-  smoothing = Smoothing.choose(options.window, published.polls, options.max_share)
-  estimates = trend.estimate(published, smoothing)
+  estimates = estimate(published, options)
+  compared: Changes? = if period.since is some(date) and earlier is some(then) {
+    Changes(date, estimate(then, options), then.parties, estimates, published.parties)
+  } else {
+    none
+  }
+
   drawn = Chart {
     title: options.title,
     published,
@@ -159,7 +180,7 @@ fn run(options: Options) {
   }
 
   (what, output) = if options.table {
-    ("table", figures.as_csv(drawn.estimates, drawn.published.parties))
+    ("table", figures.as_csv(drawn.estimates, drawn.published.parties, compared))
   } else {
     ("chart", drawn.svg())
   }

@@ -1,0 +1,46 @@
+// What has changed since an earlier date. It goes by the figures as they're printed, so a reader
+// can check it.
+import time { Date }
+import ./latest
+import ./lead { Points, Standing }
+import ./trend { Estimates }
+
+pub data Change { points: Points, uncertainty: Points }
+
+// The uncertainty is the root of the sum of the margins' squares, rounded up.
+fn Change.between(earlier: Standing, now: Standing) -> Change {
+  squares = earlier.margin.units * earlier.margin.units + now.margin.units * now.margin.units
+  root = squares.isqrt()
+  Change {
+    points: now.percent - earlier.percent,
+    uncertainty: Points.units(if root * root < squares { root + 1 } else { root }),
+  }
+}
+
+// Both the chart and the table ask this.
+pub fn Change.is_move(self) -> Bool { @points.abs() > @uncertainty }
+
+// `by_party` goes by today's list of parties.
+pub data Changes { since: Date, by_party: List<Change?> }
+
+// A party that wasn't yet polled is missing from `earlier_parties`, so they're matched by name.
+pub fn Changes.new(
+  since: Date,
+  earlier: Estimates,
+  earlier_parties: [Text],
+  now: Estimates,
+  parties: [Text],
+) -> Changes {
+  by_party = List.filled_by(parties.size, party => {
+    was = try earlier_parties.find(parties[party])
+    change_of(earlier, was, now, party)
+  })
+
+  Changes { since, by_party }
+}
+
+// A party has a change only if it has a recent poll in both. `was` is its position in `earlier`.
+fn change_of(earlier: Estimates, was: Size, now: Estimates, party: Size) -> Change? {
+  if not latest.is_current(earlier, was) or not latest.is_current(now, party) { return none }
+  Change.between(latest.standing_of(earlier, was), latest.standing_of(now, party))
+}

@@ -1,0 +1,97 @@
+// Tests what has changed, mostly by running the command with --since.
+import csv
+import server/scenarios { run_command, write_file }
+import ./campaign { refusal, with_campaign }
+import ./samples { Day, Entries, date, file_of }
+
+test "a change has to exceed its uncertainty, which is rounded up unless it's exact" {
+  earlier = Standing { party: 0, percent: 30, margin: 3 }
+  cases: List<(Points, Points, Points, Bool)> = [
+    (35, 4, 5, false),
+    (35.1, 4, 5, true),
+    (25, 4, 5, false),
+    (24.9, 4, 5, true),
+    (33.1, 0.1, 3.1, false),
+  ]
+
+  for (percent, margin, uncertainty, is_move) in cases {
+    change = Change.between(earlier, Standing { party: 0, percent, margin })
+    expect change.uncertainty == uncertainty and change.is_move() == is_move
+  }
+}
+
+test "the table gives each change, whatever --from hides" with scenarios {
+  with_campaign(() => {
+    expect run_command("polls.csv --since 2026-03-01 --from 2026-04-01 --table").stdout == """
+      party,date,percent,margin,leader,change,uncertainty,moved
+      Blue,2026-04-25,39.1,3.0,yes,7.1,3.7,yes
+      Red,2026-04-25,32.7,2.5,no,-5.4,3.3,yes
+      Green,2026-04-25,11.9,1.4,no,2.0,2.0,no
+      "Bread, Peace",2026-04-25,5.7,1.1,no,,,
+      Gray,2026-03-10,4.3,0.9,no,,,\n
+      """
+  })
+}
+
+test "two past dates can be compared" with scenarios {
+  with_campaign(() => {
+    expect run_command("polls.csv --as-of 2026-03-08 --since 2026-02-01 --table").stdout == """
+      party,date,percent,margin,leader,change,uncertainty,moved
+      Blue,2026-03-07,35.8,6.7,no,3.7,7.0,no
+      Red,2026-03-07,35.0,5.0,no,-3.3,5.5,no
+      Green,2026-03-07,10.7,2.1,no,1.3,2.5,no
+      Gray,2026-03-07,4.3,0.9,no,-0.2,1.3,no\n
+      """
+  })
+}
+
+test "--since needs a real date, by which a poll had ended, and not after --as-of" with scenarios {
+  with_campaign(() => {
+    expect run_command("polls.csv --since 2026-13-01")
+      == refusal(2, `--since: "2026-13-01" isn't a date such as 2026-03-01`)
+    expect run_command("polls.csv --since 2026-01-06")
+      == refusal(2, "no poll had ended by 2026-01-06")
+    expect run_command("polls.csv --since 2026-03-02 --as-of 2026-03-01")
+      == refusal(2, "--since 2026-03-02 is after --as-of 2026-03-01")
+    expect run_command("polls.csv --since 2026-03-01 --as-of 2026-03-01 --table").stdout
+      .contains("Red,2026-02-28,38.1,2.1,yes,0.0,3.0,no")
+  })
+}
+
+fn table_rows(options: Str) -> List<List<Text>> {
+  copy csv.rows(run_command("in --table {options}").stdout, ',')[1..]
+}
+
+// A party with a recent poll has a figure for the latest day.
+fn recent_row(rows: [List<Text>], party: Str) -> List<Text>? {
+  last_day = rows.map(cells => cells[1]).max()
+  try rows.first_where(cells => cells[0] == party and cells[1] == last_day)
+}
+
+fn tenths(cell: Str) -> Int { cell.replace(".", "").to_int() else panic("it's a number") }
+
+// Works out a party's last three cells from its rows in two tables, as a reader would.
+fn change_by_hand(then: List<Text>?, now: List<Text>?) -> List<Text> {
+  (some(a), some(b)) = (then, now) else return ["", "", ""]
+  change = tenths(b[2]) - tenths(a[2])
+  var doubt = 0
+  while doubt.pow(2) < tenths(a[3]).pow(2) + tenths(b[3]).pow(2) { doubt += 1 }
+
+  moved = if change > doubt or change < -doubt { "yes" } else { "no" }
+  [(F64(change) / 10).to_fixed(1), (F64(doubt) / 10).to_fixed(1), moved]
+}
+
+test "the changes are those that a reader would work out from the two days' tables" (
+  entries: Entries,
+  days_on: Day,
+) with scenarios {
+  with_campaign(() => {
+    write_file("in", file_of(entries))
+    since = date(entries[0].start + entries[0].length - 1 + days_on / 3)
+    options = each("", "--window 5 --max-share 25")
+    (then, now) = (table_rows("{options} --as-of {since}"), table_rows(options))
+    expect table_rows("{options} --since {since}") == now.map(
+      cells => cells + change_by_hand(recent_row(then, cells[0]), recent_row(now, cells[0]))
+    )
+  })
+}
