@@ -64,7 +64,9 @@ now. The line of sources describes the polls shown, and says how many others cou
 `--window` and `--max-share`. It can't be after `--as-of`. A party has a change only if it has a
 recent poll in both. The change is the difference between the two printed figures, and its uncertainty
 is the square root of the sum of the two printed margins' squares, rounded up to a tenth. The party
-has *moved* only if the change, up or down, exceeds that.
+has *moved* only if the change, up or down, exceeds that. Its label ends with the change, which is bold
+only if it moved, and the headline's last sentence lists those that did. A change isn't read off the
+line, which starts to move before a swing and so shows only part of it.
 
 **`--table`** has the columns `party,date,percent,margin,leader`, and a row for every party, in the
 labels' order. `date` is the day that the figure is for, and `leader` is yes only for the party that

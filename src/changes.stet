@@ -1,6 +1,7 @@
 // What has changed since an earlier date. It goes by the figures as they're printed, so a reader
 // can check it.
 import time { Date }
+import ./drawing { long_date }
 import ./latest
 import ./lead { Points, Standing }
 import ./trend { Estimates }
@@ -43,4 +44,18 @@ pub fn Changes.new(
 fn change_of(earlier: Estimates, was: Size, now: Estimates, party: Size) -> Change? {
   if not latest.is_current(earlier, was) or not latest.is_current(now, party) { return none }
   Change.between(latest.standing_of(earlier, was), latest.standing_of(now, party))
+}
+
+// The headline's last sentence, which lists the parties that moved, in the order of the labels.
+pub fn Changes.summary(self, now: Estimates, parties: [Text]) -> Text {
+  var moves = List<Text>()
+  for standing in latest.standings(now) {
+    if @by_party[standing.party] is some(change) and change.is_move() {
+      direction = if change.points > 0 { "up" } else { "down" }
+      moves.push("{parties[standing.party]} {direction} {change.points.abs()}")
+    }
+  }
+
+  if moves.is_empty() { return "No clear change since {long_date(@since)}." }
+  "Since {long_date(@since)}: {moves.join(", ")}."
 }

@@ -1,8 +1,9 @@
 // Tests what has changed, mostly by running the command with --since.
 import csv
-import server/scenarios { run_command, write_file }
+import server/scenarios { CommandResult, read_file, run_command, write_file }
 import ./campaign { refusal, with_campaign }
 import ./samples { Day, Entries, date, file_of }
+import ./viewer { all_between, texts }
 
 test "a change has to exceed its uncertainty, which is rounded up unless it's exact" {
   earlier = Standing { party: 0, percent: 30, margin: 3 }
@@ -30,6 +31,36 @@ test "the table gives each change, whatever --from hides" with scenarios {
       "Bread, Peace",2026-04-25,5.7,1.1,no,,,
       Gray,2026-03-10,4.3,0.9,no,,,\n
       """
+  })
+}
+
+test "a report on the weeks since the debate" with scenarios {
+  with_campaign(() => {
+    options = "--from 2026-03-02 --since 2026-03-01 --events events.csv"
+    expect run_command("polls.csv {options} -o chart.svg") == CommandResult {}
+
+    svg = read_file("chart.svg") else panic("it was saved")
+    expect svg.count("<circle") == 94 and texts(svg, "house").size == 3
+    expect svg.count(`<g class="event">`) == 1
+    expect texts(svg, "verdict").join(" ")
+      == "Blue leads Red by 6.4 points (±5.5). "
+        + "Left out for lack of recent polls: Gray. Since 1 Mar 2026: Blue up 7.1, Red down 5.4."
+    expect texts(svg, "latest").map(label => all_between(label, " (", ")").first() else "")
+      == ["+7.1", "−5.4", "+2.0", "", ""]
+
+    notes = texts(svg, "note")
+    expect notes[0]
+      == "24 polls from 3 pollsters, 2 Mar 2026 to 26 Apr 2026. 26 earlier polls also count."
+    expect notes.join(" ")
+      .contains("Changes are from the figures as they stood on 1 Mar 2026, not from the line")
+  })
+}
+
+test "nothing has changed since a date after the latest poll" with scenarios {
+  with_campaign(() => {
+    svg = run_command("polls.csv --since 2026-05-01").stdout
+    expect texts(svg, "verdict").join(" ").ends_with("Gray. No clear change since 1 May 2026.")
+    expect svg.count(" (0.0)</tspan></text>") == 4
   })
 }
 

@@ -3,6 +3,7 @@ import markup
 import time { Date }
 import ./archive { Archive }
 import ./axes { PercentAxis, Plot, date_axis_height }
+import ./changes { Changes }
 import ./colors { Color }
 import ./dots
 import ./drawing { Section, long_date, page_margin, page_width, paragraph, px }
@@ -27,6 +28,7 @@ pub data Chart {
   colors: List<Color>,
   events: List<Event>,
   from: Date? = none,
+  compared: Changes? = none,
 }
 
 fn fieldwork(of_polls: [Poll]) -> (Date, Date) {
@@ -73,6 +75,12 @@ fn Chart.percent_axis(self, dotted: [Poll], first_day: Int) -> PercentAxis {
   )
 }
 
+fn Chart.headline(self) -> Text {
+  verdict = latest.verdict(@estimates, @published.parties)
+  found = @compared else return verdict
+  "{verdict} {found.summary(@estimates, @published.parties)}"
+}
+
 fn Chart.sources(self, dotted: [Poll]) -> Text {
   (first, last) = fieldwork(dotted)
   count = dotted.size.with_noun("poll", "polls")
@@ -103,10 +111,16 @@ fn Chart.method(self) -> Text {
   "{reading} {rule} Too few had for the latest figures{which}."
 }
 
+fn Chart.small_print(self) -> Text {
+  found = @compared else return @method()
+  "{@method()} Changes are from the figures as they stood on {long_date(found.since)}, not from "
+    + "the line, and are bold if they exceed their uncertainty."
+}
+
 // The plot, with the events above it, the labels beside it and the dates below it.
 fn Chart.plot(self, dotted: [Poll], first_day: Int, last_day: Int, top: F64) -> Section {
   shown = @events.filter(event => event.date.day_number() >= first_day and @has_room_for(event))
-  end_labels = labels.for_parties(@estimates, @published.parties, first_day)
+  end_labels = labels.for_parties(@estimates, @published.parties, first_day, @compared)
   var plot = Plot {
     left: plot_left,
     right: page_width - page_margin / 2 - labels.width(end_labels),
@@ -134,13 +148,13 @@ pub fn Chart.svg(self) -> Text {
   dotted = @published.polls.filter(poll => poll.day() >= first_day)
 
   title = paragraph(@title, :title, page_margin - 6)
-  verdict = paragraph(latest.verdict(@estimates, @published.parties), :verdict, title.bottom)
+  verdict = paragraph(@headline(), :verdict, title.bottom)
   sources = paragraph(@sources(dotted), :note, verdict.bottom + 2)
   plot = @plot(dotted, first_day, last_day, sources.bottom + 20)
   leans = Panel { published: @published, estimates: @estimates, colors: @colors, first_day }.draw(
     plot.bottom + 14
   )
-  method = paragraph(@method(), :note, leans.bottom + 20)
+  method = paragraph(@small_print(), :note, leans.bottom + 20)
 
   parts: List<Html> = [title.svg, verdict.svg, sources.svg, plot.svg, leans.svg, method.svg]
   height = px((method.bottom + page_margin - 6).ceil())

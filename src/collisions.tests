@@ -1,5 +1,6 @@
 // Checks every text in the picture against every other: headings, dates, labels and the panel.
 import ./archive
+import ./changes { Change, Changes }
 import ./drawing
 import ./events { Event }
 import ./lettering { Font }
@@ -85,6 +86,22 @@ test "the dates stay apart on the narrowest plot" {
       a,{start},{start},1,100,
       a,{end},{end},1,,100\n
       """))
+  }
+}
+
+// A change makes a label longer, which also leaves the plot less room.
+test "no text covers another when the labels have the widest margins and changes" {
+  change = each(Change { points: -100, uncertainty: 1 }, Change { points: 100, uncertainty: 140 })
+  compared = Changes { since: date(0), by_party: [change, change] }
+  first = each(-5, 125, 364)
+  for days in [12, 24, 84, 390, 780, 1170, 2340, 4380, 8760] {
+    (start, end) = (date(first), date(first + days - 1))
+    polls = """
+      pollster,start,end,sample,{"Q".repeat(50)},B
+      a,{start},{start},1,0,100
+      a,{end},{end},1,100,0\n
+      """
+    check_no_collisions(draw(polls, compared: compared))
   }
 }
 

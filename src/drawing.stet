@@ -18,6 +18,11 @@ pub fn date_text(pattern: Str, date: Date) -> Text { zone.format(pattern, date.s
 
 pub fn long_date(date: Date) -> Text { date_text("%-d %b %Y", date) }
 
+pub fn signed(points: F64) -> Text {
+  size = points.abs().to_fixed(1)
+  if size == "0.0" { size } else if points > 0 { "+{size}" } else { "−{size}" }
+}
+
 // A generous width in ems, which holds for Arial and Helvetica in bold too.
 fn char_width(c: Char) -> F64 {
   match c {
@@ -79,6 +84,7 @@ pub fn paragraph(text: Str, style: Style, top: F64) -> Section {
   Section { svg: Html.join(lines), bottom }
 }
 
+expect [1.26, -0.04, -2.0].map(points => signed(points)) == ["+1.3", "0.0", "−2.0"]
 expect fit("Labour", 10, 100) == "Labour"
 expect fit("Liberal Democrats", 10, 47) == "Liberal…"
 

@@ -1,9 +1,9 @@
 // Runs the command with --table.
-import server/scenarios { CommandResult, read_file, run_command }
+import server/scenarios { CommandResult, read_file, run_command, write_file }
 import ./campaign { with_campaign }
 import ./drawing
-import ./samples { Entries, date, file_of, header, row }
-import ./viewer { texts }
+import ./samples { Day, Entries, Entry, date, file_of, header, row }
+import ./viewer { all_between, attribute, texts }
 
 test "the table gives every party's latest figure, and is printed or saved" with scenarios {
   with_campaign(() => {
@@ -79,4 +79,52 @@ fn check_against_chart(options: Str, polls: Str) {
 
 test "the table agrees with the chart" (entries: Entries) with scenarios {
   with_campaign(() => check_against_chart("", file_of(entries)))
+}
+
+// A change as a label gives it, from its cell in the table.
+fn in_brackets(change: Str) -> Text {
+  if change.strip_prefix("-") is some(size) { return " (−{size})" }
+  if change == "0.0" { " (0.0)" } else { " (+{change})" }
+}
+
+test "the table and the chart agree on what has changed" (entries: Entries, days_on: Day)
+    with scenarios {
+  with_campaign(() => {
+    // Large samples make the margins small enough that parties often move.
+    write_file("in", file_of(entries.map(entry => Entry { ..entry, sample: 5000 })))
+    since = date(entries[0].start + entries[0].length - 1 + days_on / 3)
+    svg = run_command("in --since {since}").stdout
+    rows = csv.rows(run_command("in --since {since} --table").stdout, ',')[1..]
+    plain = run_command("in").stdout
+    (labels, plain_labels) = (texts(svg, "latest"), texts(plain, "latest"))
+    expect labels.size == rows.size
+
+    var moves = List<Text>()
+    for at, cells in rows {
+      [party, _, _, _, _, change, _, moved] = cells else panic("there are eight columns")
+      ending = if change == "" { "" } else { in_brackets(change) }
+      expect without_tags(labels[at]) == without_tags(plain_labels[at]) + ending
+
+      weights = all_between(labels[at], "<tspan", ">").map(tag => attribute(tag, "font-weight"))
+      expect weights[weights.size - 1] == match moved {
+        "yes" => some("bold")
+        "no" => some("normal")
+        else => none
+      }
+
+      if moved == "yes" {
+        direction = if change.starts_with("-") { "down" } else { "up" }
+        moves.push("{party} {direction} {change.trim_prefix("-")}")
+      }
+    }
+
+    day = drawing.long_date(since)
+    sentence = if moves.is_empty() {
+      "No clear change since {day}."
+    } else {
+      "Since {day}: {moves.join(", ")}."
+    }
+
+    expect texts(svg, "verdict").join(" ") == "{texts(plain, "verdict").join(" ")} {sentence}"
+  })
 }

@@ -2,8 +2,9 @@
 import markup
 import time { Date }
 import ./axes { Plot }
+import ./changes { Change, Changes }
 import ./colors { Color, ink }
-import ./drawing { fit, long_date, px, text_width }
+import ./drawing { fit, long_date, px, signed, text_width }
 import ./latest
 import ./layout
 import ./trend { Estimates, Point }
@@ -15,10 +16,24 @@ const max_name_width = 190.0
 const connector_width = 20.0
 
 // `detail` is the margin, or for a line that stops early, the date on which it does.
-pub data Label { party: Size, end: Point, is_current: Bool, heading: Text, detail: Text }
+pub data Label {
+  party: Size,
+  end: Point,
+  is_current: Bool,
+  heading: Text,
+  detail: Text,
+  change: Change?,
+}
+
+fn change_text(change: Change) -> Text { " ({signed(F64(change.points))})" }
 
 // Returns a label for each party whose line is on the plot, with the highest first.
-pub fn for_parties(estimates: Estimates, parties: [Text], first_day: Int) -> List<Label> {
+pub fn for_parties(
+  estimates: Estimates,
+  parties: [Text],
+  first_day: Int,
+  compared: Changes?,
+) -> List<Label> {
   latest.shown_standings(estimates, first_day).map(standing => {
     end = latest.last_point(estimates, standing.party)
     is_current = latest.is_current(estimates, standing.party)
@@ -32,22 +47,30 @@ pub fn for_parties(estimates: Estimates, parties: [Text], first_day: Int) -> Lis
       } else {
         "on {long_date(Date.from_day_number(end.day))}"
       },
+      change: if compared is some(found) { found.by_party[standing.party] } else { none },
     }
   })
 }
 
+fn Label.width(self) -> F64 {
+  change = @change.map(known => change_text(known)) else ""
+  text_width(@heading, font_size) + text_width(" {@detail}{change}", detail_size)
+}
+
 // The room that the labels need to the right of the plot.
 pub fn width(labels: [Label]) -> F64 {
-  widest = labels
-      .map(
-        label => text_width(label.heading, font_size) + text_width(" {label.detail}", detail_size)
-      )
-      .max()
-    else panic("there's a party")
+  widest = labels.map(label => label.width()).max() else panic("there's a party")
   connector_width + 4 + widest
 }
 
 fn pixel(y: F64) -> Int { y.round().to_int() else panic("it's on the page") }
+
+// A move is bold and in the party's color, like the heading. Any other change is like the margin.
+fn draw_change(change: Change?) -> Html {
+  known = change else return ""
+  (class, weight) = if known.is_move() { ("moved", "bold") } else { ("detail", "normal") }
+  "<tspan class='{class}' font-size='{detail_size}' font-weight='{weight}'>{change_text(known)}</tspan>"
+}
 
 pub fn draw(labels: [Label], party_colors: [Color], plot: Plot) -> Html {
   wanted = labels.map(label => pixel(plot.y(label.end.percent)))
@@ -66,9 +89,10 @@ pub fn draw(labels: [Label], party_colors: [Color], plot: Plot) -> Html {
     }
 
     detail: Html = "<tspan class='detail' font-size='{detail_size}'> {label.detail}</tspan>"
+    change = draw_change(label.change)
     parts.push("""
       <text class="latest" x="{px(plot.right + connector_width + 4)}" y="{rows[i]}" dy="5"
-        font-size="{font_size}" fill="{ink(color)}">{label.heading}{detail}</text>\n
+        font-size="{font_size}" fill="{ink(color)}">{label.heading}{detail}{change}</text>\n
       """)
   }
 

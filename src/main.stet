@@ -172,6 +172,7 @@ fn run(options: Options) {
     colors: chosen,
     events: news,
     from: period.from,
+    compared,
   }
 
   for warning in drawn.published.warnings() { warn(warning) }
@@ -180,7 +181,7 @@ fn run(options: Options) {
   }
 
   (what, output) = if options.table {
-    ("table", figures.as_csv(drawn.estimates, drawn.published.parties, compared))
+    ("table", figures.as_csv(drawn.estimates, drawn.published.parties, drawn.compared))
   } else {
     ("chart", drawn.svg())
   }

@@ -2,7 +2,7 @@
 import markup
 import ./archive { Archive }
 import ./colors { Color, ink }
-import ./drawing { Section, fit, page_margin, page_width, paragraph, px, text_width }
+import ./drawing { Section, fit, page_margin, page_width, paragraph, px, signed, text_width }
 import ./latest
 import ./readings { House }
 import ./trend { Estimates, Habit }
@@ -48,11 +48,6 @@ fn Panel.scale(self) -> F64 {
   }
 
   scale
-}
-
-fn signed(points: F64) -> Text {
-  size = points.abs().to_fixed(1)
-  if size == "0.0" { size } else if points > 0 { "+{size}" } else { "−{size}" }
 }
 
 // A party's column, in which zero is at `middle` and a point is `unit` pixels wide.
@@ -176,5 +171,3 @@ pub fn Panel.draw(self, top: F64) -> Section {
 
   Section { svg: Html.join(parts), bottom }
 }
-
-expect [1.26, -0.04, -2.0].map(points => signed(points)) == ["+1.3", "0.0", "−2.0"]

@@ -1,6 +1,7 @@
 // Draws a chart for the tests, and reads the finished SVG as a viewer would.
 import time { Date }
 import ./archive
+import ./changes { Changes }
 import ./chart { Chart }
 import ./colors
 import ./events { Event }
@@ -12,11 +13,12 @@ pub fn draw(
   news: [Event] = [],
   color_requests: [Text] = [],
   title: Str = "Test",
+  compared: Changes? = none,
 ) -> Text {
   published = archive.read(polls)
   estimates = trend.estimate(published, Smoothing.fixed(14, 40))
   palette = colors.choose(published.parties, color_requests)
-  Chart { title, published, estimates, colors: palette, events: news.sorted() }.svg()
+  Chart { title, published, estimates, colors: palette, events: news.sorted(), compared }.svg()
 }
 
 // Returns what's between each `start` and the `end` after it.
