@@ -29,6 +29,8 @@ pub data CantIgnore { name: Text, reason: Text }
 
 // Every column that has figures and no other job is a party's, unless it's in `ignored`.
 fn find_columns(table: Sheet, ignored: [Text]) -> Columns {
+  claim if succeeds { table.find_column("end") == result.end }
+
   var columns = Columns {
     pollster: table.column("pollster"),
     start: table.column("start"),
@@ -89,7 +91,11 @@ fn Columns.method_in(self, row: Row) -> Text {
   if @method is some(column) { row.cells[column] } else { "" }
 }
 
+spec fn date_in(row: Row, column: Size) -> Date? { Date.parse(try row.cells.get(column)) }
+
 fn read_poll(row: Row, columns: Columns, parties: [Text]) -> Poll {
+  claim if succeeds { date_in(row, columns.end) == result.end }
+
   pollster = key_of(row.cells[columns.pollster])
   if pollster.is_empty() { fail row.mistake("the pollster is missing") }
 
@@ -115,6 +121,11 @@ fn read_poll(row: Row, columns: Columns, parties: [Text]) -> Poll {
 
 fn from_sheet(table: Sheet, ignored: [Text]) -> Archive {
   claim if succeeds { polls.holds_each_once(result.polls) }
+  claim if succeeds {
+    table.find_column("end") is some(end) and every poll in result.polls {
+      any row in table.rows { date_in(row, end) == poll.end }
+    }
+  }
 
   columns = find_columns(table, ignored)
   if table.rows.is_empty() { fail Mistake { line: 1, message: "there are no polls" } }
@@ -122,6 +133,10 @@ fn from_sheet(table: Sheet, ignored: [Text]) -> Archive {
   parties = columns.parties.map(column => table.headings[column])
   var entered = List<Poll>(), pollster_names = Map<Text, Text>(), method_names = Map<Text, Text>()
   for row in table.rows {
+    invariant every poll in entered {
+      any source in table.rows { date_in(source, columns.end) == poll.end }
+    }
+
     poll = read_poll(row, columns, parties)
     _ = pollster_names.get_or_insert(poll.pollster, row.cells[columns.pollster])
     _ = method_names.get_or_insert(poll.method, columns.method_in(row))
@@ -141,6 +156,10 @@ pub data NoPollYet { date: Date }
 
 // Deletes the rows whose date in the column `end` is after `date`.
 fn ended_by(date: Date, rows: [Row], end: Size) -> List<Row> {
+  claim if succeeds {
+    result == rows.filter(row => date_in(row, end) is some(last) and last <= date)
+  }
+
   rows.filter(row => row.date(end) <= date)
 }
 
@@ -148,6 +167,9 @@ fn ended_by(date: Date, rows: [Row], end: Size) -> List<Row> {
 // in which columns are parties or how a name is spelled. Only `read` finds the mistakes in them.
 pub fn read_as_of(date: Date, text: Str, ignored: [Text] = []) -> Archive {
   claim if succeeds { polls.holds_each_once(result.polls) }
+  claim if succeeds {
+    every poll in result.polls { poll.end <= date }
+  }
 
   var table = sheet.read(text)
   table.rows = ended_by(date, table.rows, table.column("end"))

@@ -21,6 +21,7 @@ pub fn standing_of(estimates: Estimates, party: Size) -> Standing {
 pub fn standings(estimates: Estimates) -> List<Standing> {
   claim has_highest_first(result) and result.size == estimates.trends.size
   claim every party in 0..estimates.trends.size { result.has(standing_of(estimates, party)) }
+  claim every standing in result { standing == standing_of(estimates, standing.party) }
 
   List
     .filled_by(estimates.trends.size, party => standing_of(estimates, party))
@@ -42,6 +43,16 @@ pub fn current_standings(estimates: Estimates) -> List<Standing> {
 
 // The standings of the parties whose lines reach a plot that starts on `first_day`.
 pub fn shown_standings(estimates: Estimates, first_day: Int) -> List<Standing> {
+  claim has_highest_first(result)
+
+  // No figure is changed, and no party with a recent poll is hidden if the latest poll is shown.
+  claim every standing in result { standing == standing_of(estimates, standing.party) }
+  claim every party in 0..estimates.trends.size {
+    if is_current(estimates, party) and first_day <= estimates.last_day {
+      result.has(standing_of(estimates, party))
+    }
+  }
+
   standings(estimates).filter(standing => last_point(estimates, standing.party).day >= first_day)
 }
 
