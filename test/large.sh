@@ -19,6 +19,12 @@ awk 'BEGIN {
 test "$(grep -c '<circle' many.svg)" = 120960
 grep -q '>A leads B by 1[45]\.[0-9] points' many.svg
 
+# The last year's 1,008 polls, and what has changed in it.
+"$PROGRAM" many.csv --as-of 2019-12-31 --since 2018-12-31 --from 2019-01-01 --out year.svg
+test "$(grep -c '<circle' year.svg)" = 6048
+grep -q '19,152 earlier polls also count' year.svg
+grep -q 'No clear change since 31 Dec 2018' year.svg
+
 cat > extremes.csv <<END
 pollster,start,end,sample,A,B
 First,0000-01-01,0000-01-01,1,0,100
@@ -29,3 +35,8 @@ END
 "$PROGRAM" extremes.csv --max-share 1 --out extremes.svg
 test "$(grep -c '<circle' extremes.svg)" = 8
 grep -q '>100.0% A<' extremes.svg
+
+"$PROGRAM" extremes.csv --from 9999-12-31 --since 0000-01-01 --out last_day.svg
+test "$(grep -c '<circle' last_day.svg)" = 2
+"$PROGRAM" extremes.csv --as-of 9999-12-31 --since 0000-01-01 --table --out extremes_table.csv
+grep -q '^A,9999-12-31,100.0,.*,yes,100.0,.*,yes$' extremes_table.csv
