@@ -50,6 +50,23 @@ typed a month late can become the whole of the latest figure. Nor is a poll that
 or two that are dated far too late but stand on different days, within 180 of each other.
 
 ## Reporting on a period
+This weekly report is for the week to 3 January. It shows the last seven weeks and says what has
+changed in the last one, as a chart and then as a table. Polls that end later can be added to the
+file, and it will still come out the same.
+
+    tmp/main example/polls.csv --events example/events.csv \
+      --as-of 2027-01-03 --since 2026-12-27 --from 2026-11-16 --out tmp/week.svg
+    tmp/main example/polls.csv --as-of 2027-01-03 --since 2026-12-27 --table
+
+The headline is "Progress leads Union by 5.4 points (±3.8). No clear change since 27 Dec 2026."
+
+    party,date,percent,margin,leader,change,uncertainty,moved
+    Progress,2027-01-02,35.9,1.8,yes,-0.1,2.6,no
+    Union,2027-01-02,30.5,2.0,no,-0.3,2.9,no
+    Homeland,2027-01-02,12.9,1.3,no,0.5,1.9,no
+    Greens,2027-01-02,11.7,1.1,no,0.0,1.6,no
+    Islanders,2027-01-02,4.5,0.8,no,-0.2,1.2,no
+
 **`--as-of`** makes everything, warnings included, as if the polls whose fieldwork ended after that
 date, and the events after it, had been deleted. But a mistake in any row is still refused, and
 `--color` may name a party that's polled only later. Some poll has to have ended by then.
@@ -155,13 +172,27 @@ Proved, for every input on which the program doesn't crash:
   more interviews than were done, so long as no two really share more than they're taken to. The
   proof is in exact fractions. The division in floating point, and giving each poll its own
   discount, are only tested.
+- **Looking back.** Deleting the later rows keeps exactly those that had ended by the date, and the
+  file as of that date holds no poll that ended later. That the chart and the warnings are then byte
+  for byte those of a file without the later polls and events is only tested.
+- **Changes.** Given the two days' figures, a party has a change exactly when it has a recent poll in
+  both. The change and its uncertainty are as described above, and it counts as a move exactly when
+  it exceeds that. So a move is always more than either margin, and a change that's more than both
+  together is always a move. Telling who has a recent poll, making the earlier day's figures, and
+  what the labels, the headline and the table say of a change are only tested.
+- **What `--from` hides.** The parties that are chosen for the labels and the panel keep their
+  figures, and include every party with a recent poll, so long as the latest poll is shown. The rest
+  of `--from` is only tested.
 - **Labels.** The latest figures' labels are given rows that are a set distance apart and within the
   plot, and events' labels that overlap are given different rows. The widths of text are estimates,
   and drawing the labels in those rows is only tested.
 
-Only tested. The first three are read back from the SVG, on generated polls:
+Only tested. The first five are read back from the SVG, on generated polls:
 - Every published figure has one dot, at that figure, at the middle of its fieldwork and in its
   party's color.
+- `--from` shows a part of the same chart, with the same lines, bands, leans, labels and headline.
+  No line or band, and no dot's center, is left of the plot or off the percent axis.
+- The table agrees with the chart on the figures, the leader, the changes and who has moved.
 - The headline is the one that a reader would work out from the labels and any unpolled rival's
   last margin, and the labels give the ends of the lines and the bands.
 - No text covers another or leaves the page, be it a heading, a date, a label or a part of the
