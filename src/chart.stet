@@ -135,8 +135,12 @@ fn Chart.plot(self, dotted: [Poll], first_day: Int, last_day: Int, top: F64) -> 
   plot.top = (top + events.height(flags)).round()
   plot.bottom = plot.top + max(min_plot_height, F64(end_labels.size * label_height))
 
+  is_cut = @from?.day_number() == first_day
   var parts: List<Html> = [plot.grid(), events.draw(flags, plot)]
-  for party, trend in @estimates.trends { parts.push(lines.band(trend, @colors[party], plot)) }
+  for party, trend in @estimates.trends {
+    parts.push(lines.band(trend, @colors[party], plot, is_cut))
+  }
+
   parts.push(dots.draw(dotted, @published, @colors, plot))
   for party, trend in @estimates.trends { parts.push(lines.line(trend, @colors[party], plot)) }
   parts.push(labels.draw(end_labels, @colors, plot))

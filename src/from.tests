@@ -112,6 +112,16 @@ fn marks(svg: Str) -> List<(F64, F64)> {
   dots + strokes + bands
 }
 
+test "the band of a party that's polled only on the first day shown stays on the plot"
+    with scenarios {
+  with_campaign(() => {
+    last = date(each(54, 300))
+    file = header + "a,{date(0)},{date(5)},1,,0,,0\nb,{last},{last},1,,0,,\n"
+    svg = run_command("- --window 5 --from {date(3)}", input: file).stdout
+    expect svg.count("class='band'") == 3 and marks(svg).all(((x, _)) => x >= plot_left - 0.01)
+  })
+}
+
 // The heights of the lines or the bands on their last `days` days, for each color that has any.
 fn heights(svg: Str, start: Str, days: Int, whole_days: Int) -> Map<Text, List<F64>> {
   right = number(all_between(svg, `<line class="grid"`, "/>")[0], "x2")
