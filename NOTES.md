@@ -1,7 +1,11 @@
 # Notes
 
 ## Open questions about the spec
-None.
+Should `--whole` name a leader, or a move, that only its rounding makes? 43.5 ±4.4 against 35.4 ±4.3
+is too close to call, but 44 ±4 against 35 ±4 reads as a lead of 9 (±8). The ticket has the headline
+and the changes go by the whole numbers, but it doesn't lift rules 4 and 10, so for now they win. The
+headline then says "No leader can be named", and such a change is printed but isn't a move, though a
+reader's own sums would suggest otherwise.
 
 ## Rules that must always hold
 1. Every dot shows a figure just as it was published, to 16 decimals, and every published figure has
@@ -13,7 +17,7 @@ None.
    shares to reach 100%: three at a limit of 40%.
 4. A leader is named only when its gap to every rival exceeds that gap's uncertainty, which is the
    sum of their two 95% margins. A party with no recent poll is a rival until three polls on later
-   days have omitted it.
+   days have omitted it. With `--whole`, that has to be so both in whole numbers and to one decimal.
 5. An interview that several rolling polls reuse counts no more than once, on average: a
    pollster's polls together never count for more interviews than it did.
 6. A pollster that starts or stops publishing moves the line only by the part of its lean that isn't
@@ -24,7 +28,9 @@ None.
 8. Polls that end after a date never change the race as it stood on that date.
 9. `--from` changes what's shown, and never a figure or who leads.
 10. A party is said to have moved only when its change exceeds its uncertainty, and the table and the
-    chart always agree.
+    chart always agree. With `--whole`, it has to exceed it both in whole numbers and to one decimal.
+11. With `--whole`, every gap, change and uncertainty that's printed can be worked out from the whole
+    figures and margins.
 
 ## Other rules
 - Names are compared without regard to case, spaces or invisible characters, and are shown as they
@@ -73,5 +79,7 @@ None.
 - `--since` adds no warnings about the race as it stood. `--since` may be before `--from`.
 - `--table` gives the same warnings and refusals as the chart would. A party that's alone in the race
   isn't its leader. A name is written as it is, even if a spreadsheet would take it for a formula.
+- `--whole` rounds the one-decimal number and not the exact one, so 44.46 is 44.5 and then 45.
+- A lead or a move that holds to one decimal is lost with `--whole` if the whole numbers don't show it.
 - `--out` refuses to overwrite an input, even one that was piped in unchanged, or an exact copy of
   one. A run that fails leaves an earlier chart as it was.
