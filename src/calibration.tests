@@ -204,7 +204,7 @@ test "a lead that holds or grows is named, and one that's been lost seldom is" {
   named = List
     .filled_by(100, seed => scheduled_campaign(seed, schedule, 0, weekly_gain))
     .count(it => {
-      latest.verdict(it.estimates, ["Red", "Blue"]).starts_with("Blue leads")
+      latest.verdict(it.estimates, ["Red", "Blue"], :tenths).starts_with("Blue leads")
     })
 
   expect least <= named <= most

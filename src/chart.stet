@@ -10,6 +10,7 @@ import ./drawing { Section, long_date, page_margin, page_width, paragraph, px }
 import ./events { Event }
 import ./labels { label_height }
 import ./latest
+import ./lead { Precision }
 import ./lines
 import ./panel { Panel }
 import ./polls { Poll }
@@ -29,6 +30,7 @@ pub data Chart {
   events: List<Event>,
   from: Date? = none,
   compared: Changes? = none,
+  precision: Precision = :tenths,
 }
 
 fn fieldwork(of_polls: [Poll]) -> (Date, Date) {
@@ -76,7 +78,7 @@ fn Chart.percent_axis(self, dotted: [Poll], first_day: Int) -> PercentAxis {
 }
 
 fn Chart.headline(self) -> Text {
-  verdict = latest.verdict(@estimates, @published.parties)
+  verdict = latest.verdict(@estimates, @published.parties, @precision)
   found = @compared else return verdict
   "{verdict} {found.summary(@estimates, @published.parties)}"
 }
@@ -120,7 +122,7 @@ fn Chart.small_print(self) -> Text {
 // The plot, with the events above it, the labels beside it and the dates below it.
 fn Chart.plot(self, dotted: [Poll], first_day: Int, last_day: Int, top: F64) -> Section {
   shown = @events.filter(event => event.date.day_number() >= first_day and @has_room_for(event))
-  end_labels = labels.for_parties(@estimates, @published.parties, first_day, @compared)
+  end_labels = labels.for_parties(@estimates, @published.parties, first_day, @compared, @precision)
   var plot = Plot {
     left: plot_left,
     right: page_width - page_margin / 2 - labels.width(end_labels),

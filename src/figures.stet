@@ -3,6 +3,7 @@ import csv
 import time { Date }
 import ./changes { Change, Changes }
 import ./latest
+import ./lead { Precision }
 import ./trend { Estimates }
 
 fn yes_or_no(is_so: Bool) -> Text {
@@ -15,19 +16,25 @@ fn change_cells(change: Change?) -> List<Text> {
 }
 
 // Every party has a row, in the order of the labels.
-pub fn as_csv(estimates: Estimates, parties: [Text], compared: Changes?) -> Text {
+pub fn as_csv(
+  estimates: Estimates,
+  parties: [Text],
+  compared: Changes?,
+  precision: Precision,
+) -> Text {
   var out = csv.Writer.for_programs(',', line_ending: :lf)
   var headings: List<Text> = ["party", "date", "percent", "margin", "leader"]
   if compared is not none { headings.extend(["change", "uncertainty", "moved"]) }
   out.write_row(headings)
 
-  leader = latest.named_leader(estimates)
+  leader = latest.named_leader(estimates, precision)
   for standing in latest.standings(estimates) {
+    printed = standing.printed(precision)
     var cells: List<Text> = [
       parties[standing.party],
       "{Date.from_day_number(latest.last_point(estimates, standing.party).day)}",
-      standing.percent.text(),
-      standing.margin.text(),
+      precision.text(printed.percent),
+      precision.text(printed.margin),
       yes_or_no(leader == standing.party),
     ]
 

@@ -3,7 +3,7 @@ import server/scenarios { CommandResult, read_file, run_command, write_file }
 import ./campaign { with_campaign }
 import ./drawing
 import ./samples { Day, Entries, Entry, date, file_of, header, row }
-import ./viewer { all_between, attribute, texts }
+import ./viewer { all_between, attribute, texts, without_tags }
 
 test "the table gives every party's latest figure, and is printed or saved" with scenarios {
   with_campaign(() => {
@@ -54,10 +54,6 @@ test "nobody is the leader if the race is close, or an unpolled rival is in the 
   })
 }
 
-fn without_tags(label: Str) -> Text {
-  label.split('<').map(piece => Text(piece.cut('>').1 else piece)).join("")
-}
-
 // Expects the labels and the headline to be what a reader would work out from the table.
 fn check_against_chart(options: Str, polls: Str) {
   svg = run_command("- {options}", input: polls).stdout
@@ -78,7 +74,7 @@ fn check_against_chart(options: Str, polls: Str) {
 }
 
 test "the table agrees with the chart" (entries: Entries) with scenarios {
-  with_campaign(() => check_against_chart("", file_of(entries)))
+  with_campaign(() => check_against_chart(each("", "--whole"), file_of(entries)))
 }
 
 // A change as a label gives it, from its cell in the table.

@@ -7,6 +7,7 @@ import ./colors { Color, ink }
 import ./drawing { fit, long_date, px, signed, text_width }
 import ./latest
 import ./layout
+import ./lead { Precision }
 import ./trend { Estimates, Point }
 
 pub const label_height = 20
@@ -33,17 +34,20 @@ pub fn for_parties(
   parties: [Text],
   first_day: Int,
   compared: Changes?,
+  precision: Precision,
 ) -> List<Label> {
   latest.shown_standings(estimates, first_day).map(standing => {
     end = latest.last_point(estimates, standing.party)
     is_current = latest.is_current(estimates, standing.party)
+    printed = standing.printed(precision)
+    name = fit(parties[standing.party], font_size, max_name_width)
     Label {
       party: standing.party,
       end,
       is_current,
-      heading: "{standing.percent}% {fit(parties[standing.party], font_size, max_name_width)}",
+      heading: "{precision.text(printed.percent)}% {name}",
       detail: if is_current {
-        "±{standing.margin}"
+        "±{precision.text(printed.margin)}"
       } else {
         "on {long_date(Date.from_day_number(end.day))}"
       },

@@ -1,5 +1,5 @@
 // The latest figures, and the sentence that sums them up.
-import ./lead { Race, Standing, gap_uncertainty, has_highest_first, is_clear_of }
+import ./lead { Precision, Race, Standing, gap_uncertainty, has_highest_first, is_clear_of }
 import ./trend { Estimates, Point }
 
 pub fn last_point(estimates: Estimates, party: Size) -> Point {
@@ -59,13 +59,15 @@ pub fn shown_standings(estimates: Estimates, first_day: Int) -> List<Standing> {
 // A party with no recent poll stays a rival until this many later polls have omitted it.
 const omissions_to_drop_out = 3
 
-fn race_of(estimates: Estimates) -> Race {
+fn race_of(estimates: Estimates, precision: Precision) -> Race {
   // A leader has a recent poll, and is clear of every rival, even one that has just gone unpolled.
+  // That's so both as the figures are printed and in tenths.
   claim if result is :led(top, _) {
     is_current(estimates, top.party) and every party in 0..estimates.trends.size {
       if party != top.party
           and (is_current(estimates, party) or estimates.trends[party].omissions < 3) {
-        is_clear_of(top, standing_of(estimates, party))
+        is_clear_of(top, standing_of(estimates, party).printed(precision))
+          and is_clear_of(standing_of(estimates, top.party), standing_of(estimates, party))
       }
     }
   }
@@ -75,12 +77,12 @@ fn race_of(estimates: Estimates) -> Race {
       and estimates.trends[standing.party].omissions < omissions_to_drop_out
   })
 
-  lead.race(current_standings(estimates), unpolled)
+  lead.printed_race(current_standings(estimates), unpolled, precision)
 }
 
 // The party that the headline names as leading.
-pub fn named_leader(estimates: Estimates) -> Size? {
-  if race_of(estimates) is :led(top, _) { top.party } else { none }
+pub fn named_leader(estimates: Estimates, precision: Precision) -> Size? {
+  if race_of(estimates, precision) is :led(top, _) { top.party } else { none }
 }
 
 // Whether some pollster has more than the limit in a party's last figure, for want of others.
@@ -94,8 +96,8 @@ pub fn is_over_limit(estimates: Estimates, party: Size) -> Bool {
   totals.any((_, total) => total > F64(estimates.smoothing.limit) / 100 + 1e-10)
 }
 
-pub fn verdict(estimates: Estimates, parties: [Text]) -> Text {
-  race = race_summary(race_of(estimates), parties)
+pub fn verdict(estimates: Estimates, parties: [Text], precision: Precision) -> Text {
+  race = race_summary(race_of(estimates, precision), parties, precision)
   lapsed = standings(estimates).filter(standing => not is_current(estimates, standing.party))
   if lapsed.is_empty() { return race }
 
@@ -103,19 +105,24 @@ pub fn verdict(estimates: Estimates, parties: [Text]) -> Text {
   "{race} Left out for lack of recent polls: {names}."
 }
 
-fn race_summary(race: Race, parties: [Text]) -> Text {
+fn race_summary(race: Race, parties: [Text], precision: Precision) -> Text {
   match race {
-    :alone(only) => "{parties[only.party]} is on {only.percent}% (±{only.margin})."
+    :alone(only) => {
+      (percent, margin) = (precision.text(only.percent), precision.text(only.margin))
+      "{parties[only.party]} is on {percent}% (±{margin})."
+    }
     :led(top, second) => {
-      gap = "{top.percent - second.percent} points (±{gap_uncertainty(top, second)})"
-      "{parties[top.party]} leads {parties[second.party]} by {gap}."
+      gap = precision.text(top.percent - second.percent)
+      uncertainty = precision.text(gap_uncertainty(top, second))
+      "{parties[top.party]} leads {parties[second.party]} by {gap} points (±{uncertainty})."
     }
     :withheld => "No leader can be named."
     :too_close(top, rival) => {
       // The two are named in the order of their columns, so that neither seems to be ahead.
       pair = "{parties[min(top.party, rival.party)]} and {parties[max(top.party, rival.party)]}"
-      gap = "the {top.percent - rival.percent}-point gap between {pair}"
-      "Too close to call: {gap} is within its uncertainty (±{gap_uncertainty(top, rival)})."
+      gap = "the {precision.text(top.percent - rival.percent)}-point gap between {pair}"
+      uncertainty = precision.text(gap_uncertainty(top, rival))
+      "Too close to call: {gap} is within its uncertainty (±{uncertainty})."
     }
   }
 }

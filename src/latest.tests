@@ -5,7 +5,7 @@ import ./windows { Smoothing }
 
 fn verdict_on(rows: Str) -> Text {
   published = archive.read(header + rows)
-  verdict(trend.estimate(published, Smoothing.fixed(14, 40)), published.parties)
+  verdict(trend.estimate(published, Smoothing.fixed(14, 40)), published.parties, :tenths)
 }
 
 expect verdict_on(row("a", 0, 30)) == "Blue leads Red by 20.0 points (±8.9)."
@@ -51,6 +51,6 @@ test "a small party that's gone unpolled doesn't keep a leader from being named"
 
 test "the rival that keeps the race open needn't be the second" {
   ranked = [Standing.rounded(2, 40, 1), Standing.rounded(0, 35, 1), Standing.rounded(1, 34, 6)]
-  expect race_summary(lead.race(ranked, []), ["A", "B", "C"])
+  expect race_summary(lead.race(ranked, []), ["A", "B", "C"], :tenths)
     .contains("6.0-point gap between B and C")
 }

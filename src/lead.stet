@@ -4,6 +4,20 @@
 // Percentage points, to one place.
 pub type Points = Decimal(1)
 
+// How the latest figures are printed.
+pub table Precision | places: Size {
+  tenths            | 1
+  whole             | 0
+}
+
+// The points have to be rounded to this precision already.
+pub fn Precision.text(self, points: Points) -> Text {
+  match self {
+    :tenths => points.text()
+    :whole => points.text().without_trailing_zeros()
+  }
+}
+
 pub data Standing { party: Size, percent: Points, margin: Points }
   where 0 <= percent <= 100 and margin >= 0
 
@@ -13,6 +27,18 @@ pub fn Standing.rounded(party: Size, percent: F64, margin: F64) -> Standing {
     party,
     percent: Points.from_float(percent, :half_up) else panic("a percentage is finite"),
     margin: Points.from_float(margin, :up) else panic("a margin is finite"),
+  }
+}
+
+fn nearest_whole(points: Points) -> Points { Points.units(10 * points.to_int(:half_up)) }
+
+// A whole margin is at least 1, since no poll is exact.
+pub fn Standing.printed(self, precision: Precision) -> Standing {
+  if precision is :tenths { return self }
+  Standing {
+    party: @party,
+    percent: nearest_whole(@percent),
+    margin: max(nearest_whole(@margin), 1),
   }
 }
 
@@ -53,7 +79,7 @@ pub spec fn has_highest_first(standings: [Standing]) -> Bool {
 }
 
 // What the headline says, with the parties that it names. A lead is `withheld` if only a rival with
-// no recent poll stands in its way.
+// no recent poll stands in its way, or if only rounding makes it.
 pub type Race =
   | alone(only: Standing)
   | led(top: Standing, second: Standing)
@@ -90,6 +116,23 @@ pub fn race(ranked: [Standing], unpolled: [Standing]) -> Race {
     other => top.percent - other.percent <= gap_uncertainty(top, other)
   ) else panic("nobody leads, so some gap is within its uncertainty")
   :too_close(top, rival)
+}
+
+// The race by the figures as they're printed. Whole numbers can widen a gap and narrow its
+// uncertainty, so a lead is also withheld if it doesn't hold in tenths.
+pub fn printed_race(ranked: [Standing], unpolled: [Standing], precision: Precision) -> Race {
+  require not ranked.is_empty()
+  proved require has_highest_first(ranked)
+
+  printed = race(
+    ranked.map(standing => standing.printed(precision)),
+    unpolled.map(standing => standing.printed(precision)),
+  )
+  if printed is :led(_, _) and race(ranked, unpolled) is not :led(_, _) {
+    :withheld
+  } else {
+    printed
+  }
 }
 
 // If every party's real support is within its margin, the party that's named really is ahead.

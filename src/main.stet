@@ -9,6 +9,7 @@ import ./chart { Chart }
 import ./colors
 import ./events { Event }
 import ./figures
+import ./lead { Precision }
 import ./shares { Limit }
 import ./sheet { Mistake }
 import ./trend { Estimates }
@@ -29,6 +30,7 @@ data Options {
   from: Text?,  // start the plot on this date, though earlier polls still count
   since: Text?,  // say what has changed since the figures as they stood on this date
   table: Bool,  // give the latest figures as CSV, instead of the chart
+  whole: Bool,  // give the latest figures, the headline and the changes in whole numbers
 }
 
 Options is cli.Cli {
@@ -159,6 +161,7 @@ fn run(options: Options) {
   news = read_events(options.events, options.out)
     .filter(event => event.date <= (period.as_of else event.date))
   estimates = estimate(published, options)
+  precision: Precision = if options.whole { :whole } else { :tenths }
   compared: Changes? = if period.since is some(date) and earlier is some(then) {
     Changes(date, estimate(then, options), then.parties, estimates, published.parties)
   } else {
@@ -173,6 +176,7 @@ fn run(options: Options) {
     events: news,
     from: period.from,
     compared,
+    precision,
   }
 
   for warning in drawn.published.warnings() { warn(warning) }
@@ -181,7 +185,7 @@ fn run(options: Options) {
   }
 
   (what, output) = if options.table {
-    ("table", figures.as_csv(drawn.estimates, drawn.published.parties, drawn.compared))
+    ("table", figures.as_csv(drawn.estimates, drawn.published.parties, drawn.compared, precision))
   } else {
     ("chart", drawn.svg())
   }

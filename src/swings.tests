@@ -40,5 +40,5 @@ test "a party that trails in every pollster's latest poll isn't named the leader
 
   published = archive.read(file)
   estimates = trend.estimate(published, Smoothing.choose(window, published.polls, limit))
-  expect not latest.verdict(estimates, published.parties).starts_with("Red leads")
+  expect not latest.verdict(estimates, published.parties, :tenths).starts_with("Red leads")
 }

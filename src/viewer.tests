@@ -40,6 +40,10 @@ pub fn texts(svg: Str, class: Str) -> List<Text> {
   all_between(svg, "<text class=\"{class}", "</text>").map(text => Text(text.cut('>').1 else ""))
 }
 
+pub fn without_tags(label: Str) -> Text {
+  label.split('<').map(piece => Text(piece.cut('>').1 else piece)).join("")
+}
+
 // Reads a height against the labels on the grid.
 pub fn percent_at(svg: Str, y: F64) -> F64 {
   marks = all_between(svg, `<text class="percent"`, "%<").map(label => {

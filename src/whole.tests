@@ -1,0 +1,154 @@
+// Runs the command with --whole.
+import server/scenarios { CommandResult, run_command, write_file }
+import ./campaign { with_campaign }
+import ./samples { date, header }
+import ./viewer { texts, without_tags }
+
+// Blue overtakes Red in February. Gray stops being polled, and Bread, Peace starts.
+const swing = """
+  pollster,start,end,sample,method,Red,Blue,"Bread, Peace",Green,Pirates,Gray
+  Acme,2026-01-05,2026-01-07,2000,,39,32,,12,0.4,4
+  Best,2026-01-07,2026-01-09,2000,,37,34,,12,0.2,5
+  Civic,2026-01-09,2026-01-11,2000,,37,33,,13,0.3,3
+  Acme,2026-01-12,2026-01-14,2000,,39,33,,12,0.2,3
+  Best,2026-01-14,2026-01-16,2000,,38,34,,13,0.4,4
+  Civic,2026-01-16,2026-01-18,2000,,37,33,,12,0.2,5
+  Acme,2026-01-19,2026-01-21,2000,,39,33,,13,0.1,4
+  Best,2026-01-21,2026-01-23,2000,,39,34,,12,0.1,3
+  Civic,2026-01-23,2026-01-25,2000,,37,32,,12,0.1,5
+  Acme,2026-01-26,2026-01-28,2000,,38,34,,13,0.4,5
+  Best,2026-01-28,2026-01-30,2000,,40,34,,14,0.4,3
+  Civic,2026-01-30,2026-02-01,2000,,39,34,,12,0.2,3
+  Acme,2026-02-02,2026-02-04,2000,,39,33,,12,0.4,4
+  Best,2026-02-04,2026-02-06,2000,,38,34,,13,0.1,5
+  Civic,2026-02-06,2026-02-08,2000,,37,32,,12,0.2,4
+  Acme,2026-02-09,2026-02-11,2000,,39,32,,13,0.4,3
+  Best,2026-02-11,2026-02-13,2000,,39,32,,12,0.2,4
+  Civic,2026-02-13,2026-02-15,2000,,39,32,,13,0.4,4
+  Acme,2026-02-16,2026-02-18,2000,,29,41,,12,0.3,3
+  Best,2026-02-18,2026-02-20,2000,,31,42,,12,0.2,4
+  Civic,2026-02-20,2026-02-22,2000,,30,42,,13,0.2,4
+  Acme,2026-02-23,2026-02-25,2000,,29,42,,13,0.2,4
+  Best,2026-02-25,2026-02-27,2000,,31,41,,13,0.1,4
+  Civic,2026-02-27,2026-03-01,2000,,31,41,,12,0.4,4
+  Acme,2026-03-02,2026-03-04,2000,,31,42,7,13,0.2,
+  Best,2026-03-04,2026-03-06,2000,,30,41,6,13,0.1,
+  Civic,2026-03-06,2026-03-08,2000,,30,41,6,13,0.3,
+  Acme,2026-03-09,2026-03-11,2000,,30,41,6,13,0.1,
+  Best,2026-03-11,2026-03-13,2000,,30,41,7,14,0.2,
+  Civic,2026-03-13,2026-03-15,2000,,30,43,5,13,0.2,
+  Acme,2026-03-16,2026-03-18,2000,,30,40,6,11,0.2,
+  Best,2026-03-18,2026-03-20,2000,,30,40,6,13,0.4,
+  Civic,2026-03-20,2026-03-22,2000,,30,41,6,11,0.3,
+  Acme,2026-03-23,2026-03-25,2000,,30,40,6,12,0.1,
+  Best,2026-03-25,2026-03-27,2000,,30,41,6,12,0.2,
+  Civic,2026-03-27,2026-03-29,2000,,30,43,6,13,0.3,
+  Acme,2026-03-30,2026-04-01,2000,,29,40,6,12,0.3,
+  Best,2026-04-01,2026-04-03,2000,,29,42,6,12,0.2,
+  Civic,2026-04-03,2026-04-05,2000,,30,41,6,13,0.4,
+  Acme,2026-04-06,2026-04-08,2000,,32,41,5,12,0.1,
+  Best,2026-04-08,2026-04-10,2000,,30,41,6,12,0.4,
+  Civic,2026-04-10,2026-04-12,2000,,31,40,6,13,0.3,\n
+  """
+
+fn table_of(polls: Str, options: Str = "") -> Text {
+  run_command("- --whole --table {options}", input: polls).stdout
+}
+
+fn headline_of(polls: Str, options: Str = "--whole") -> Text {
+  texts(run_command("- {options}", input: polls).stdout, "verdict").join(" ")
+}
+
+// A poll of Red, Blue and Green, on one day.
+fn poll(day: Int, sample: Int, figures: Str) -> Text {
+  "a,{date(day)},{date(day)},{sample},,{figures}\n"
+}
+
+test "a half goes up, and a margin is at least 1" with scenarios {
+  with_campaign(() => {
+    polls = """
+      pollster,start,end,sample,method,Red,Blue,Green,Pirates
+      Acme,2026-05-04,2026-05-06,2000,,44.5,30.4,12.5,0.4\n
+      """
+    expect table_of(polls) == """
+      party,date,percent,margin,leader
+      Red,2026-05-05,45,4,yes
+      Blue,2026-05-05,30,4,no
+      Green,2026-05-05,13,3,no
+      Pirates,2026-05-05,0,1,no\n
+      """
+  })
+}
+
+test "it's the one-decimal figure that's rounded" with scenarios {
+  with_campaign(() => {
+    expect headline_of(header + poll(0, 1000, "44.46,,")) == "Red is on 45% (±5)."
+    expect headline_of(header + poll(0, 1000, "44.44,,")) == "Red is on 44% (±5)."
+  })
+}
+
+test "parties that are level in whole numbers keep their order" with scenarios {
+  with_campaign(() => {
+    polls = """
+      pollster,start,end,sample,method,Red,Blue,Green
+      Acme,2026-05-04,2026-05-06,1500,,36,37,12
+      Best,2026-05-05,2026-05-07,1200,,35,36,14
+      Civic,2026-05-06,2026-05-08,2000,,36,36,13\n
+      """
+    expect table_of(polls) == """
+      party,date,percent,margin,leader
+      Blue,2026-05-07,36,2,no
+      Red,2026-05-07,36,2,no
+      Green,2026-05-07,13,2,no\n
+      """
+    expect headline_of(polls)
+      == "Too close to call: the 0-point gap between Red and Blue is within its uncertainty (±4)."
+  })
+}
+
+test "a party with no recent poll has a whole figure too" with scenarios {
+  with_campaign(() => {
+    expect table_of(swing) == """
+      party,date,percent,margin,leader
+      Blue,2026-04-11,41,4,yes
+      Red,2026-04-11,30,4,no
+      Green,2026-04-11,12,2,no
+      "Bread, Peace",2026-04-11,6,1,no
+      Gray,2026-02-28,4,1,no
+      Pirates,2026-04-11,0,1,no\n
+      """
+  })
+}
+
+test "rounding doesn't make a leader of a race that's too close to call" with scenarios {
+  with_campaign(() => {
+    polls = header + poll(0, 1200, "43.5,35.4,")
+    expect headline_of(polls, "").starts_with("Too close to call: the 8.1-point gap")
+    expect headline_of(polls) == "No leader can be named."
+    expect table_of(polls).lines()[1..] == ["Red,2027-01-01,44,4,no", "Blue,2027-01-01,35,4,no"]
+  })
+}
+
+test "a lead has to show in the whole numbers" with scenarios {
+  with_campaign(() => {
+    polls = header + poll(0, 1000, "44.4,35.3,")
+    expect headline_of(polls, "") == "Red leads Blue by 9.1 points (±9.0)."
+    expect headline_of(polls)
+      == "Too close to call: the 9-point gap between Red and Blue is within its uncertainty (±9)."
+    expect headline_of(header + poll(0, 1000, "44.5,35.3,")) == "Red leads Blue by 10 points (±9)."
+  })
+}
+
+test "a leader has to be clear of an unpolled rival both ways" with scenarios {
+  with_campaign(() => {
+    for (sample, red, green, in_tenths, in_whole) in [
+      (1200, "43.5", "35.4", "No leader", "No leader"),
+      (1000, "44.4", "35.3", "Red leads", "No leader"),
+      (1000, "44.5", "35.3", "Red leads", "Red leads"),
+    ] {
+      polls = header + poll(0, sample, ",,{green}") + poll(30, sample, "{red},10,")
+      expect headline_of(polls, "--window 14").starts_with(in_tenths)
+      expect headline_of(polls, "--window 14 --whole").starts_with(in_whole)
+    }
+  })
+}
