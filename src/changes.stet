@@ -3,10 +3,15 @@
 import time { Date }
 import ./drawing { long_date }
 import ./latest
-import ./lead { Points, Standing }
+import ./lead { Points, Precision, Standing, nearest_whole }
 import ./trend { Estimates }
 
-pub data Change { points: Points, uncertainty: Points }
+// Both the chart and the table go by `is_move`.
+pub data Change { points: Points, uncertainty: Points, is_move: Bool }
+
+spec fn exceeds(tenths: Int, limit: Points) -> Bool {
+  tenths > limit.units or tenths < -limit.units
+}
 
 spec fn square(points: Points) -> Int { points.units * points.units }
 
@@ -14,36 +19,55 @@ spec fn is_root_rounded_up(root: Int, of: Int) -> Bool {
   root >= 0 and root * root >= of and (root == 0 or (root - 1) * (root - 1) < of)
 }
 
-// The uncertainty is the root of the sum of the margins' squares, rounded up.
-fn Change.between(earlier: Standing, now: Standing) -> Change {
-  claim result.points == now.percent - earlier.percent
-  claim is_root_rounded_up(result.uncertainty.units, square(earlier.margin) + square(now.margin))
+spec fn is_nearest_whole_root(root: Int, of: Int) -> Bool {
+  root >= 0
+    and root % 10 == 0
+    and of < (root + 5) * (root + 5)
+    and (root == 0 or (root - 5) * (root - 5) <= of)
+}
+
+// The root of the sum of the margins' squares, rounded up to a tenth or to the nearest whole
+// number.
+fn uncertainty_of(earlier: Standing, now: Standing, precision: Precision) -> Points {
+  claim match precision {
+    :tenths => is_root_rounded_up(result.units, square(earlier.margin) + square(now.margin))
+    :whole => is_nearest_whole_root(result.units, square(earlier.margin) + square(now.margin))
+  }
 
   squares = earlier.margin.units * earlier.margin.units + now.margin.units * now.margin.units
   root = squares.isqrt()
-  Change {
-    points: now.percent - earlier.percent,
-    uncertainty: Points.units(if root * root < squares { root + 1 } else { root }),
+  match precision {
+    :tenths => Points.units(if root * root < squares { root + 1 } else { root })
+    :whole => nearest_whole(Points.units(root))
   }
 }
 
-// Both the chart and the table ask this.
-pub fn Change.is_move(self) -> Bool {
-  claim result == (@points > @uncertainty or @points < -@uncertainty)
+// Whole numbers can widen a change and narrow its uncertainty, so a move has to hold in tenths too.
+fn Change.between(earlier: Standing, now: Standing, precision: Precision) -> Change {
+  claim result.points == now.printed(precision).percent - earlier.printed(precision).percent
+  claim result.uncertainty
+    == uncertainty_of(earlier.printed(precision), now.printed(precision), precision)
+  claim result.is_move
+    == (exceeds(result.points.units, result.uncertainty)
+      and exceeds(now.percent.units - earlier.percent.units, uncertainty_of(earlier, now, :tenths)))
 
-  @points.abs() > @uncertainty
+  (before, after) = (earlier.printed(precision), now.printed(precision))
+  points = after.percent - before.percent
+  uncertainty = uncertainty_of(before, after, precision)
+  moved_in_tenths = (now.percent - earlier.percent).abs() > uncertainty_of(earlier, now, :tenths)
+  Change { points, uncertainty, is_move: points.abs() > uncertainty and moved_in_tenths }
 }
 
 // Rounding never makes a move. Nor does a change that either day's margin could explain by itself,
-// while one that's more than the two margins together is never missed.
-pub proof fn a_move_is_more_than_noise(earlier: Standing, now: Standing) {
+// while in tenths, one that's more than the two margins together is never missed.
+pub proof fn a_move_is_more_than_noise(earlier: Standing, now: Standing, precision: Precision) {
   spec gap = (now.percent.units - earlier.percent.units).abs()
-  claim if Change.between(earlier, now).is_move() {
+  claim if Change.between(earlier, now, precision).is_move {
     gap * gap > square(earlier.margin) + square(now.margin)
       and gap > earlier.margin.units
       and gap > now.margin.units
   } else {
-    gap <= earlier.margin.units + now.margin.units
+    precision is :whole or gap <= earlier.margin.units + now.margin.units
   }
 }
 
@@ -57,12 +81,13 @@ pub fn Changes.new(
   earlier_parties: [Text],
   now: Estimates,
   parties: [Text],
+  precision: Precision,
 ) -> Changes {
   claim result.since == since and result.by_party.size == parties.size
   claim every party, name in parties {
     result.by_party[party]
       == if earlier_parties.find(name) is some(was) {
-        change_of(earlier, was, now, party)
+        change_of(earlier, was, now, party, precision)
       } else {
         none
       }
@@ -70,30 +95,37 @@ pub fn Changes.new(
 
   by_party = List.filled_by(parties.size, party => {
     was = try earlier_parties.find(parties[party])
-    change_of(earlier, was, now, party)
+    change_of(earlier, was, now, party, precision)
   })
 
   Changes { since, by_party }
 }
 
 // A party has a change only if it has a recent poll in both. `was` is its position in `earlier`.
-fn change_of(earlier: Estimates, was: Size, now: Estimates, party: Size) -> Change? {
+fn change_of(
+  earlier: Estimates,
+  was: Size,
+  now: Estimates,
+  party: Size,
+  precision: Precision,
+) -> Change? {
   claim (result is not none) == (latest.is_current(earlier, was) and latest.is_current(now, party))
   claim if result is some(change) {
-    change == Change.between(latest.standing_of(earlier, was), latest.standing_of(now, party))
+    change
+      == Change.between(latest.standing_of(earlier, was), latest.standing_of(now, party), precision)
   }
 
   if not latest.is_current(earlier, was) or not latest.is_current(now, party) { return none }
-  Change.between(latest.standing_of(earlier, was), latest.standing_of(now, party))
+  Change.between(latest.standing_of(earlier, was), latest.standing_of(now, party), precision)
 }
 
 // The headline's last sentence, which lists the parties that moved, in the order of the labels.
-pub fn Changes.summary(self, now: Estimates, parties: [Text]) -> Text {
+pub fn Changes.summary(self, now: Estimates, parties: [Text], precision: Precision) -> Text {
   var moves = List<Text>()
   for standing in latest.standings(now) {
-    if @by_party[standing.party] is some(change) and change.is_move() {
+    if @by_party[standing.party] is some(change) and change.is_move {
       direction = if change.points > 0 { "up" } else { "down" }
-      moves.push("{parties[standing.party]} {direction} {change.points.abs()}")
+      moves.push("{parties[standing.party]} {direction} {precision.text(change.points.abs())}")
     }
   }
 

@@ -16,8 +16,26 @@ test "a change has to exceed its uncertainty, which is rounded up unless it's ex
   ]
 
   for (percent, margin, uncertainty, is_move) in cases {
-    change = Change.between(earlier, Standing { party: 0, percent, margin })
-    expect change.uncertainty == uncertainty and change.is_move() == is_move
+    change = Change.between(earlier, Standing { party: 0, percent, margin }, :tenths)
+    expect change.uncertainty == uncertainty and change.is_move == is_move
+  }
+}
+
+test "a whole change goes by the whole figures, and a move has to hold in tenths too" {
+  earlier = Standing { party: 0, percent: 30.4, margin: 1.4 }
+  cases: List<(Points, Points, Change)> = [
+    (31.5, 1.4, Change { points: 2, uncertainty: 1, is_move: false }),
+    (32.4, 1.4, Change { points: 2, uncertainty: 1, is_move: false }),
+    (32.5, 1.4, Change { points: 3, uncertainty: 1, is_move: true }),
+    (28.3, 1.4, Change { points: -2, uncertainty: 1, is_move: true }),
+    (28.3, 1.5, Change { points: -2, uncertainty: 2, is_move: false }),
+    (27.5, 1.5, Change { points: -2, uncertainty: 2, is_move: false }),
+    (27.4, 1.5, Change { points: -3, uncertainty: 2, is_move: true }),
+    (29.5, 0.1, Change { points: 0, uncertainty: 1, is_move: false }),
+  ]
+
+  for (percent, margin, expected) in cases {
+    expect Change.between(earlier, Standing { party: 0, percent, margin }, :whole) == expected
   }
 }
 

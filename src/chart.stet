@@ -80,7 +80,7 @@ fn Chart.percent_axis(self, dotted: [Poll], first_day: Int) -> PercentAxis {
 fn Chart.headline(self) -> Text {
   verdict = latest.verdict(@estimates, @published.parties, @precision)
   found = @compared else return verdict
-  "{verdict} {found.summary(@estimates, @published.parties)}"
+  "{verdict} {found.summary(@estimates, @published.parties, @precision)}"
 }
 
 fn Chart.sources(self, dotted: [Poll]) -> Text {

@@ -91,7 +91,10 @@ test "the dates stay apart on the narrowest plot" {
 
 // A change makes a label longer, which also leaves the plot less room.
 test "no text covers another when the labels have the widest margins and changes" {
-  change = each(Change { points: -100, uncertainty: 1 }, Change { points: 100, uncertainty: 140 })
+  change = each(
+    Change { points: -100, uncertainty: 1, is_move: true },
+    Change { points: 100, uncertainty: 140, is_move: false },
+  )
   compared = Changes { since: date(0), by_party: [change, change] }
   first = each(-5, 125, 364)
   for days in [12, 24, 84, 390, 780, 1170, 2340, 4380, 8760] {

@@ -18,9 +18,9 @@ pub fn date_text(pattern: Str, date: Date) -> Text { zone.format(pattern, date.s
 
 pub fn long_date(date: Date) -> Text { date_text("%-d %b %Y", date) }
 
-pub fn signed(points: F64) -> Text {
-  size = points.abs().to_fixed(1)
-  if size == "0.0" { size } else if points > 0 { "+{size}" } else { "−{size}" }
+pub fn signed(points: F64, places: Size = 1) -> Text {
+  size = points.abs().to_fixed(places)
+  if size.to_float() == 0.0 { size } else if points > 0 { "+{size}" } else { "−{size}" }
 }
 
 // A generous width in ems, which holds for Arial and Helvetica in bold too.
@@ -85,6 +85,7 @@ pub fn paragraph(text: Str, style: Style, top: F64) -> Section {
 }
 
 expect [1.26, -0.04, -2.0].map(points => signed(points)) == ["+1.3", "0.0", "−2.0"]
+expect [8.0, 0.0, -10.0].map(points => signed(points, 0)) == ["+8", "0", "−10"]
 expect fit("Labour", 10, 100) == "Labour"
 expect fit("Liberal Democrats", 10, 47) == "Liberal…"
 

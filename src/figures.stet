@@ -10,9 +10,9 @@ fn yes_or_no(is_so: Bool) -> Text {
   if is_so { "yes" } else { "no" }
 }
 
-fn change_cells(change: Change?) -> List<Text> {
+fn change_cells(change: Change?, precision: Precision) -> List<Text> {
   known = change else return ["", "", ""]
-  [known.points.text(), known.uncertainty.text(), yes_or_no(known.is_move())]
+  [precision.text(known.points), precision.text(known.uncertainty), yes_or_no(known.is_move)]
 }
 
 // Every party has a row, in the order of the labels.
@@ -38,7 +38,10 @@ pub fn as_csv(
       yes_or_no(leader == standing.party),
     ]
 
-    if compared is some(found) { cells.append(change_cells(found.by_party[standing.party])) }
+    if compared is some(found) {
+      cells.append(change_cells(found.by_party[standing.party], precision))
+    }
+
     out.write_row(cells)
   }
 

@@ -80,7 +80,7 @@ test "the table agrees with the chart" (entries: Entries) with scenarios {
 // A change as a label gives it, from its cell in the table.
 fn in_brackets(change: Str) -> Text {
   if change.strip_prefix("-") is some(size) { return " (−{size})" }
-  if change == "0.0" { " (0.0)" } else { " (+{change})" }
+  if change is "0.0" | "0" { " ({change})" } else { " (+{change})" }
 }
 
 test "the table and the chart agree on what has changed" (entries: Entries, days_on: Day)
@@ -89,9 +89,10 @@ test "the table and the chart agree on what has changed" (entries: Entries, days
     // Large samples make the margins small enough that parties often move.
     write_file("in", file_of(entries.map(entry => Entry { ..entry, sample: 5000 })))
     since = date(entries[0].start + entries[0].length - 1 + days_on / 3)
-    svg = run_command("in --since {since}").stdout
-    rows = csv.rows(run_command("in --since {since} --table").stdout, ',')[1..]
-    plain = run_command("in").stdout
+    command = each("in", "in --whole")
+    svg = run_command("{command} --since {since}").stdout
+    rows = csv.rows(run_command("{command} --since {since} --table").stdout, ',')[1..]
+    plain = run_command(command).stdout
     (labels, plain_labels) = (texts(svg, "latest"), texts(plain, "latest"))
     expect labels.size == rows.size
 

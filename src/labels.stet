@@ -24,9 +24,13 @@ pub data Label {
   heading: Text,
   detail: Text,
   change: Change?,
+  precision: Precision,
 }
 
-fn change_text(change: Change) -> Text { " ({signed(F64(change.points))})" }
+fn Label.change_text(self) -> Text {
+  known = @change else return ""
+  " ({signed(F64(known.points), @precision.places)})"
+}
 
 // Returns a label for each party whose line is on the plot, with the highest first.
 pub fn for_parties(
@@ -52,13 +56,13 @@ pub fn for_parties(
         "on {long_date(Date.from_day_number(end.day))}"
       },
       change: if compared is some(found) { found.by_party[standing.party] } else { none },
+      precision,
     }
   })
 }
 
 fn Label.width(self) -> F64 {
-  change = @change.map(known => change_text(known)) else ""
-  text_width(@heading, font_size) + text_width(" {@detail}{change}", detail_size)
+  text_width(@heading, font_size) + text_width(" {@detail}{@change_text()}", detail_size)
 }
 
 // The room that the labels need to the right of the plot.
@@ -70,10 +74,10 @@ pub fn width(labels: [Label]) -> F64 {
 fn pixel(y: F64) -> Int { y.round().to_int() else panic("it's on the page") }
 
 // A move is bold and in the party's color, like the heading. Any other change is like the margin.
-fn draw_change(change: Change?) -> Html {
-  known = change else return ""
-  (class, weight) = if known.is_move() { ("moved", "bold") } else { ("detail", "normal") }
-  "<tspan class='{class}' font-size='{detail_size}' font-weight='{weight}'>{change_text(known)}</tspan>"
+fn Label.draw_change(self) -> Html {
+  known = @change else return ""
+  (class, weight) = if known.is_move { ("moved", "bold") } else { ("detail", "normal") }
+  "<tspan class='{class}' font-size='{detail_size}' font-weight='{weight}'>{@change_text()}</tspan>"
 }
 
 pub fn draw(labels: [Label], party_colors: [Color], plot: Plot) -> Html {
@@ -93,7 +97,7 @@ pub fn draw(labels: [Label], party_colors: [Color], plot: Plot) -> Html {
     }
 
     detail: Html = "<tspan class='detail' font-size='{detail_size}'> {label.detail}</tspan>"
-    change = draw_change(label.change)
+    change = label.draw_change()
     parts.push("""
       <text class="latest" x="{px(plot.right + connector_width + 4)}" y="{rows[i]}" dy="5"
         font-size="{font_size}" fill="{ink(color)}">{label.heading}{detail}{change}</text>\n

@@ -30,7 +30,7 @@ pub fn Standing.rounded(party: Size, percent: F64, margin: F64) -> Standing {
   }
 }
 
-fn nearest_whole(points: Points) -> Points { Points.units(10 * points.to_int(:half_up)) }
+pub fn nearest_whole(points: Points) -> Points { Points.units(10 * points.to_int(:half_up)) }
 
 // A whole margin is at least 1, since no poll is exact.
 pub fn Standing.printed(self, precision: Precision) -> Standing {

@@ -163,7 +163,7 @@ fn run(options: Options) {
   estimates = estimate(published, options)
   precision: Precision = if options.whole { :whole } else { :tenths }
   compared: Changes? = if period.since is some(date) and earlier is some(then) {
-    Changes(date, estimate(then, options), then.parties, estimates, published.parties)
+    Changes(date, estimate(then, options), then.parties, estimates, published.parties, precision)
   } else {
     none
   }

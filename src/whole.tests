@@ -1,5 +1,5 @@
 // Runs the command with --whole.
-import server/scenarios { CommandResult, run_command, write_file }
+import server/scenarios { CommandResult, read_file, run_command }
 import ./campaign { with_campaign }
 import ./samples { date, header }
 import ./viewer { texts, without_tags }
@@ -150,5 +150,60 @@ test "a leader has to be clear of an unpolled rival both ways" with scenarios {
       expect headline_of(polls, "--window 14").starts_with(in_tenths)
       expect headline_of(polls, "--window 14 --whole").starts_with(in_whole)
     }
+  })
+}
+
+test "the table gives whole changes" with scenarios {
+  with_campaign(() => {
+    expect table_of(swing, "--since 2026-02-15") == """
+      party,date,percent,margin,leader,change,uncertainty,moved
+      Blue,2026-04-11,41,4,yes,8,4,yes
+      Red,2026-04-11,30,4,no,-9,4,yes
+      Green,2026-04-11,12,2,no,-1,3,no
+      "Bread, Peace",2026-04-11,6,1,no,,,
+      Gray,2026-02-28,4,1,no,,,
+      Pirates,2026-04-11,0,1,no,0,1,no\n
+      """
+    expect table_of(swing, "--as-of 2026-02-15 --since 2026-01-25 --from 2026-02-01") == """
+      party,date,percent,margin,leader,change,uncertainty,moved
+      Red,2026-02-14,39,2,yes,1,3,no
+      Blue,2026-02-14,33,2,no,0,3,no
+      Green,2026-02-14,13,2,no,1,3,no
+      Gray,2026-02-14,4,1,no,0,1,no
+      Pirates,2026-02-14,0,1,no,0,1,no\n
+      """
+  })
+}
+
+test "the chart gives whole changes" with scenarios {
+  with_campaign(() => {
+    expect run_command("- --whole --since 2026-02-15 -o chart.svg", input: swing)
+      == CommandResult {}
+
+    svg = read_file("chart.svg") else panic("it was saved")
+    expect texts(svg, "verdict").join(" ")
+      == "Blue leads Red by 11 points (±8). "
+        + "Left out for lack of recent polls: Gray. Since 15 Feb 2026: Blue up 8, Red down 9."
+    expect texts(svg, "latest").map(label => without_tags(label)) == [
+      "41% Blue ±4 (+8)",
+      "30% Red ±4 (−9)",
+      "12% Green ±2 (−1)",
+      "6% Bread, Peace ±1",
+      "4% Gray on 28 Feb 2026",
+      "0% Pirates ±1 (0)",
+    ]
+  })
+}
+
+test "a change that only rounding makes a move is printed, but isn't called one" with scenarios {
+  with_campaign(() => {
+    polls = header + poll(0, 1000, "30.4,,") + poll(60, 1050, "36.5,,")
+    options = "--window 14 --since {date(0)}"
+    expect headline_of(polls, options)
+      == "Red is on 36.5% (±4.4). No clear change since 1 Jan 2027."
+    expect headline_of(polls, "{options} --whole")
+      == "Red is on 37% (±4). No clear change since 1 Jan 2027."
+    expect table_of(polls, options).lines()[1..] == ["Red,2027-03-02,37,4,no,7,6,no"]
+    expect run_command("- {options} --whole", input: polls).stdout.contains("'normal'> (+7)<")
   })
 }
