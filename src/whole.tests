@@ -1,8 +1,9 @@
 // Runs the command with --whole.
-import server/scenarios { CommandResult, read_file, run_command }
+import csv
+import server/scenarios { CommandResult, read_file, run_command, write_file }
 import ./campaign { with_campaign }
-import ./samples { date, header }
-import ./viewer { texts, without_tags }
+import ./samples { Day, Entries, Entry, date, file_of, header, squeezed }
+import ./viewer { all_between, percents_along, texts, without_tags }
 
 // Blue overtakes Red in February. Gray stops being polled, and Bread, Peace starts.
 const swing = """
@@ -205,5 +206,121 @@ test "a change that only rounding makes a move is printed, but isn't called one"
       == "Red is on 37% (±4). No clear change since 1 Jan 2027."
     expect table_of(polls, options).lines()[1..] == ["Red,2027-03-02,37,4,no,7,6,no"]
     expect run_command("- {options} --whole", input: polls).stdout.contains("'normal'> (+7)<")
+  })
+}
+
+fn rows_of(options: Str) -> List<List<Text>> {
+  copy csv.rows(run_command("in --table {options}").stdout, ',')[1..]
+}
+
+// A party's figure and margin, rounded by hand from its row in a table with one decimal.
+data Whole { party: Text, percent: Int, margin: Int, is_recent: Bool }
+
+fn by_hand(cell: Str) -> Int {
+  (units, some(tenth)) = cell.cut('.') else panic("it has a decimal")
+  (units.to_int() else panic("it's a number")) + if tenth >= "5" { 1 } else { 0 }
+}
+
+fn wholes(rows: [List<Text>]) -> List<Whole> {
+  last_day = rows.map(cells => cells[1]).max()
+  rows.map(cells => Whole {
+    party: cells[0],
+    percent: by_hand(cells[2]),
+    margin: max(by_hand(cells[3]), 1),
+    is_recent: cells[1] == last_day,
+  })
+}
+
+fn yes_or_no(is_so: Bool) -> Text {
+  if is_so { "yes" } else { "no" }
+}
+
+// Margins of a few points, with gaps and changes of about that size, so that rounding matters.
+// Every poll has all three parties.
+fn close_race(entries: [Entry]) -> Text {
+  file_of(entries.map(entry => Entry {
+    ..entry,
+    sample: 1000 + entry.sample % 9000,
+    red: squeezed(entry.red),
+    blue: squeezed(entry.blue else 0),
+    green: squeezed(entry.green else 0),
+  }))
+}
+
+test "the whole headline is the one that a reader would work out, unless only rounding makes a lead" (
+  entries: Entries,
+) with scenarios {
+  with_campaign(() => {
+    write_file("in", close_race(entries))
+    rows = rows_of("")
+    ranked = wholes(rows)
+    top = ranked[0]
+    close =
+      ranked[1..].first_where(other => top.percent - other.percent <= top.margin + other.margin)
+    rival = close else ranked[1]
+    (gap, doubt) = (top.percent - rival.percent, top.margin + rival.margin)
+    pair = ["Red", "Blue", "Green"].filter(name => name == top.party or name == rival.party)
+
+    expect texts(run_command("in --whole").stdout, "verdict").join(" ")
+      == if close is not none {
+        "Too close to call: the {gap}-point gap between {pair.join(" and ")} is within its "
+          + "uncertainty (±{doubt})."
+      } else if rows[0][4] == "yes" {
+        "{top.party} leads {rival.party} by {gap} points (±{doubt})."
+      } else {
+        "No leader can be named."
+      }
+  })
+}
+
+test "the whole table is the one that a reader would work out from two days' tables" (
+  entries: Entries,
+  days_on: Day,
+) with scenarios {
+  with_campaign(() => {
+    write_file("in", each(file_of(entries), close_race(entries)))
+    since = date(entries[0].start + entries[0].length - 1 + days_on / 3)
+    (tenths, found) = (rows_of("--since {since}"), rows_of("--since {since} --whole"))
+    then = wholes(rows_of("--as-of {since}"))
+    expect found.size == tenths.size
+
+    for at, now in wholes(tenths) {
+      expect found[at][..4] == [now.party, tenths[at][1], "{now.percent}", "{now.margin}"]
+      expect found[at][4] == "no" or tenths[at][4] == "yes"
+      if now.is_recent
+          and then.first_where(it => it.party == now.party and it.is_recent) is some(was) {
+        change = now.percent - was.percent
+        doubt = F64(was.margin.pow(2) + now.margin.pow(2)).sqrt().round()
+        moved = yes_or_no(F64(change.abs()) > doubt and tenths[at][7] == "yes")
+        expect found[at][5..] == ["{change}", "{doubt}", moved]
+      } else {
+        expect found[at][5..] == ["", "", ""]
+      }
+    }
+  })
+}
+
+// What the chart says, other than in its headline and labels. Shorter labels leave the plot more
+// room, so the lines and the bands are read against its axis.
+fn the_rest(svg: Str) -> (List<List<Text>>, List<F64>) {
+  classes = ["note", "percent", "party", "house", "count", "weight", "lean"]
+  shapes = all_between(svg, "class='trend'", "/>") + all_between(svg, "class='band'", "/>")
+  (
+    classes.map(class => texts(svg, class)) + [all_between(svg, "<title>", "</title>")],
+    shapes.flat_map(shape => percents_along(svg, shape)),
+  )
+}
+
+test "the dots, the lines, the bands and the panel keep their values" (entries: Entries)
+    with scenarios {
+  with_campaign(() => {
+    write_file("in", file_of(entries))
+    (plain, whole) = (run_command("in"), run_command("in --whole"))
+    expect whole.exit_code == 0 and whole.stderr == plain.stderr
+
+    ((words, heights), (whole_words, whole_heights)) =
+      (the_rest(plain.stdout), the_rest(whole.stdout))
+    expect whole_words == words and whole_heights.size == heights.size
+    for at, height in heights { expect whole_heights[at].is_near(height, 0.005) }
   })
 }
