@@ -38,7 +38,12 @@ fn uncertainty_of(earlier: Standing, now: Standing, precision: Precision) -> Poi
   root = squares.isqrt()
   match precision {
     :tenths => Points.units(if root * root < squares { root + 1 } else { root })
-    :whole => nearest_whole(Points.units(root))
+    :whole => {
+      nearest = nearest_whole(Points.units(root))
+      prove (root + 1) * (root + 1) <= (nearest.units + 5) * (nearest.units + 5)
+      prove nearest.units == 0 or (nearest.units - 5) * (nearest.units - 5) <= root * root
+      nearest
+    }
   }
 }
 
@@ -69,6 +74,11 @@ pub proof fn a_move_is_more_than_noise(earlier: Standing, now: Standing, precisi
   } else {
     precision is :whole or gap <= earlier.margin.units + now.margin.units
   }
+
+  limit = uncertainty_of(earlier, now, :tenths).units
+  prove limit >= earlier.margin.units and limit >= now.margin.units
+  prove limit <= earlier.margin.units + now.margin.units
+  prove if gap > limit { gap * gap > limit * limit }
 }
 
 // `by_party` goes by today's list of parties.

@@ -30,10 +30,26 @@ pub fn Standing.rounded(party: Size, percent: F64, margin: F64) -> Standing {
   }
 }
 
-pub fn nearest_whole(points: Points) -> Points { Points.units(10 * points.to_int(:half_up)) }
+// A half goes up.
+spec fn is_nearest_whole(whole: Points, to: Points) -> Bool {
+  whole.units % 10 == 0 and whole.units - 5 <= to.units < whole.units + 5
+}
+
+pub fn nearest_whole(points: Points) -> Points {
+  claim if points >= 0 { is_nearest_whole(result, points) }
+
+  Points.units(10 * points.to_int(:half_up))
+}
 
 // A whole margin is at least 1, since no poll is exact.
 pub fn Standing.printed(self, precision: Precision) -> Standing {
+  claim match precision {
+    :tenths => result == self
+    :whole => result.party == @party
+      and is_nearest_whole(result.percent, @percent)
+      and if @margin < 1 { result.margin == 1 } else { is_nearest_whole(result.margin, @margin) }
+  }
+
   if precision is :tenths { return self }
   Standing {
     party: @party,
@@ -124,6 +140,24 @@ pub fn printed_race(ranked: [Standing], unpolled: [Standing], precision: Precisi
   require not ranked.is_empty()
   proved require has_highest_first(ranked)
 
+  spec first = ranked[0].printed(precision)
+  spec leads_in_tenths = ranked[1..].all(rival => is_clear_of(ranked[0], rival))
+    and unpolled.all(rival => is_clear_of(ranked[0], rival))
+  spec leads_as_printed = ranked[1..].all(rival => is_clear_of(first, rival.printed(precision)))
+    and unpolled.all(rival => is_clear_of(first, rival.printed(precision)))
+  claim (result is :led(_, _)) == (ranked.size >= 2 and leads_in_tenths and leads_as_printed)
+
+  // The headline is given the figures that the labels show.
+  claim match result {
+    :alone(only) => ranked.size == 1 and only == first
+    :led(top, second) => top == first and second == ranked[1].printed(precision)
+    :withheld =>
+      ranked.size >= 2 and ranked[1..].all(rival => is_clear_of(first, rival.printed(precision)))
+    :too_close(top, rival) => top == first
+      and ranked[1..].any(other => other.printed(precision) == rival)
+      and 0 <= top.percent - rival.percent <= top.margin + rival.margin
+  }
+
   printed = race(
     ranked.map(standing => standing.printed(precision)),
     unpolled.map(standing => standing.printed(precision)),
@@ -132,6 +166,24 @@ pub fn printed_race(ranked: [Standing], unpolled: [Standing], precision: Precisi
     :withheld
   } else {
     printed
+  }
+}
+
+// However the figures are printed, the party that the headline names really is ahead if every
+// party's real support is within its margin in tenths.
+pub proof fn rounding_never_names_the_wrong_leader(
+  ranked: [Standing],
+  unpolled: [Standing],
+  precision: Precision,
+  real: [Points],
+) {
+  require not ranked.is_empty() and has_highest_first(ranked) and real.size == ranked.size
+  require every at, standing in ranked {
+    standing.percent - standing.margin <= real[at] <= standing.percent + standing.margin
+  }
+
+  claim if printed_race(ranked, unpolled, precision) is :led(top, _) {
+    top.party == ranked[0].party and every at in 1..real.size { real[at] < real[0] }
   }
 }
 
