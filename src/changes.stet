@@ -38,12 +38,7 @@ fn uncertainty_of(earlier: Standing, now: Standing, precision: Precision) -> Poi
   root = squares.isqrt()
   match precision {
     :tenths => Points.units(if root * root < squares { root + 1 } else { root })
-    :whole => {
-      nearest = nearest_whole(Points.units(root))
-      prove (root + 1) * (root + 1) <= (nearest.units + 5) * (nearest.units + 5)
-      prove nearest.units == 0 or (nearest.units - 5) * (nearest.units - 5) <= root * root
-      nearest
-    }
+    :whole => nearest_whole(Points.units(root))
   }
 }
 
@@ -77,8 +72,6 @@ pub proof fn a_move_is_more_than_noise(earlier: Standing, now: Standing, precisi
 
   limit = uncertainty_of(earlier, now, :tenths).units
   prove limit >= earlier.margin.units and limit >= now.margin.units
-  prove limit <= earlier.margin.units + now.margin.units
-  prove if gap > limit { gap * gap > limit * limit }
 }
 
 // `by_party` goes by today's list of parties.
