@@ -40,3 +40,10 @@ grep -q '>100.0% A<' extremes.svg
 test "$(grep -c '<circle' last_day.svg)" = 2
 "$PROGRAM" extremes.csv --as-of 9999-12-31 --since 0000-01-01 --table --out extremes_table.csv
 grep -q '^A,9999-12-31,100.0,.*,yes,100.0,.*,yes$' extremes_table.csv
+
+# The same in whole numbers.
+"$PROGRAM" many.csv --whole --since 2018-12-31 --out whole.svg
+test "$(grep -c '<circle' whole.svg)" = 120960
+grep -q '>A leads B by 1[456] points (±2). No clear change since 31 Dec 2018' whole.svg
+"$PROGRAM" extremes.csv --whole --since 0000-01-01 --table --out whole_table.csv
+grep -q '^A,9999-12-31,100,[0-9]*,yes,100,[0-9]*,yes$' whole_table.csv
