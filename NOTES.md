@@ -79,7 +79,5 @@ reader's own sums would suggest otherwise.
 - `--since` adds no warnings about the race as it stood. `--since` may be before `--from`.
 - `--table` gives the same warnings and refusals as the chart would. A party that's alone in the race
   isn't its leader. A name is written as it is, even if a spreadsheet would take it for a formula.
-- `--whole` rounds the one-decimal number and not the exact one, so 44.46 is 44.5 and then 45.
-- A lead or a move that holds to one decimal is lost with `--whole` if the whole numbers don't show it.
 - `--out` refuses to overwrite an input, even one that was piped in unchanged, or an exact copy of
   one. A run that fails leaves an earlier chart as it was.

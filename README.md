@@ -39,6 +39,7 @@ is otherwise the same, and the one with the method is kept. Two different method
 | `--from DATE` | Starts the plot on a date. Earlier polls still count. |
 | `--since DATE` | Says what has changed since the figures as they stood on a date. |
 | `--table` | Prints or saves the latest figures as CSV, instead of the chart. |
+| `--whole` | Gives the latest figures, the headline and the changes in whole numbers. |
 
 It exits with 1 for a mistake in the data, 2 for a wrong option or a file that can't be read, and 3
 if the chart or the table can't be written.
@@ -89,6 +90,23 @@ line, which starts to move before a swing and so shows only part of it.
 labels' order. `date` is the day that the figure is for, and `leader` is yes only for the party that
 the headline names as leading. With `--since` it also has `change,uncertainty,moved`, which are blank
 for a party with no change.
+
+## Whole numbers
+`--whole` is for a house style without decimals, and combines with every other option. With it, the
+weekly report's headline is "Progress leads Union by 5 points (±4). No clear change since 27 Dec 2026."
+
+- Each figure and margin in the labels, the headline and the table is the one-decimal number, rounded
+  to the nearest whole number, with a half going up. A margin is never less than 1.
+- A gap is the difference between two whole figures, and its uncertainty is the sum of their whole
+  margins.
+- A change is the difference between the two days' whole figures. Its uncertainty is the square root of
+  the sum of the two whole margins' squares, rounded to the nearest whole number.
+- The labels and the rows keep their order, and the dots, lines, bands and panel keep their precision.
+
+**Rounding never makes a leader or a move.** Either has to hold both in whole numbers and to one
+decimal. 43.5 ±4.4 against 35.4 ±4.3 is too close to call, so although the labels say 44 ±4 and 35 ±4,
+the headline is "No leader can be named." In the same way, a change can exceed its whole uncertainty
+and still not be bold, listed in the headline or `moved` in the table.
 
 ## How the average is made
 Each party is estimated by itself, from the polls that report it.
@@ -164,9 +182,11 @@ Proved, for every input on which the program doesn't crash:
   gap to every rival exceeds their two margins. So if the truth is within the margins, it really is
   ahead of them. The leader has a recent poll, and no rival is left out, even one that
   has just gone unpolled. The headline is given the top party with either the second or a rival
-  that's too close, or else is told that only an unpolled rival is in the way. Telling who has a
-  recent poll, counting the polls that omit a party, dropping it at the third, the figures and
-  margins themselves, and the wording are only tested.
+  that's too close, or else is told that no leader can be named, though the top party is clear of all
+  that have recent polls as they're printed. Telling who has a recent poll, counting the polls that
+  omit a party, dropping it at the third, the figures and margins themselves, and the wording are only
+  tested. With `--whole`, a leader is chosen exactly when it's clear of every rival both in whole
+  numbers and to one decimal, so it really is ahead if the truth is within the one-decimal margins.
 - **Reuse.** Two polls share interviews exactly when they have one pollster and overlap in the
   field, and never more than either has. Once they're discounted, polls together never count for
   more interviews than were done, so long as no two really share more than they're taken to. The
@@ -178,8 +198,13 @@ Proved, for every input on which the program doesn't crash:
 - **Changes.** Given the two days' figures, a party has a change exactly when it has a recent poll in
   both. The change and its uncertainty are as described above, and it counts as a move exactly when
   it exceeds that. So a move is always more than either margin, and a change that's more than both
-  together is always a move. Telling who has a recent poll, making the earlier day's figures, and
-  what the labels, the headline and the table say of a change are only tested.
+  together is always a move. With `--whole`, it's a move exactly when it exceeds its uncertainty both
+  in whole numbers and to one decimal. So a move is still more than either one-decimal margin, but
+  rounding can hide one that's more than both. Telling who has a recent poll, making the earlier day's
+  figures, and what the labels, the headline and the table say of a change are only tested.
+- **Whole numbers.** A figure or a margin is rounded as described above, and the race and the changes
+  are worked out from those rounded numbers. Printing them, and working out the headline's gap and
+  uncertainty from the two that it's given, are only tested.
 - **What `--from` hides.** The parties that are chosen for the labels and the panel keep their
   figures, and include every party with a recent poll, so long as the latest poll is shown. The rest
   of `--from` is only tested.
@@ -187,14 +212,16 @@ Proved, for every input on which the program doesn't crash:
   plot, and events' labels that overlap are given different rows. The widths of text are estimates,
   and drawing the labels in those rows is only tested.
 
-Only tested. The first five are read back from the SVG, on generated polls:
+Only tested. The first six are read back from the SVG, on generated polls:
 - Every published figure has one dot, at that figure, at the middle of its fieldwork and in its
   party's color.
 - `--from` shows a part of the same chart, with the same lines, bands, leans, labels and headline.
   No line or band, and no dot's center, is left of the plot or off the percent axis.
 - The table agrees with the chart on the figures, the leader, the changes and who has moved.
-- The headline is the one that a reader would work out from the labels and any unpolled rival's
-  last margin, and the labels give the ends of the lines and the bands.
+- With `--whole`, the headline and the table are those that a reader would work out from the
+  one-decimal tables, and the dots, lines, bands and panel keep their values.
+- Without `--whole`, the headline is the one that a reader would work out from the labels and any
+  unpolled rival's last margin, and the labels give the ends of the lines and the bands.
 - No text covers another or leaves the page, be it a heading, a date, a label or a part of the
   panel. The tests go by Arial's real widths, for ASCII and ten other characters. A wider font, or a
   script that Arial lacks, isn't tested.
