@@ -182,11 +182,11 @@ Proved, for every input on which the program doesn't crash:
   gap to every rival exceeds their two margins. So if the truth is within the margins, it really is
   ahead of them. The leader has a recent poll, and no rival is left out, even one that
   has just gone unpolled. The headline is given the top party with either the second or a rival
-  that's too close, or else is told that no leader can be named, though the top party is clear of all
-  that have recent polls as they're printed. Telling who has a recent poll, counting the polls that
-  omit a party, dropping it at the third, the figures and margins themselves, and the wording are only
-  tested. With `--whole`, a leader is chosen exactly when it's clear of every rival both in whole
-  numbers and to one decimal, so it really is ahead if the truth is within the one-decimal margins.
+  that's too close, or else is told that only an unpolled rival is in the way. With `--whole`, a
+  leader is chosen exactly when it's clear of every rival both in whole numbers and to one decimal, so
+  it really is ahead if the truth is within the one-decimal margins. Telling who has a recent poll,
+  counting the polls that omit a party, dropping it at the third, the figures and margins themselves,
+  and the wording are only tested.
 - **Reuse.** Two polls share interviews exactly when they have one pollster and overlap in the
   field, and never more than either has. Once they're discounted, polls together never count for
   more interviews than were done, so long as no two really share more than they're taken to. The
