@@ -167,52 +167,50 @@ A swing that only a poll or two have seen can still be missed. The band widens o
 lead that's growing fast can be "too close to call". When a race is moving, use a shorter window.
 
 ## What's proved, and what's only tested
-Proved, for every input on which the program doesn't crash:
-- **Repeats.** No poll is held twice once a file has been read, even with its method and without.
-  Dropping repeats drops nothing else, and keeps each entry that has a method. Entering an equal
-  poll again further down leaves that list as it was. Reading each row as a poll, telling that two
-  spellings are one name, and getting the same SVG byte for byte are only tested.
-- **The limit.** On each day that has a poll within the window, the polls' weights add up to the
-  whole. If enough pollsters have one, no pollster's polls have more than the limit between them.
-  That still holds of the blend of neighboring days that rounds the line's corners, whatever window
-  each of those days has. The proof stops
-  at the weights. Telling whose poll is whose, and applying the weights and the blend to the
-  figures, are only tested. It's no bound on a pollster's sway over the leans.
-- **The leader.** Among two or more parties with recent polls, a leader is chosen exactly when its
-  gap to every rival exceeds their two margins. So if the truth is within the margins, it really is
-  ahead of them. The leader has a recent poll, and no rival is left out, even one that
-  has just gone unpolled. The headline is given the top party with either the second or a rival
-  that's too close, or else is told that only an unpolled rival is in the way. With `--whole`, a
-  leader is chosen exactly when it's clear of every rival both in whole numbers and to one decimal, so
-  it really is ahead if the truth is within the one-decimal margins. Telling who has a recent poll,
-  counting the polls that omit a party, dropping it at the third, the figures and margins themselves,
-  and the wording are only tested.
-- **Reuse.** Two polls share interviews exactly when they have one pollster and overlap in the
-  field, and never more than either has. Once they're discounted, polls together never count for
-  more interviews than were done, so long as no two really share more than they're taken to. The
-  proof is in exact fractions. The division in floating point, and giving each poll its own
-  discount, are only tested.
-- **Looking back.** Deleting the later rows keeps exactly those that had ended by the date, and the
-  file as of that date holds no poll that ended later. That the chart and the warnings are then byte
-  for byte those of a file without the later polls and events is only tested.
-- **Changes.** Given the two days' figures, a party has a change exactly when it has a recent poll in
-  both. The change and its uncertainty are as described above, and it counts as a move exactly when
-  it exceeds that. So a move is always more than either margin, and a change that's more than both
-  together is always a move. With `--whole`, it's a move exactly when it exceeds its uncertainty both
-  in whole numbers and to one decimal. So a move is still more than either one-decimal margin, but
-  rounding can hide one that's more than both. Telling who has a recent poll, making the earlier day's
-  figures, and what the labels, the headline and the table say of a change are only tested.
-- **Whole numbers.** A figure or a margin is rounded as described above, and the race and the changes
-  are worked out from those rounded numbers. Printing them, and working out the headline's gap and
-  uncertainty from the two that it's given, are only tested.
-- **What `--from` hides.** The parties that are chosen for the labels and the panel keep their
-  figures, and include every party with a recent poll, so long as the latest poll is shown. The rest
-  of `--from` is only tested.
-- **Labels.** The latest figures' labels are given rows that are a set distance apart and within the
-  plot, and events' labels that overlap are given different rows. The widths of text are estimates,
-  and drawing the labels in those rows is only tested.
+The proofs hold for every input on which the program doesn't crash. They cover the rules below, and
+not the estimates that those rules are applied to. So these are only tested, throughout:
+- reading the rows and the options, and telling that two spellings are one name
+- the figures and margins themselves, and which parties have a recent poll
+- all that's printed or drawn, including the headline's gap and uncertainty, and the table
 
-Only tested. The first six are read back from the SVG, on generated polls:
+Proved:
+- **Repeats.** Once a file has been read, no poll is held twice, even with its method and without.
+  Dropping repeats drops nothing else, and keeps the entry that has a method. Entering a poll again
+  further down leaves the same list of polls. That the SVG is then the same is only tested.
+- **The limit.** In a party's average, the weights add up to 100% on each day that has a poll of that
+  party within the window. If enough pollsters have such a poll, none has more than the limit, even
+  after the line's corners are rounded. Applying the weights to the figures is only tested. The limit
+  doesn't cover a pollster's sway over the leans.
+- **The leader.** If two or more parties have recent polls, one of them leads exactly when its gap to
+  every rival exceeds their two margins. With `--whole`, that has to hold both in whole numbers and
+  to one decimal. So if the truth is within the one-decimal margins, the leader really is ahead of
+  every party with a recent poll. A rival that has just gone unpolled isn't overlooked, but it's
+  compared at its last figure. Counting the polls that omit it, and dropping it at the third, are
+  only tested.
+- **Who the headline names.** A leader is set against the second party. In a race that's too close
+  to call, the top party is set against a rival that's too close. "No leader can be named" is chosen
+  only if an unpolled rival is in the way, or if only `--whole`'s rounding makes the lead.
+- **Reuse.** Two polls are taken to share interviews exactly when they have one pollster and overlap
+  in the field. If they really share no more than is assumed, the discounted polls together never
+  count for more interviews than were done. That's proved of the formula, in exact fractions.
+  Applying it to each poll is only tested.
+- **Looking back.** `--as-of` deletes exactly the rows that ended after the date, and holds no poll
+  that ended later. That the chart and the warnings then match those of a file without the later polls
+  and events is only tested.
+- **Changes.** A party has a change exactly when it has a recent poll on both days. The change and
+  its uncertainty are as described above, and it's a move exactly when it exceeds that uncertainty.
+  So a move is always more than either day's one-decimal margin, and a change that's more than both
+  together is always a move. With `--whole`, a move has to hold both in whole numbers and to one
+  decimal, so rounding can hide one. A move is in the figures, and isn't proof that opinion moved: new
+  pollsters can cause one.
+- **Whole numbers.** Figures and margins are rounded as described above, and the leader and the
+  changes are worked out from those rounded numbers.
+- **What `--from` hides.** Every party with a recent poll is chosen for the labels and the panel, with
+  its figure unchanged, so long as the latest poll is shown. The rest of `--from` is only tested.
+- **Labels.** The latest figures' labels get rows that are a set distance apart and within the plot.
+  Events' labels that would overlap get different rows, going by estimated widths.
+
+Only tested (the first six by reading the SVG back, on generated polls):
 - Every published figure has one dot, at that figure, at the middle of its fieldwork and in its
   party's color.
 - `--from` shows a part of the same chart, with the same lines, bands, leans, labels and headline.
@@ -228,7 +226,8 @@ Only tested. The first six are read back from the SVG, on generated polls:
 - A pollster that comes or goes moves the line only a little, but not by nothing. As one of four
   weekly pollsters, it moves it by at most a twelfth of its lean if it's there for four weeks, and
   by less if it stays longer. It also shifts the whole line, since it joins the consensus. NOTES.md
-  has the bound, which is tested with 3 to 9 pollsters over half a year.
+  has the bound. It's tested with 3 to 9 pollsters over half a year, where the others' polls take one
+  day and the newcomer's up to a week. Longer, rolling polls can break it (see REVIEWS.md).
 - The leans, the lines and the bands (see above). On simulated campaigns in which opinion only
   wanders, the leans' ranges hold the truth about 95 times in 100. A race that stays tied seldom
   gets a leader, and a party that's been overtaken is seldom named.
