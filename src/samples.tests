@@ -26,6 +26,18 @@ pub fn weekly(pollster: Str, weeks: Int, figure: fn(Int) -> F64) -> List<Text> {
   List.filled_by(weeks, week => row(pollster, 7 * week, figure(7 * week)))
 }
 
+// Each pollster has a three-day poll in each of these weeks, with `cells` after its dates. Week 0
+// starts on 1 January 2026.
+pub fn rounds(pollsters: [Text], first_week: Int, last_week: Int, cells: Str) -> Text {
+  var text = ""
+  for week in first_week..=last_week {
+    start = 7 * week - 365
+    for pollster in pollsters { text.add("{pollster},{date(start)},{date(start + 2)},{cells}\n") }
+  }
+
+  text
+}
+
 pub type Pollster = acme | best | clio | dart | echo
 pub type Method = phone | online
 pub type Day = Int where 0 <= it < 90
