@@ -1,6 +1,9 @@
 // The latest figures, and the sentence that sums them up.
+import ./archive { Archive }
 import ./lead { Precision, Race, Standing, gap_uncertainty, has_highest_first, is_clear_of }
+import ./polls { is_dropped_by_three }
 import ./trend { Estimates, Point }
+import ./windows { Smoothing }
 
 pub fn last_point(estimates: Estimates, party: Size) -> Point {
   estimates.trends[party].points.last() else panic("every party has a poll")
@@ -83,6 +86,19 @@ fn race_of(estimates: Estimates, precision: Precision) -> Race {
 // The party that the headline names as leading.
 pub fn named_leader(estimates: Estimates, precision: Precision) -> Size? {
   if race_of(estimates, precision) is :led(top, _) { top.party } else { none }
+}
+
+// A party that three of its pollsters have dropped has no recent poll, so it's never named.
+pub proof fn a_dropped_party_never_leads(
+  published: Archive,
+  smoothing: Smoothing,
+  precision: Precision,
+  party: Size,
+) {
+  require party < published.parties.size and is_dropped_by_three(party, published.polls)
+
+  spec estimates = trend.estimate(published, smoothing)
+  claim not is_current(estimates, party) and named_leader(estimates, precision) != party
 }
 
 // Whether some pollster has more than the limit in a party's last figure, for want of others.

@@ -38,6 +38,22 @@ pub fn Poll.figure(self, party: Size) -> Figure? {
   @findings.first_where(finding => finding.party == party)?.figure
 }
 
+// The poll is by a pollster that has reported the party, and is on a later day than all that do.
+pub spec fn drops(poll: Poll, party: Size, polls: [Poll]) -> Bool {
+  polls.any(other => other.pollster == poll.pollster and other.figure(party) is not none)
+    and polls.all(other => other.figure(party) is none or other.day() < poll.day())
+}
+
+pub spec fn is_dropped_by_three(party: Size, polls: [Poll]) -> Bool {
+  any a in polls {
+    drops(a, party, polls) and any b in polls {
+      drops(b, party, polls) and b.pollster != a.pollster and any c in polls {
+        drops(c, party, polls) and c.pollster != a.pollster and c.pollster != b.pollster
+      }
+    }
+  }
+}
+
 // Two entries are of one poll if they agree in all else, and don't give two different methods.
 pub spec fn is_same_poll(a: Poll, b: Poll) -> Bool {
   (a.start, a.end, a.pollster, a.sample, a.findings)

@@ -1,7 +1,8 @@
 // Runs the command on parties that their pollsters have stopped reporting.
-import server/scenarios { run_command }
+import csv
+import server/scenarios { run_command, write_file }
 import ./campaign { with_campaign }
-import ./samples { header, rounds }
+import ./samples { Method, Pollster, date, header, rounds }
 import ./viewer { texts, without_tags }
 
 const regulars: List<Text> = ["Acme", "Best", "Civic"]
@@ -39,5 +40,54 @@ test "a pollster that never reported a party isn't one of the three" with scenar
       Blue,2026-03-06,35.0,2.0,no
       Green,2026-03-06,15.0,1.5,no\n
       """
+  })
+}
+
+// Few enough days that polls often stand on the same one, or either side of a window of 7.
+type Day = Int where 0 <= it <= 9
+
+// Every poll has Blue and Green, and has Red far ahead if it has it at all.
+data Asked { pollster: Pollster, day: Int, method: Method, has_red: Bool }
+
+fn Asked.row(self) -> Text {
+  red = if @has_red { "60" } else { "" }
+  "{@pollster.name},{date(@day - 1)},{date(@day + 1)},5000,{@method.name},{red},30,5\n"
+}
+
+// A pollster has one early poll, and then some that omit Red, which may be by another method.
+data Habit { never_had_red: Bool, early: Day, later: [Day; 2], method: Method }
+
+test "a party is in the race until the window passes, or three of its own pollsters drop it" (
+  habits: [Habit; 5],
+) with scenarios {
+  with_campaign(() => {
+    var polls: List<Asked> = [Asked { pollster: :acme, day: 0, method: :phone, has_red: true }]
+    for at, habit in habits {
+      (pollster, has_red) = (Pollster.all[at], not habit.never_had_red)
+      polls.push(Asked { pollster, day: habit.early / 4, method: :phone, has_red })
+      for day in habit.later {
+        polls.push(Asked { pollster, day, method: habit.method, has_red: false })
+      }
+    }
+
+    write_file("in", header + polls.map(poll => poll.row()).join(""))
+
+    today = polls.map(poll => poll.day).max() else 0
+    last = polls.filter(poll => poll.has_red).map(poll => poll.day).max() else 0
+    dropped_by = Pollster.all.count(pollster => {
+      own = polls.filter(poll => poll.pollster == pollster)
+      own.any(poll => poll.has_red) and own.any(poll => poll.day > last)
+    })
+
+    is_in = today - last <= 7 and dropped_by < 3
+    command = "in --window 7 --since {date(1)}{each("", " --whole")}"
+    [_, red, blue, _] =
+      csv.rows(run_command("{command} --table").stdout, ',') else panic("there are three parties")
+    expect red[..2] == ["Red", "{date(if is_in { today } else { last })}"]
+    expect (red[4] == "yes") == is_in and (red[5] != "") == is_in
+    if dropped_by >= 3 { expect blue[4] == "yes" }
+
+    headline = texts(run_command(command).stdout, "verdict").join(" ")
+    expect headline.contains("Left out for lack of recent polls: Red.") == not is_in
   })
 }
