@@ -31,6 +31,9 @@ reader's own sums would suggest otherwise.
     chart always agree. With `--whole`, it has to exceed it both in whole numbers and to one decimal.
 11. With `--whole`, every gap, change and uncertainty that's printed can be worked out from the whole
     figures and margins.
+12. A party that has been dropped has no recent poll, even within the window, so it's never named the
+    leader. That's once three different pollsters that have reported it each have a poll on a later
+    day than its last.
 
 ## Other rules
 - Names are compared without regard to case, spaces or invisible characters, and are shown as they
@@ -61,8 +64,6 @@ reader's own sums would suggest otherwise.
 - Figures are never scaled to add up to 100. A poll whose figures exceed it by more than rounding
   explains gets a warning.
 - The latest figures are for the middle of the latest poll's fieldwork, and not for today.
-- If a party has no poll within the window of the latest poll, its line stops, its label gives the
-  date, and the headline says that it's left out.
 - The default window goes by all of the polls, and is the same for every party. A daily tracker
   shortens it, so monthly pollsters are then often not available, and it can have most of the weight.
   Rule 6 bounds what a newcomer's lean does, and not what a shorter window does.

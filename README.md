@@ -136,10 +136,17 @@ that day. Every rule that speaks of the window goes by that day's, and the footn
 - In a lull of up to 180 days it stretches to reach the nearer poll, so the line doesn't break there.
   It never changes by more than a day from one day to the next.
 
-A leader is named only if its gap to every rival exceeds their two margins added together. A party
-with no poll within the window is never named, but it stays a rival, at its last figure and margin,
-until three polls on later days have omitted it. If only such a rival stands in the way, the
-headline says "No leader can be named."
+## Who leads
+A leader is named only if its gap to every rival exceeds their two margins added together.
+
+**A party with no recent poll** is never named. Its line stops at its last poll, its label and its row
+give that day, it has no change, and the headline says that it's left out. That happens in two ways:
+- It's *dropped*, even within the window, once three different pollsters that have reported it each
+  have a poll on a later day than its last. It's then no rival. Pollsters that never reported it don't
+  count toward the three.
+- It has no poll within the latest day's window. It then stays a rival, at its last figure and margin,
+  until any three polls on later days have omitted it. If only such a rival stands in the way, the
+  headline says "No leader can be named."
 
 ## How far to trust the bands
 They're tested on simulated campaigns, in which each pollster has a steady lean, and the
@@ -170,7 +177,7 @@ lead that's growing fast can be "too close to call". When a race is moving, use 
 The proofs hold for every input on which the program doesn't crash. They cover the rules below, and
 not the estimates that those rules are applied to. So these are only tested, throughout:
 - reading the rows and the options, and telling that two spellings are one name
-- the figures and margins themselves, and which parties have a recent poll
+- the figures and margins themselves, and which parties have a poll within the window
 - all that's printed or drawn, including the headline's gap and uncertainty, and the table
 
 Proved:
@@ -185,8 +192,10 @@ Proved:
   every rival exceeds their two margins. With `--whole`, that has to hold both in whole numbers and
   to one decimal. So if the truth is within the one-decimal margins, the leader really is ahead of
   every party with a recent poll. A rival that has just gone unpolled isn't overlooked, but it's
-  compared at its last figure. Counting the polls that omit it, and dropping it at the third, are
+  compared at its last figure. Counting the polls that omit it, and letting it go at the third, are
   only tested.
+- **A dropped party.** Once three of its pollsters have dropped a party, it has no recent poll and is
+  never the leader. That its line ends just at its last poll is only tested.
 - **Who the headline names.** A leader is set against the second party. In a race that's too close
   to call, the top party is set against a rival that's too close. "No leader can be named" is chosen
   only if an unpolled rival is in the way, or if only `--whole`'s rounding makes the lead.

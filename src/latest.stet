@@ -9,7 +9,7 @@ pub fn last_point(estimates: Estimates, party: Size) -> Point {
   estimates.trends[party].points.last() else panic("every party has a poll")
 }
 
-// A party is current if it has been polled within the window.
+// A party is current if it has been polled within the window, and hasn't been dropped since.
 pub fn is_current(estimates: Estimates, party: Size) -> Bool {
   last_point(estimates, party).day == estimates.last_day
 }
@@ -96,9 +96,13 @@ pub proof fn a_dropped_party_never_leads(
   party: Size,
 ) {
   require party < published.parties.size and is_dropped_by_three(party, published.polls)
+  claim if trend.estimate(published, smoothing) returns estimates {
+    if is_current(estimates, party) returns is_so { not is_so }
+  }
 
-  spec estimates = trend.estimate(published, smoothing)
-  claim not is_current(estimates, party) and named_leader(estimates, precision) != party
+  claim if trend.estimate(published, smoothing) returns estimates {
+    if named_leader(estimates, precision) returns leader { leader != party }
+  }
 }
 
 // Whether some pollster has more than the limit in a party's last figure, for want of others.

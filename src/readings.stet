@@ -44,6 +44,9 @@ pub spec fn is_in_day_order(readings: [Reading]) -> Bool {
 
 pub fn of_party(polls: [Poll], party: Size, all_houses: [House]) -> List<Reading> {
   claim is_in_day_order(result)
+  claim every reading in result {
+    any poll in polls { poll.figure(party) is not none and poll.day() == reading.day }
+  }
 
   reporting = polls.filter(poll => poll.figure(party) is not none)
   reuse = overlap.reuse(reporting)

@@ -32,7 +32,9 @@ pub fn rounds(pollsters: [Text], first_week: Int, last_week: Int, cells: Str) ->
   var text = ""
   for week in first_week..=last_week {
     start = 7 * week - 365
-    for pollster in pollsters { text.add("{pollster},{date(start)},{date(start + 2)},{cells}\n") }
+    for pollster in pollsters {
+      text.add("{pollster},{date(start)},{date(start + 2)},{cells}\n")
+    }
   }
 
   text

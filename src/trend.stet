@@ -2,6 +2,7 @@
 import ./archive { Archive }
 import ./leans
 import ./margins { Noise }
+import ./polls
 import ./readings { House, Reading, is_in_day_order }
 import ./shares { is_fair, whole }
 import ./weights { Weight, available, parts_of }
@@ -32,34 +33,43 @@ pub fn Trend.points_from(self, day: Int) -> [Point] {
 pub data Estimates { smoothing: Smoothing, last_day: Int, houses: List<House>, trends: List<Trend> }
 
 pub fn estimate(published: Archive, smoothing: Smoothing) -> Estimates {
+  claim result.trends.size == published.parties.size
+  claim every party, trend in result.trends {
+    if polls.is_dropped_by_three(party, published.polls) {
+      every point in trend.points { point.day < result.last_day }
+    }
+  }
+
   houses = readings.houses(published.polls)
   days = published.polls.map(poll => poll.day())
   last_day = days.max() else panic("there's a poll")
   trends = List.filled_by(published.parties.size, party => {
     found = readings.of_party(published.polls, party, houses)
-    omissions = days.count(day => day > found[found.size - 1].day)
-    follow(found, houses.size, smoothing, last_day, omissions)
+    last_polled = found[found.size - 1].day
+    omissions = days.count(day => day > last_polled)
+
+    // The line of a party that's no longer being polled stops at its last poll.
+    is_polled = last_day - last_polled <= smoothing.on(last_day).window
+      and not polls.is_dropped(party, published.polls)
+    follow(found, houses.size, smoothing, if is_polled { last_day } else { last_polled }, omissions)
   })
 
   Estimates { smoothing, last_day, houses, trends }
 }
 
+// The line stops on the day `end`.
 fn follow(
   found: [Reading],
   house_count: Size,
   smoothing: Smoothing,
-  last_day: Int,
+  end: Int,
   omissions: Size,
 ) -> Trend {
   proved require is_in_day_order(found)
+  claim every point in result.points { point.day <= end }
 
   fitted = leans.fit(found, house_count, smoothing)
   corrected = found.map(reading => fitted.corrected(reading))
-
-  // The line of a party that's no longer being polled stops at its last poll.
-  last_polled = found[found.size - 1].day
-  end = if last_day - last_polled <= smoothing.on(last_day).window { last_day } else { last_polled }
-
   averages = daily_averages(corrected, found, smoothing, end)
   noise = Noise.measure(found, fitted, averages, smoothing)
   points = averages.map((day, percent) => {
@@ -87,6 +97,7 @@ fn daily_averages(
   end: Int,
 ) -> Map<Int, F64> {
   proved require is_in_day_order(found)
+  claim every day, _ in result { day <= end }
 
   var averages = Map<Int, F64>()
   for day in found[0].day..=end {
@@ -135,6 +146,8 @@ fn neighbors(points: [Point], at: Size, smoothing: Smoothing) -> List<Neighbor> 
 // The line turns a corner wherever a pollster reaches the limit or leaves it. This blends each
 // point with its neighbors.
 fn round_corners(points: [Point], smoothing: Smoothing) -> List<Point> {
+  claim result.size == points.size and every at, point in result { point.day == points[at].day }
+
   List.filled_by(points.size, at => {
     around = neighbors(points, at, smoothing)
     total = around.sum(near => near.nearness)
