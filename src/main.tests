@@ -128,3 +128,35 @@ test "events are marked, and one that's far from the polls gets a warning" with 
       == refusal(1, `in, line 1: there's no column called "date"`)
   })
 }
+
+test "a poll that's repeated in Turkish capitals doesn't make a leader" with scenarios {
+  with_tool(() => {
+    once = "pollster,start,end,sample,Red,Blue\nAksoy Araştırma,2026-01-01,2026-01-03,1000,44,36\n"
+    done = run_command("-", input: once + "AKSOY ARAŞTIRMA,2026-01-01,2026-01-03,1000,44,36\n")
+    expect texts(done.stdout, "verdict")[0].starts_with("Too close to call")
+    expect done == run_command("-", input: once)
+  })
+}
+
+test "accents, apostrophes and dashes make no second pollster, but parties stay apart"
+    with scenarios {
+  with_tool(() => {
+    file = """
+      pollster,start,end,sample,A,Å,O,Ø
+      Aksoy Araştırma,2026-01-01,2026-01-03,1000,40,36,9,7
+      Κάπα Research,2026-01-02,2026-01-04,1000,41,35,9,7
+      Léger–O’Neil,2026-01-03,2026-01-05,1000,42,34,9,7
+      AKSOY ARAŞTIRMA,2026-01-01,2026-01-03,1000,40,36,9,7
+      ΚΑΠΑ RESEARCH,2026-01-02,2026-01-04,1000,41,35,9,7
+      Leger-O'Neil,2026-01-03,2026-01-05,1000,42,34,9,7\n
+      """
+    stdout = """
+      party,date,percent,margin,leader
+      A,2026-01-04,41.0,2.7,yes
+      Å,2026-01-04,35.0,2.6,no
+      O,2026-01-04,9.0,1.6,no
+      Ø,2026-01-04,7.0,1.4,no\n
+      """
+    expect run_command("- --table", input: file) == CommandResult { stdout }
+  })
+}
