@@ -140,6 +140,52 @@ test "a name is its letters, whatever is typed between them, and any blank is th
   expect read(first + others).polls.size == if method.is_empty() { 2 } else { 3 }
 }
 
+// Each line has the ways to spell one character of a pollster's name. In other scripts than Latin
+// and Greek, a mark makes another letter.
+const spellings: List<Text> = [
+  "a A á À å Ą ǻ ặ a\u{301} A\u{323}\u{306}",
+  "d D ď đ Đ",
+  "i I ı İ í Ï i\u{307}",
+  "l L ľ ł Ł",
+  "o O ø Ø ǿ ő Ố",
+  "s S ş Ș",
+  "æ Æ ǽ",
+  "α Α ά Ἄ ᾶ",
+  "ι Ι ί ΐ Ϊ",
+  "σ Σ ς",
+  "' ’ ‘ ‛ ʼ ʻ ` ´ ′ ＇",
+  "- ‐ ‑ ‒ – — ― − －",
+  "и И",
+  "й Й и\u{306}",
+  "か",
+  "が か\u{3099}",
+  "क",
+  "कु",
+  "ا",
+  "أ",
+  "/",
+]
+
+// `line` picks a character, and `first` and `again` pick how it's spelled each time.
+data Spelled { line: u8, first: u8, again: u8 }
+
+fn spell(line: u8, way: u8) -> Text { pick(pick(spellings, line).words().map(it => Text(it)), way) }
+
+test "a poll that's entered again changes nothing, however its pollster is spelled" (
+  name: List<Spelled>,
+) {
+  first = header + poll_by("x" + name.map(it => spell(it.line, it.first)).join(""), "")
+  again = poll_by("x" + name.map(it => spell(it.line, it.again)).join(""), "")
+  expect read(first + again) == read(first)
+}
+
+test "two pollsters are one exactly when their letters are" {
+  ways = spellings.flat_map(line => line.words().map(it => Text(it)))
+  found = read(header + ways.map(way => poll_by("x{way}x", "")).join(""))
+  expect found.pollster_names.values() == spellings.map(line => "x{line.cut(' ').0}x")
+  expect found.polls.size == spellings.size
+}
+
 test "columns may be in any order, and some may be empty or ignored" {
   text =
     "Red;End;Link;Start;Green;Sample;Pollster;\n40;2027-01-02;x;2027-01-01;;500;Acme;\n;;;;;;;\n"
