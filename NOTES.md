@@ -12,6 +12,7 @@ reader's own sums would suggest otherwise.
    its dot, unless `--as-of` or `--from` leaves its poll out.
 2. Entering the same poll twice changes nothing, and only a repeat is ever dropped. The same poll has
    the same pollster, dates, sample and figures, and either the same method or none in one entry.
+   That holds for any spelling of the pollster that README.md counts as the same.
 3. On every day, whatever its window, no pollster gets more than the set share of the weight when
    enough others are available. That's when enough have a poll within that day's window for their
    shares to reach 100%: three at a limit of 40%.
@@ -36,8 +37,9 @@ reader's own sums would suggest otherwise.
     day than its last.
 
 ## Other rules
-- Names are compared without regard to case, spaces or invisible characters, and are shown as they
-  were first spelled. Otherwise the order of the rows makes no difference.
+- Names are shown as they were first spelled, and the panel lists pollsters by that spelling, with
+  accented letters after z. Otherwise the order of the rows makes no difference.
+- In a pollster's name, a stroke is an accent, so Ø is O and Ł is L. But Æ isn't AE, and Ü isn't UE.
 - Rows that differ only in sample or figures may be a typo or two published versions, so both are
   drawn, they share their interviews, and the command warns about them. If their methods differ too,
   even by one being blank, there's no warning.

@@ -25,6 +25,10 @@ The events file has `date` and `label`.
 A poll that's entered twice counts once. A row with no method is a repeat of a row that has one and
 is otherwise the same, and the one with the method is kept. Two different methods make two polls.
 
+Names are compared without regard to case, spaces or invisible characters. Pollsters' names are also
+one if they differ in accents on Latin or Greek letters, in dotted or dotless i, or in the kind of
+apostrophe or dash. Parties' and methods' aren't, so Denmark's A, Å, O and Ø stay apart.
+
 | Option | What it does |
 |-|-|
 | `POLLS` | The file of polls, or `-` for standard input. |

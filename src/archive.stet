@@ -3,7 +3,7 @@ import decimal
 import time { Date }
 import ./overlap { field_days }
 import ./polls { Figure, Finding, Percent, Poll, Sample }
-import ./sheet { Mistake, Row, Sheet, key_of }
+import ./sheet { Mistake, Row, Sheet, key_of, pollster_key }
 
 // Every party has a figure in some poll. The polls are sorted, by their first day and then by all
 // else, so the order of the rows can't affect any sum. `pollster_names` and `method_names` give the
@@ -96,7 +96,7 @@ spec fn date_in(row: Row, column: Size) -> Date? { Date.parse(try row.cells.get(
 fn read_poll(row: Row, columns: Columns, parties: [Text]) -> Poll {
   claim if succeeds { date_in(row, columns.end) == result.end }
 
-  pollster = key_of(row.cells[columns.pollster])
+  pollster = pollster_key(row.cells[columns.pollster])
   if pollster.is_empty() { fail row.mistake("the pollster is missing") }
 
   start = row.date(columns.start)
@@ -180,6 +180,9 @@ pub fn read_as_of(date: Date, text: Str, ignored: [Text] = []) -> Archive {
 pub fn Archive.pollster_name(self, key: Str) -> Text {
   @pollster_names.get(key) else panic("every poll's pollster has a name")
 }
+
+// Pollsters are listed by their names as they're shown, in which accents count.
+pub fn Archive.listing_key(self, pollster: Str) -> Text { key_of(@pollster_name(pollster)) }
 
 pub fn Archive.method_name(self, key: Str) -> Text {
   @method_names.get(key) else panic("every poll's method has a name")

@@ -182,6 +182,12 @@ test "the panel names methods where it has to, and shows no lean that it couldn'
   expect svg.count(">–</text>") == 2
 }
 
+test "pollsters are listed by their names as they're shown, accents and all" {
+  svg = draw(header + row("Élabe", 0, 40) + row("Ifop", 0, 41) + row("ELABE", 1, 42))
+  expect texts(svg, "house") == ["Ifop", "Élabe"]
+  expect all_between(svg, "<title>Red ", ",") == ["41%: Ifop", "40%: Élabe", "42%: Élabe"]
+}
+
 test "a lean is pale exactly when its range takes in zero" (entries: Entries) {
   for cell in all_between(draw(file_of(entries)), "<rect class=\"", "</text>") {
     whisker = all_between(cell, `<line class="whisker"`, "/>").first() else continue

@@ -21,7 +21,7 @@ pub fn draw(shown: [Poll], published: Archive, colors: [Color], plot: Plot) -> H
   (opacity, scale) = ((6 * room).clamp(0.12, 0.55), (12 * room).clamp(0.8, 1.6))
 
   var dots = List<Html>()
-  for poll in shown {
+  for poll in shown.sorted_by(it => (it.start, it.end, published.listing_key(it.pollster))) {
     source = describe(poll, published)
     for finding in poll.findings {
       (x, y) = (px(plot.x(poll.day())), px(plot.y(F64(finding.figure))))

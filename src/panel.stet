@@ -83,7 +83,7 @@ fn Panel.rows(self) -> List<Row> {
     if has_dot or share > 0 { rows.push(Row { house: at, share }) }
   }
 
-  rows
+  rows.sorted_by(row => @published.listing_key(@estimates.houses[row.house].pollster))
 }
 
 fn weight(share: F64, y: F64) -> Html {
