@@ -27,7 +27,9 @@ is otherwise the same, and the one with the method is kept. Two different method
 
 Names are compared without regard to case, spaces or invisible characters. Pollsters' names are also
 one if they differ in accents on Latin or Greek letters, in dotted or dotless i, or in the kind of
-apostrophe or dash. Parties' and methods' aren't, so Denmark's A, Å, O and Ø stay apart.
+apostrophe or dash. Parties' and methods' aren't, so Denmark's A, Å, O and Ø stay apart. Rows with the
+same dates, sample and figures that still differ in pollster or method all count, but they get one
+warning that gives their names.
 
 | Option | What it does |
 |-|-|

@@ -219,7 +219,25 @@ pub fn Archive.warnings(self) -> List<Text> {
     }
   }
 
+  for _, twins in @polls.group_by(poll => (poll.start, poll.end, poll.sample, poll.findings)) {
+    if twins.size > 1 { warnings.push(@describe_twins(twins)) }
+  }
+
   warnings
+}
+
+// The `twins` differ only in pollster or method, so they may be one poll under several names.
+fn Archive.describe_twins(self, twins: [Poll]) -> Text {
+  first = twins[0]
+  has_one_method = twins.all(poll => poll.method == first.method)
+  names = twins.map(poll => {
+    pollster = @pollster_name(poll.pollster)
+    method = if poll.method.is_empty() { "no method" } else { @method_name(poll.method) }
+    if has_one_method { pollster } else { "{pollster} ({method})" }
+  })
+
+  "{twins.size} polls of {first.start} to {first.end} have the same sample and figures, and each "
+    + "counts: {names.join(", ")}"
 }
 
 // Rounding can add half a point to each figure.

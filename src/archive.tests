@@ -202,6 +202,28 @@ test "likely typos are kept, with a warning" {
   ]
 }
 
+test "polls that differ only in pollster or method all count, and get one warning" {
+  (others, names) = each(
+    (poll_by("Acme/The Courier", "phone"), "Acme, Acme/The Courier"),
+    (poll_by("ACME", "phóne") + poll_by("Acme", ""), "Acme (phone), Acme (phóne)"),
+    (poll_by("Civic", "") + poll_by("Best", "web"), "Acme (phone), Best (web), Civic (no method)"),
+  )
+
+  found = read(header + poll_by("Acme", "phone") + others + others)
+  count = names.count(",") + 1
+  expect found.polls.size == count
+    and found.warnings() == [
+      "{count} polls of 2027-01-01 to 2027-01-03 have the same sample and figures, and each counts: "
+        + names,
+    ]
+}
+
+test "another pollster's poll gets no warning if its dates, sample or figures differ" {
+  (was, now) =
+    each(("01-01", "01-02"), ("01-03", "01-04"), ("1000", "999"), ("38", "39"), ("38", ""))
+  expect read(header + acme + acme.replace("Acme", "Best").replace(was, now)).warnings().is_empty()
+}
+
 // Few enough choices that polls often stand on one day, or just either side of a limit.
 const middles: List<Int> = [0, 1, 180, 181, 182, 361, 362, 13_000]
 const lengths: List<Int> = [1, 2, 90, 91, 366]
@@ -218,7 +240,7 @@ test "a poll gets a warning exactly when its fieldwork is long or it's the lates
   for i, day in days {
     length = lengths[Int(drawn[i].1) % lengths.size]
     (start, end) = (date(day - length / 2), date(day - length / 2 + length - 1))
-    file.add("p{i},{start},{end},1000,,40,38\n")
+    file.add("p{i},{start},{end},{1000 + i},,40,38\n")
 
     name = "p{i}'s poll of {start} to {end}"
     if length > 90 { expected.push("{name} was in the field for {length} days") }

@@ -92,7 +92,10 @@ test "a mistyped year gets a warning, and the poll is used as it stands" with sc
     file =
       "pollster,start,end,sample,Red,Blue,Green\n{rows.join("")}Delta,{start},{end},1000,30,45,10\n"
     done = run_command("-", input: file)
-    expect done.stderr == "polltrend: warning: Delta's poll of {start} to {end} {warning}\n"
+    expect done.stderr == """
+      polltrend: warning: Delta's poll of {start} to {end} {warning}
+      polltrend: warning: 3 polls of 2026-03-01 to 2026-03-03 have the same sample and figures, and each counts: Acme, Best, Civic\n
+      """
     expect done.exit_code == 0 and done.stdout.contains("Blue 45%: Delta")
   })
 }
@@ -158,5 +161,21 @@ test "accents, apostrophes and dashes make no second pollster, but parties stay 
       Ø,2026-01-04,7.0,1.4,no\n
       """
     expect run_command("- --table", input: file) == CommandResult { stdout }
+  })
+}
+
+test "a poll that may be another's under a second name counts, with a warning" with scenarios {
+  with_tool(() => {
+    file = """
+      pollster,start,end,sample,Red,Blue
+      Acme,2026-01-01,2026-01-03,1000,44,36
+      Acme/The Courier,2026-01-01,2026-01-03,1000,44,36\n
+      """
+    expect run_command("- --table", input: file) == CommandResult {
+      stdout: "party,date,percent,margin,leader\n"
+        + "Red,2026-01-02,44.0,3.3,yes\nBlue,2026-01-02,36.0,3.2,no\n",
+      stderr: "polltrend: warning: 2 polls of 2026-01-01 to 2026-01-03 have the same sample and "
+        + "figures, and each counts: Acme, Acme/The Courier\n",
+    }
   })
 }
