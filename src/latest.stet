@@ -1,7 +1,7 @@
 // The latest figures, and the sentence that sums them up.
 import ./archive { Archive }
 import ./lead { Precision, Race, Standing, gap_uncertainty, has_highest_first, is_clear_of }
-import ./polls { is_dropped_by_three }
+import ./polls { all_deny_lead, is_dropped_by_three }
 import ./trend { Estimates, Point }
 import ./windows { Smoothing }
 
@@ -102,6 +102,27 @@ pub proof fn a_dropped_party_never_leads(
 
   claim if trend.estimate(published, smoothing) returns estimates {
     if named_leader(estimates, precision) returns leader { leader != party }
+  }
+}
+
+// No party is named against all of the recent polls that compare it with a rival in the race.
+pub proof fn no_party_leads_against_every_recent_poll(
+  published: Archive,
+  smoothing: Smoothing,
+  precision: Precision,
+  party: Size,
+  rival: Size,
+) {
+  require rival < published.parties.size and rival != party
+
+  spec today = published.polls.map(poll => poll.day()).max() else 0
+  spec recent = published.polls.filter(poll => today - poll.day() <= smoothing.on(today).window)
+
+  require all_deny_lead(recent, party, rival)
+  claim if trend.estimate(published, smoothing) returns estimates {
+    if named_leader(estimates, precision) returns leader {
+      leader != party or not is_current(estimates, rival)
+    }
   }
 }
 

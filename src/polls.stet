@@ -38,6 +38,14 @@ pub fn Poll.figure(self, party: Size) -> Figure? {
   @findings.first_where(finding => finding.party == party)?.figure
 }
 
+// Some of the polls report both parties, and none of those has `party` strictly ahead.
+pub spec fn all_deny_lead(polls: [Poll], party: Size, rival: Size) -> Bool {
+  polls.any(poll => poll.figure(party) is not none and poll.figure(rival) is not none)
+    and every poll in polls {
+      if poll.figure(party) is some(own) and poll.figure(rival) is some(other) { own <= other }
+    }
+}
+
 // The poll is by a pollster that has reported the party, and is on a later day than all that do.
 pub spec fn drops(poll: Poll, party: Size, polls: [Poll]) -> Bool {
   polls.any(other => other.pollster == poll.pollster and other.figure(party) is not none)

@@ -1,7 +1,7 @@
 // Runs the command on leads that the recent polls, as they were published, may not show.
 import server/scenarios { run_command }
 import ./campaign { with_campaign }
-import ./samples { header, rounds }
+import ./samples { Pollster, date, header, rounds }
 import ./viewer { texts }
 
 const old_pollsters: List<Text> = ["Acme", "Best", "Civic", "Delta", "Echo", "Fox"]
@@ -37,5 +37,72 @@ test "one recent poll that has the top party ahead is enough" with scenarios {
       Red,2026-06-26,46.1,3.9,yes
       Blue,2026-06-26,33.9,3.9,no\n
       """
+  })
+}
+
+// Large polls on day 0, each of which reports one party. They put Red far ahead of Green and then
+// Blue, whatever a few small polls say, and none has it ahead of either.
+fn backdrop() -> Text {
+  var text: Text = header
+  for i in 0..8 {
+    for (party, figures) in [("r", "60,,"), ("b", ",10,"), ("g", ",,25")] {
+      text.add("{party}{i},{date(0)},{date(0)},5000,,{figures}\n")
+    }
+  }
+
+  text
+}
+
+// These are level once they're rounded, and the days are either side of a window of 7.
+table Published | cell: Str {
+  level         | "30"
+  higher        | "30.001"
+  lower         | "29.999"
+  omitted       | ""
+}
+
+type Age = Int where 6 <= it <= 8
+data Small { pollster: Pollster, age: Age, red: Published, blue: Published, green: Published }
+type Few = List<Small> where it.size <= 4
+
+fn Small.row(self) -> Text {
+  if [@red, @blue, @green].all(it => it is :omitted) { return "" }
+  dates = "{date(-@age - 1)},{date(-@age + 1)}"
+  "{@pollster.name},{dates},10,,{@red.cell},{@blue.cell},{@green.cell}\n"
+}
+
+// Red's lead in each of the recent polls that report both it and its rival.
+fn leads(polls: [Small], rival: fn(Small) -> Published) -> List<F64> {
+  polls
+    .filter(poll => poll.age <= 7)
+    .filter_map(poll => try poll.red.cell.to_float() - try rival(poll).cell.to_float())
+}
+
+test "a clear lead is named unless the recent polls of it and some rival never show it" (polls: Few)
+    with scenarios {
+  with_campaign(() => {
+    by_rival = [("Green", leads(polls, it => it.green)), ("Blue", leads(polls, it => it.blue))]
+    unbeaten = by_rival.first_where(((_, gaps)) => gaps.max() is some(best) and best <= 0)
+
+    file = backdrop() + polls.map(poll => poll.row()).join("")
+    options = "--window 7{each("", " --whole")}"
+    headline = headline_of(file, options)
+    if unbeaten is some((rival, _)) {
+      expect headline == "No leader can be named: no recent poll has Red ahead of {rival}."
+    } else {
+      expect headline.starts_with("Red leads Green by ")
+    }
+
+    table = run_command("- --table {options}", input: file).stdout
+    expect table.contains(",yes") == (unbeaten is none)
+  })
+}
+
+test "a rival that has been dropped isn't in the way, though the recent polls had it ahead"
+    with scenarios {
+  with_campaign(() => {
+    names: List<Text> = ["Acme", "Best", "Civic"]
+    polls = header + rounds(names, 0, 0, "2000,,35,45,10") + rounds(names, 1, 1, "2000,,35,,10")
+    expect headline_of(polls, "--window 14").starts_with("Red leads Green")
   })
 }
