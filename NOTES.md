@@ -35,6 +35,8 @@ reader's own sums would suggest otherwise.
 12. A party that has been dropped has no recent poll, even within the window, so it's never named the
     leader. That's once three different pollsters that have reported it each have a poll on a later
     day than its last.
+13. No party is named the leader against every recent poll. If any published polls within the latest
+    day's window report both it and a rival that has a recent poll, one has it strictly ahead.
 
 ## Other rules
 - Names are shown as they were first spelled, and the panel lists pollsters by that spelling, with
@@ -65,6 +67,8 @@ reader's own sums would suggest otherwise.
   last four weeks, the line starts at about 36 and ends 0.3 higher.
 - Figures are never scaled to add up to 100. A poll whose figures exceed it by more than rounding
   explains gets a warning.
+- The headline says "no recent poll has Red ahead" only if Red would otherwise be named. A race that's
+  too close to call, or in which an unpolled rival is in the way, keeps its own headline.
 - The latest figures are for the middle of the latest poll's fieldwork, and not for today.
 - The default window goes by all of the polls, and is the same for every party. A daily tracker
   shortens it, so monthly pollsters are then often not available, and it can have most of the weight.

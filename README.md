@@ -145,6 +145,15 @@ that day. Every rule that speaks of the window goes by that day's, and the footn
 ## Who leads
 A leader is named only if its gap to every rival exceeds their two margins added together.
 
+**Some recent poll has to show the lead.** Take the published polls within the latest day's window that
+report both the would-be leader and a rival that has a recent poll. If there are any, and none has it
+strictly ahead, nobody leads. The headline then names the highest such rival, as in "No leader can be
+named: no recent poll has Red ahead of Blue." The figures stay as they are.
+
+That's only a last check, and one poll that has it ahead is enough. The file can't tell a lean from a
+swing, so the figures can still be off when the pollsters all change. And even ten polls in the last
+two days may not unseat a leader.
+
 **A party with no recent poll** is never named. Its line stops at its last poll, its label and its row
 give that day, it has no change, and the headline says that it's left out. That happens in two ways:
 - It's *dropped*, even within the window, once three different pollsters that have reported it each
@@ -176,8 +185,9 @@ that gains steadily for the last four weeks:
 | 2 points | the same day | 28, the default | about 95 times in 100 |
 | 2 points | different days | `--window 5` | about 95 times in 100 |
 
-A swing that only a poll or two have seen can still be missed. The band widens on both sides, so a
-lead that's growing fast can be "too close to call". When a race is moving, use a shorter window.
+A swing that only the last few days' polls have seen can still be missed, even if there are ten of
+them. The band widens on both sides, so a lead that's growing fast can be "too close to call". When a
+race is moving, use a shorter window.
 
 ## What's proved, and what's only tested
 The proofs hold for every input on which the program doesn't crash. They cover the rules below, and
@@ -195,16 +205,17 @@ Proved:
   after the line's corners are rounded. Applying the weights to the figures is only tested. The limit
   doesn't cover a pollster's sway over the leans.
 - **The leader.** If two or more parties have recent polls, one of them leads exactly when its gap to
-  every rival exceeds their two margins. With `--whole`, that has to hold both in whole numbers and
-  to one decimal. So if the truth is within the one-decimal margins, the leader really is ahead of
-  every party with a recent poll. A rival that has just gone unpolled isn't overlooked, but it's
-  compared at its last figure. Counting the polls that omit it, and letting it go at the third, are
-  only tested.
+  every rival exceeds their two margins, and the recent polls don't all deny it, as described above.
+  With `--whole`, the gap has to hold both in whole numbers and to one decimal. So if the truth is
+  within the one-decimal margins, the leader really is ahead of every party with a recent poll. A
+  rival that has just gone unpolled isn't overlooked, but it's compared at its last figure. Counting
+  the polls that omit it, and letting it go at the third, are only tested.
 - **A dropped party.** Once three of its pollsters have dropped a party, it has no recent poll and is
   never the leader. That its line ends just at its last poll is only tested.
 - **Who the headline names.** A leader is set against the second party. In a race that's too close
   to call, the top party is set against a rival that's too close. "No leader can be named" is chosen
-  only if an unpolled rival is in the way, or if only `--whole`'s rounding makes the lead.
+  only if an unpolled rival is in the way, if only `--whole`'s rounding makes the lead, or if the
+  recent polls deny it. In that last case, no rival that denies it has a higher figure than the one named.
 - **Reuse.** Two polls are taken to share interviews exactly when they have one pollster and overlap
   in the field. If they really share no more than is assumed, the discounted polls together never
   count for more interviews than were done. That's proved of the formula, in exact fractions.
@@ -233,8 +244,8 @@ Only tested (the first six by reading the SVG back, on generated polls):
 - The table agrees with the chart on the figures, the leader, the changes and who has moved.
 - With `--whole`, the headline and the table are those that a reader would work out from the
   one-decimal tables, and the dots, lines, bands and panel keep their values.
-- Without `--whole`, the headline is the one that a reader would work out from the labels and any
-  unpolled rival's last margin, and the labels give the ends of the lines and the bands.
+- Without `--whole`, the headline is the one that a reader would work out from the labels, the recent
+  polls and any unpolled rival's last margin, and the labels give the ends of the lines and the bands.
 - No text covers another or leaves the page, be it a heading, a date, a label or a part of the
   panel. The tests go by Arial's real widths, for ASCII and ten other characters. A wider font, or a
   script that Arial lacks, isn't tested.

@@ -1,7 +1,7 @@
-// Checks the headline as a reader could, from nothing but the labels beside the lines.
+// Checks the headline as a reader could, from the labels beside the lines and the polls.
 import ./archive
 import ./latest
-import ./samples { Entries, Entry, Share, date, file_of, header, row, squeezed }
+import ./samples { Entries, Entry, Share, date, file_of, header, is_never_ahead_in, row, squeezed }
 import ./trend
 import ./viewer { all_between, attribute, draw_in_color, party_colors, percents_along, texts }
 import ./windows { Smoothing }
@@ -37,7 +37,7 @@ fn as_rival(label: Label, polls: Str) -> Label? {
   Label { ..label, margin: Tenths.from_float(end.margin, :up) }
 }
 
-fn race_in_words(racing: [Label], unpolled: [Label]) -> Text {
+fn race_in_words(racing: [Label], unpolled: [Label], polls: Str) -> Text {
   top = racing[0]
   if racing.size == 1 {
     return "{top.party} is on {top.percent}% (±{top.margin else 0})."
@@ -49,6 +49,11 @@ fn race_in_words(racing: [Label], unpolled: [Label]) -> Text {
   if close.is_empty() {
     if unpolled.any(other => top.percent - other.percent <= doubt(top, other)) {
       return "No leader can be named."
+    }
+
+    if racing[1..].first_where(it => is_never_ahead_in(polls, 14, top.party, it.party))
+        is some(it) {
+      return "No leader can be named: no recent poll has {top.party} ahead of {it.party}."
     }
 
     return "{top.party} leads {rival.party} by {gap} points {uncertainty}."
@@ -85,7 +90,7 @@ fn checked_headline(polls: Str) -> Text {
 
   lapsed = labels.filter(label => label.margin is none)
   unpolled = lapsed.filter_map(label => as_rival(label, polls))
-  var expected = race_in_words(labels.filter(label => label.margin is not none), unpolled)
+  var expected = race_in_words(labels.filter(label => label.margin is not none), unpolled, polls)
   if not lapsed.is_empty() {
     expected.add(
       " Left out for lack of recent polls: {lapsed.map(label => label.party).join(", ")}."

@@ -1,7 +1,7 @@
 // The latest figures, and the sentence that sums them up.
 import ./archive { Archive }
 import ./lead { Precision, Race, Standing, gap_uncertainty, has_highest_first, is_clear_of }
-import ./polls { all_deny_lead, is_dropped_by_three }
+import ./polls { all_deny_lead, is_dropped_by_three, is_never_ahead }
 import ./trend { Estimates, Point }
 import ./windows { Smoothing }
 
@@ -62,7 +62,7 @@ pub fn shown_standings(estimates: Estimates, first_day: Int) -> List<Standing> {
 // A party with no recent poll stays a rival until this many later polls have omitted it.
 const omissions_to_drop_out = 3
 
-fn race_of(estimates: Estimates, precision: Precision) -> Race {
+fn race_by_figures(estimates: Estimates, precision: Precision) -> Race {
   // A leader has a recent poll, and is clear of every rival, even one that has just gone unpolled.
   // That's so both as the figures are printed and in tenths.
   claim if result is :led(top, _) {
@@ -81,6 +81,41 @@ fn race_of(estimates: Estimates, precision: Precision) -> Race {
   })
 
   lead.printed_race(current_standings(estimates), unpolled, precision)
+}
+
+// The figures can take a swing for new pollsters' leans, so a lead has to show in some poll too.
+fn race_of(estimates: Estimates, precision: Precision) -> Race {
+  // The polls only ever take a lead away, and the highest rival that denies it is named.
+  claim if result is :denied(top, rival) {
+    race_by_figures(estimates, precision) is :led(first, _)
+      and top == first
+      and rival.party != top.party
+      and is_current(estimates, rival.party)
+      and all_deny_lead(estimates.recent_polls, top.party, rival.party)
+      and every other in current_standings(estimates) {
+        if other.party != top.party and other.percent > rival.percent {
+          not all_deny_lead(estimates.recent_polls, top.party, other.party)
+        }
+      }
+  } else {
+    result == race_by_figures(estimates, precision)
+  }
+
+  claim if result is :led(top, _) {
+    every party in 0..estimates.trends.size {
+      if party != top.party and is_current(estimates, party) {
+        not all_deny_lead(estimates.recent_polls, top.party, party)
+      }
+    }
+  }
+
+  race = race_by_figures(estimates, precision)
+  :led(top, _) = race else return race
+  unbeaten = current_standings(estimates).first_where(rival => {
+    rival.party != top.party and is_never_ahead(top.party, rival.party, estimates.recent_polls)
+  })
+
+  if unbeaten is some(rival) { :denied(top, rival) } else { race }
 }
 
 // The party that the headline names as leading.
@@ -119,6 +154,7 @@ pub proof fn no_party_leads_against_every_recent_poll(
   spec recent = published.polls.filter(poll => today - poll.day() <= smoothing.on(today).window)
 
   require all_deny_lead(recent, party, rival)
+
   claim if trend.estimate(published, smoothing) returns estimates {
     if named_leader(estimates, precision) returns leader {
       leader != party or not is_current(estimates, rival)
@@ -158,6 +194,10 @@ fn race_summary(race: Race, parties: [Text], precision: Precision) -> Text {
       "{parties[top.party]} leads {parties[second.party]} by {gap} points (±{uncertainty})."
     }
     :withheld => "No leader can be named."
+    :denied(top, rival) => {
+      ahead = "{parties[top.party]} ahead of {parties[rival.party]}"
+      "No leader can be named: no recent poll has {ahead}."
+    }
     :too_close(top, rival) => {
       // The two are named in the order of their columns, so that neither seems to be ahead.
       pair = "{parties[min(top.party, rival.party)]} and {parties[max(top.party, rival.party)]}"

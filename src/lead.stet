@@ -95,12 +95,14 @@ pub spec fn has_highest_first(standings: [Standing]) -> Bool {
 }
 
 // What the headline says, with the parties that it names. A lead is `withheld` if only a rival with
-// no recent poll stands in its way, or if only rounding makes it.
+// no recent poll stands in its way, or if only rounding makes it. It's `denied` if the figures
+// show it, but the recent polls of the top party and a rival don't.
 pub type Race =
   | alone(only: Standing)
   | led(top: Standing, second: Standing)
   | too_close(top: Standing, rival: Standing)
   | withheld
+  | denied(top: Standing, rival: Standing)
 
 // The `unpolled` are rivals that can't be named themselves.
 pub fn race(ranked: [Standing], unpolled: [Standing]) -> Race {
@@ -119,6 +121,7 @@ pub fn race(ranked: [Standing], unpolled: [Standing]) -> Race {
     :too_close(top, rival) => top == ranked[0]
       and ranked[1..].has(rival)
       and 0 <= top.percent - rival.percent <= top.margin + rival.margin
+    :denied(_, _) => false
   }
 
   top = ranked[0]
@@ -156,6 +159,7 @@ pub fn printed_race(ranked: [Standing], unpolled: [Standing], precision: Precisi
     :too_close(top, rival) => top == first
       and ranked[1..].any(other => other.printed(precision) == rival)
       and 0 <= top.percent - rival.percent <= top.margin + rival.margin
+    :denied(_, _) => false
   }
 
   printed = race(

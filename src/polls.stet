@@ -46,6 +46,19 @@ pub spec fn all_deny_lead(polls: [Poll], party: Size, rival: Size) -> Bool {
     }
 }
 
+pub fn is_never_ahead(party: Size, rival: Size, polls: [Poll]) -> Bool {
+  claim result == all_deny_lead(polls, party, rival)
+
+  var is_compared = false
+  for poll in polls {
+    (some(own), some(other)) = (poll.figure(party), poll.figure(rival)) else continue
+    if own > other { return false }
+    is_compared = true
+  }
+
+  is_compared
+}
+
 // The poll is by a pollster that has reported the party, and is on a later day than all that do.
 pub spec fn drops(poll: Poll, party: Size, polls: [Poll]) -> Bool {
   polls.any(other => other.pollster == poll.pollster and other.figure(party) is not none)

@@ -1,5 +1,6 @@
 // Builds files of polls for the tests.
 import time { Date }
+import ./archive
 
 pub const header = "pollster,start,end,sample,method,Red,Blue,Green\n"
 
@@ -68,6 +69,17 @@ pub data Entry {
 pub type Entries = List<Entry> where it.size > 0
 
 fn cell(share: Share?) -> Text { share.map(known => known.text()) else "" }
+
+// Whether the file has polls of both parties in its last `window` days, and none has `party` ahead.
+pub fn is_never_ahead_in(file: Str, window: Int, party: Str, rival: Str) -> Bool {
+  published = archive.read(file)
+  [own, other] =
+    [party, rival].filter_map(name => published.parties.find(name)) else panic("both have columns")
+  today = published.polls.map(poll => poll.day()).max() else panic("there's a poll")
+  recent = published.polls.filter(poll => poll.day() >= today - window)
+  gaps = recent.filter_map(poll => try poll.figure(own) - try poll.figure(other))
+  gaps.max() is some(best) and best <= 0
+}
 
 pub fn file_of(entries: [Entry]) -> Text {
   var text: Text = header

@@ -2,7 +2,7 @@
 import ./archive { Archive }
 import ./leans
 import ./margins { Noise }
-import ./polls
+import ./polls { Poll }
 import ./readings { House, Reading, is_in_day_order }
 import ./shares { is_fair, whole }
 import ./weights { Weight, available, parts_of }
@@ -29,11 +29,22 @@ pub fn Trend.points_from(self, day: Int) -> [Point] {
   @points[@points.partition_point(point => point.day < day)..]
 }
 
-// There's a trend for each party. `last_day` is the day of the latest poll.
-pub data Estimates { smoothing: Smoothing, last_day: Int, houses: List<House>, trends: List<Trend> }
+// There's a trend for each party. `last_day` is the day of the latest poll, and `recent_polls` are
+// those within that day's window.
+pub data Estimates {
+  smoothing: Smoothing,
+  last_day: Int,
+  recent_polls: List<Poll>,
+  houses: List<House>,
+  trends: List<Trend>,
+}
 
 pub fn estimate(published: Archive, smoothing: Smoothing) -> Estimates {
   claim result.trends.size == published.parties.size
+  claim published.polls.map(poll => poll.day()).max() == result.last_day
+  claim result.recent_polls == published.polls.filter(
+    poll => result.last_day - poll.day() <= smoothing.on(result.last_day).window
+  )
   claim every party, trend in result.trends {
     if polls.is_dropped_by_three(party, published.polls) {
       every point in trend.points { point.day < result.last_day }
@@ -43,18 +54,19 @@ pub fn estimate(published: Archive, smoothing: Smoothing) -> Estimates {
   houses = readings.houses(published.polls)
   days = published.polls.map(poll => poll.day())
   last_day = days.max() else panic("there's a poll")
+  window = smoothing.on(last_day).window
   trends = List.filled_by(published.parties.size, party => {
     found = readings.of_party(published.polls, party, houses)
     last_polled = found[found.size - 1].day
     omissions = days.count(day => day > last_polled)
 
     // The line of a party that's no longer being polled stops at its last poll.
-    is_polled = last_day - last_polled <= smoothing.on(last_day).window
-      and not polls.is_dropped(party, published.polls)
+    is_polled = last_day - last_polled <= window and not polls.is_dropped(party, published.polls)
     follow(found, houses.size, smoothing, if is_polled { last_day } else { last_polled }, omissions)
   })
 
-  Estimates { smoothing, last_day, houses, trends }
+  recent_polls = published.polls.filter(poll => last_day - poll.day() <= window)
+  Estimates { smoothing, last_day, recent_polls, houses, trends }
 }
 
 // The line stops on the day `end`.

@@ -260,6 +260,7 @@ test "the whole headline is the one that a reader would work out, unless only ro
     rival = close else ranked[1]
     (gap, doubt) = (top.percent - rival.percent, top.margin + rival.margin)
     pair = ["Red", "Blue", "Green"].filter(name => name == top.party or name == rival.party)
+    in_tenths = texts(run_command("in").stdout, "verdict").join(" ")
 
     expect texts(run_command("in --whole").stdout, "verdict").join(" ")
       == if close is not none {
@@ -267,6 +268,8 @@ test "the whole headline is the one that a reader would work out, unless only ro
           + "uncertainty (±{doubt})."
       } else if rows[0][4] == "yes" {
         "{top.party} leads {rival.party} by {gap} points (±{doubt})."
+      } else if in_tenths.contains("no recent poll has") {
+        in_tenths
       } else {
         "No leader can be named."
       }
