@@ -78,6 +78,8 @@ reader's own sums would suggest otherwise.
   That's the window of the first poll's day, or of the latest's.
 - "Weight now" in the panel is the weight in the top party's latest figure.
 - A name that's too long for its place is cut short with an ellipsis.
+- A right-to-left name, such as Hebrew or Arabic, never reorders what's around it in the chart. It's
+  put between two invisible marks, which come with it if it's copied. The table and the title get none.
 - The twelve default colors go by the order of the columns, and then repeat. With `--as-of`, a party
   that's polled only later takes none, so the parties after it can have other colors than today's.
 - With `--from`, the panel's count of polls and the scale of its bars, the footnote and the warnings

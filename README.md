@@ -236,7 +236,7 @@ Proved:
 - **Labels.** The latest figures' labels get rows that are a set distance apart and within the plot.
   Events' labels that would overlap get different rows, going by estimated widths.
 
-Only tested (the first six by reading the SVG back, on generated polls):
+Only tested (the first seven by reading the SVG back, on generated polls):
 - Every published figure has one dot, at that figure, at the middle of its fieldwork and in its
   party's color.
 - `--from` shows a part of the same chart, with the same lines, bands, leans, labels and headline.
@@ -249,6 +249,8 @@ Only tested (the first six by reading the SVG back, on generated polls):
 - No text covers another or leaves the page, be it a heading, a date, a label or a part of the
   panel. The tests go by Arial's real widths, for ASCII and ten other characters. A wider font, or a
   script that Arial lacks, isn't tested.
+- A right-to-left name is isolated from the text around it, in every label, heading and tooltip, even
+  if it's cut short or wrapped. The tests read Unicode's marks for that, and don't run a browser.
 - A pollster that comes or goes moves the line only a little, but not by nothing. As one of four
   weekly pollsters, it moves it by at most a twelfth of its lean if it's there for four weeks, and
   by less if it stays longer. It also shifts the whole line, since it joins the consensus. NOTES.md

@@ -4,6 +4,7 @@ import time { Date }
 import unicode
 import zone
 import unicode/wrapping
+import ./direction
 
 pub const page_width = 1000.0
 pub const page_margin = 28.0
@@ -59,7 +60,7 @@ pub fn fit(text: Str, font_size: F64, room: F64) -> Text {
     kept.add(letter)
   }
 
-  "{kept.trim_end()}…"
+  direction.mended("{kept.trim_end()}…", text)
 }
 
 pub table Style | font_size: F64 | class: Str {
@@ -74,9 +75,10 @@ pub fn paragraph(text: Str, style: Style, top: F64) -> Section {
   room = page_width - 2 * page_margin
   var lines = List<Html>(), bottom = top
   for line in wrapping.at_spaces(text, room, part => text_width(part, style.font_size)) {
+    shown = direction.mended(fit(line, style.font_size, room), text)
     lines.push("""
       <text class="{style.class}" x="{page_margin}" y="{px(bottom + style.font_size)}"
-        font-size="{style.font_size}">{fit(line, style.font_size, room)}</text>\n
+        font-size="{style.font_size}">{shown}</text>\n
       """)
     bottom += style.font_size * 1.4
   }
