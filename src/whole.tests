@@ -125,7 +125,7 @@ test "rounding doesn't make a leader of a race that's too close to call" with sc
   with_campaign(() => {
     polls = header + poll(0, 1200, "43.5,35.4,")
     expect headline_of(polls, "").starts_with("Too close to call: the 8.1-point gap")
-    expect headline_of(polls) == "No leader can be named."
+    expect headline_of(polls) == "No leader can be named: only rounding makes a lead."
     expect table_of(polls).lines()[1..] == ["Red,2027-01-01,44,4,no", "Blue,2027-01-01,35,4,no"]
   })
 }
@@ -206,6 +206,32 @@ test "a change that only rounding makes a move is printed, but isn't called one"
       == "Red is on 37% (±4). No clear change since 1 Jan 2027."
     expect table_of(polls, options).lines()[1..] == ["Red,2027-03-02,37,4,no,7,6,no"]
     expect run_command("- {options} --whole", input: polls).stdout.contains("'normal'> (+7)<")
+  })
+}
+
+test "the footnote says why a change that exceeds its whole uncertainty may not be bold"
+    with scenarios {
+  with_campaign(() => {
+    svg = run_command("polls.csv --whole --since 2026-03-01").stdout
+    green = texts(svg, "latest")[2]
+    expect without_tags(green) == "12% Green ±1 (+2)" and green.contains("'normal'> (+2)<")
+    expect texts(svg, "note")
+      .join(" ")
+      .ends_with("are bold if they exceed their uncertainty both before and after rounding.")
+
+    in_tenths = run_command("polls.csv --since 2026-03-01").stdout
+    expect texts(in_tenths, "note")
+      .join(" ")
+      .ends_with("are bold if they exceed their uncertainty.")
+  })
+}
+
+test "the headline says so when only rounding makes a lead, and then what has changed"
+    with scenarios {
+  with_campaign(() => {
+    polls = "pollster,start,end,sample,Red,Blue\nAcme,2026-05-04,2026-05-06,1180,43.5,35.4\n"
+    expect headline_of(polls, "--whole --since 2026-05-06")
+      == "No leader can be named: only rounding makes a lead. No clear change since 6 May 2026."
   })
 }
 
