@@ -154,8 +154,9 @@ pub fn printed_race(ranked: [Standing], unpolled: [Standing], precision: Precisi
   claim match result {
     :alone(only) => ranked.size == 1 and only == first
     :led(top, second) => top == first and second == ranked[1].printed(precision)
-    :withheld =>
-      ranked.size >= 2 and ranked[1..].all(rival => is_clear_of(first, rival.printed(precision)))
+    :withheld => ranked.size >= 2
+      and ranked[1..].all(rival => is_clear_of(first, rival.printed(precision)))
+      and unpolled.any(rival => not is_clear_of(first, rival.printed(precision)))
     :too_close(top, rival) => top == first
       and ranked[1..].any(other => other.printed(precision) == rival)
       and 0 <= top.percent - rival.percent <= top.margin + rival.margin

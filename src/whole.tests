@@ -143,8 +143,8 @@ test "a lead has to show in the whole numbers" with scenarios {
 test "a leader has to be clear of an unpolled rival both ways" with scenarios {
   with_campaign(() => {
     for (sample, red, green, in_tenths, in_whole) in [
-      (1200, "43.5", "35.4", "No leader", "No leader"),
-      (1000, "44.4", "35.3", "Red leads", "No leader"),
+      (1200, "43.5", "35.4", "No leader can be named.", "No leader can be named: only rounding"),
+      (1000, "44.4", "35.3", "Red leads", "No leader can be named."),
       (1000, "44.5", "35.3", "Red leads", "Red leads"),
     ] {
       polls = header + poll(0, sample, ",,{green}") + poll(30, sample, "{red},10,")
@@ -297,7 +297,7 @@ test "the whole headline is the one that a reader would work out, unless only ro
       } else if in_tenths.contains("no recent poll has") {
         in_tenths
       } else {
-        "No leader can be named."
+        "No leader can be named: only rounding makes a lead."
       }
   })
 }
@@ -325,6 +325,28 @@ test "the whole table is the one that a reader would work out from two days' tab
       } else {
         expect found[at][5..] == ["", "", ""]
       }
+    }
+  })
+}
+
+// Margins are near 4.5, so these gaps and changes are near their uncertainties.
+test "where a reader's sums show a lead or a move that the chart doesn't, it says why"
+    with scenarios {
+  (gap, tenth) = (each(78..=92), each(0..10))
+  with_campaign(() => {
+    [before, now, rival] = [28, gap, 0].map(above => (F64(350 + tenth + above) / 10).to_fixed(1))
+      else panic("there are three")
+    write_file("in", header + poll(0, 1200, "{before},35,") + poll(60, 1200, "{now},{rival},"))
+    options = "--whole --window 14 --since {date(0)}"
+    [top, second] = rows_of(options).map(cells => cells.filter_map(cell => cell.to_int()))
+      else panic("there are two parties")
+    svg = run_command("in {options}").stdout
+
+    headline = texts(svg, "verdict").join(" ")
+    expect (top[0] - second[0] > top[1] + second[1])
+      == (headline.starts_with("Red leads") or headline.contains("only rounding makes a lead"))
+    if top[2] > top[3] and not texts(svg, "latest")[0].contains("'bold'") {
+      expect texts(svg, "note").join(" ").ends_with("both before and after rounding.")
     }
   })
 }
