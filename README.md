@@ -111,8 +111,9 @@ weekly report's headline is "Progress leads Union by 5 points (±4). No clear ch
 
 **Rounding never makes a leader or a move.** Either has to hold both in whole numbers and to one
 decimal. 43.5 ±4.4 against 35.4 ±4.3 is too close to call, so although the labels say 44 ±4 and 35 ±4,
-the headline is "No leader can be named." In the same way, a change can exceed its whole uncertainty
-and still not be bold, listed in the headline or `moved` in the table.
+the headline is "No leader can be named: only rounding makes a lead." In the same way, a change can
+exceed its whole uncertainty and still not be bold, listed in the headline or `moved` in the table. The
+footnote says that it has to exceed it "both before and after rounding".
 
 ## How the average is made
 Each party is estimated by itself, from the polls that report it.
@@ -213,9 +214,10 @@ Proved:
 - **A dropped party.** Once three of its pollsters have dropped a party, it has no recent poll and is
   never the leader. That its line ends just at its last poll is only tested.
 - **Who the headline names.** A leader is set against the second party. In a race that's too close
-  to call, the top party is set against a rival that's too close. "No leader can be named" is chosen
-  only if an unpolled rival is in the way, if only `--whole`'s rounding makes the lead, or if the
-  recent polls deny it. In that last case, no rival that denies it has a higher figure than the one named.
+  to call, the top party is set against a rival that's too close. "No leader can be named" has the
+  right reason. It's bare only if an unpolled rival is in the way, and blames rounding only if the
+  whole numbers show a lead that the tenths don't. If it says that no recent poll has a party ahead
+  of a rival, that's so, and no other such rival has a higher figure.
 - **Reuse.** Two polls are taken to share interviews exactly when they have one pollster and overlap
   in the field. If they really share no more than is assumed, the discounted polls together never
   count for more interviews than were done. That's proved of the formula, in exact fractions.

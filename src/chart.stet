@@ -116,8 +116,9 @@ fn Chart.method(self) -> Text {
 
 fn Chart.small_print(self) -> Text {
   found = @compared else return @method()
+  both_ways = if @precision is :whole { " both before and after rounding" } else { "" }
   "{@method()} Changes are from the figures as they stood on {long_date(found.since)}, not from "
-    + "the line, and are bold if they exceed their uncertainty."
+    + "the line, and are bold if they exceed their uncertainty{both_ways}."
 }
 
 // The plot, with the events above it, the labels beside it and the dates below it.

@@ -194,6 +194,7 @@ fn race_summary(race: Race, parties: [Text], precision: Precision) -> Text {
       "{parties[top.party]} leads {parties[second.party]} by {gap} points (±{uncertainty})."
     }
     :withheld => "No leader can be named."
+    :made_by_rounding => "No leader can be named: only rounding makes a lead."
     :denied(top, rival) => {
       ahead = "{parties[top.party]} ahead of {parties[rival.party]}"
       "No leader can be named: no recent poll has {ahead}."

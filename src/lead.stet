@@ -94,15 +94,14 @@ pub spec fn has_highest_first(standings: [Standing]) -> Bool {
   }
 }
 
-// What the headline says, with the parties that it names. A lead is `withheld` if only a rival with
-// no recent poll stands in its way, or if only rounding makes it. It's `denied` if the figures
-// show it, but the recent polls of the top party and a rival don't.
+// What the headline says, with the parties that it names.
 pub type Race =
   | alone(only: Standing)
   | led(top: Standing, second: Standing)
   | too_close(top: Standing, rival: Standing)
-  | withheld
-  | denied(top: Standing, rival: Standing)
+  | withheld  // Only a rival with no recent poll stands in the way of a lead.
+  | made_by_rounding  // The whole numbers show a lead, but the tenths don't.
+  | denied(top: Standing, rival: Standing)  // The figures show a lead, but no recent poll does.
 
 // The `unpolled` are rivals that can't be named themselves.
 pub fn race(ranked: [Standing], unpolled: [Standing]) -> Race {
@@ -121,7 +120,7 @@ pub fn race(ranked: [Standing], unpolled: [Standing]) -> Race {
     :too_close(top, rival) => top == ranked[0]
       and ranked[1..].has(rival)
       and 0 <= top.percent - rival.percent <= top.margin + rival.margin
-    :denied(_, _) => false
+    :made_by_rounding | :denied(_, _) => false
   }
 
   top = ranked[0]
@@ -138,7 +137,7 @@ pub fn race(ranked: [Standing], unpolled: [Standing]) -> Race {
 }
 
 // The race by the figures as they're printed. Whole numbers can widen a gap and narrow its
-// uncertainty, so a lead is also withheld if it doesn't hold in tenths.
+// uncertainty, so a lead has to hold in tenths too.
 pub fn printed_race(ranked: [Standing], unpolled: [Standing], precision: Precision) -> Race {
   require not ranked.is_empty()
   proved require has_highest_first(ranked)
@@ -157,6 +156,7 @@ pub fn printed_race(ranked: [Standing], unpolled: [Standing], precision: Precisi
     :withheld => ranked.size >= 2
       and ranked[1..].all(rival => is_clear_of(first, rival.printed(precision)))
       and unpolled.any(rival => not is_clear_of(first, rival.printed(precision)))
+    :made_by_rounding => ranked.size >= 2 and leads_as_printed and not leads_in_tenths
     :too_close(top, rival) => top == first
       and ranked[1..].any(other => other.printed(precision) == rival)
       and 0 <= top.percent - rival.percent <= top.margin + rival.margin
@@ -168,7 +168,7 @@ pub fn printed_race(ranked: [Standing], unpolled: [Standing], precision: Precisi
     unpolled.map(standing => standing.printed(precision)),
   )
   if printed is :led(_, _) and race(ranked, unpolled) is not :led(_, _) {
-    :withheld
+    :made_by_rounding
   } else {
     printed
   }
