@@ -1,11 +1,7 @@
 # Notes
 
 ## Open questions about the spec
-Should `--whole` name a leader, or a move, that only its rounding makes? 43.5 ±4.4 against 35.4 ±4.3
-is too close to call, but 44 ±4 against 35 ±4 reads as a lead of 9 (±8). The ticket has the headline
-and the changes go by the whole numbers, but it doesn't lift rules 4 and 10, so for now they win. The
-headline then says "No leader can be named", and such a change is printed but isn't a move, though a
-reader's own sums would suggest otherwise.
+None.
 
 ## Rules that must always hold
 1. Every dot shows a figure just as it was published, to 16 decimals, and every published figure has
@@ -24,7 +20,8 @@ reader's own sums would suggest otherwise.
 6. A pollster that starts or stops publishing moves the line only by the part of its lean that isn't
    yet believed. Say that it's one of N, and the others, two or more, poll weekly throughout. If it
    polls by one method at least weekly for W weeks, it moves the line by at most
-   lean ÷ N × 2 ÷ (W + 2). That's for samples of 1,000 or more, and a window of 14 to 90 days.
+   lean ÷ N × 2 ÷ (W + 2). That's for samples of 1,000 or more, and a window of 14 to 90 days, and
+   it's promised only where no pollster's polls overlap.
 7. No label covers another.
 8. Polls that end after a date never change the race as it stood on that date.
 9. `--from` changes what's shown, and never a figure or who leads.
@@ -52,9 +49,12 @@ reader's own sums would suggest otherwise.
   days' interviews, whatever their methods.
 - A poll's discount falls on all of its interviews alike, so rule 5 is about the total. If two
   three-day polls share one day, that day's interviews count 1.5 times and the others 0.75.
-- With too few pollsters available, those that are there count equally, and the footnote says so if
-  it affects the latest figures. One whose last poll is older than the window takes up less and less
-  of what the others can't, and none at twice the window.
+- Too few available pollsters needn't count equally. One whose nearest poll is outside the window can
+  still have up to the limit until a quarter of a window later, then less and less, and none at twice
+  the window. So beside two that are slightly stale, two available ones can have 40% and 21%. Only if
+  all of them together can't reach 100% is the limit raised, and the available ones then count equally.
+  The footnote says that too few had polled only if some pollster is over the limit in a party's last
+  figure.
 - The limit covers only the weights, and not a pollster's sway over the leans. If two newcomers are
   measured only against a tracker with 40% of the weight, a rise of 10 points in its recent polls
   can raise the latest figure by 7.

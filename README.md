@@ -115,6 +115,9 @@ the headline is "No leader can be named: only rounding makes a lead." In the sam
 exceed its whole uncertainty and still not be bold, listed in the headline or `moved` in the table. The
 footnote says that it has to exceed it "both before and after rounding".
 
+**Rounding often hides a narrow lead.** 44.4 ±4.6 against 35.3 ±4.4 is a lead to one decimal, but
+44 ±5 against 35 ±4 is too close to call.
+
 ## How the average is made
 Each party is estimated by itself, from the polls that report it.
 
@@ -124,7 +127,8 @@ Each party is estimated by itself, from the polls that report it.
 3. **Date.** A poll stands at the middle of its fieldwork. Its weight fades with distance, and is
    gone at twice the window.
 4. **The limit.** Each day, a pollster's weight is cut to the limit and the rest goes to the others.
-   If too few have polled within the window, they count about equally.
+   If too few have polled within the window, slightly older polls take up the rest, and the pollsters
+   needn't count equally. If that's not enough, the limit is raised just as far as it has to be.
 5. **Lean.** Each pollster has a lean for each of its methods, which is solved for together with the
    trend and taken out of its polls. Leans are measured from a consensus in which publishing more
    often gives little more say. With few polls, a lean is only partly believed.
@@ -256,8 +260,8 @@ Only tested (the first seven by reading the SVG back, on generated polls):
 - A pollster that comes or goes moves the line only a little, but not by nothing. As one of four
   weekly pollsters, it moves it by at most a twelfth of its lean if it's there for four weeks, and
   by less if it stays longer. It also shifts the whole line, since it joins the consensus. NOTES.md
-  has the bound. It's tested with 3 to 9 pollsters over half a year, where the others' polls take one
-  day and the newcomer's up to a week. Longer, rolling polls can break it (see REVIEWS.md).
+  has the bound, which is promised only where no pollster's polls overlap. It's tested with 3 to 9
+  pollsters over half a year, where the others' polls take one day and the newcomer's up to a week.
 - The leans, the lines and the bands (see above). On simulated campaigns in which opinion only
   wanders, the leans' ranges hold the truth about 95 times in 100. A race that stays tied seldom
   gets a leader, and a party that's been overtaken is seldom named.
