@@ -84,6 +84,8 @@ pub fn is_dropped(party: Size, polls: [Poll]) -> Bool {
   own = Set.of(reporting.map(poll => poll.pollster))
   later = polls.filter(poll => poll.day() > last_polled and own.has(poll.pollster))
   dropping = Set.of(later.map(poll => poll.pollster)).keys()
+
+  // The `later` polls are just those that drop the party, so `dropping` lists their pollsters.
   prove every poll in polls { poll.figure(party) is none or poll.day() <= last_polled }
   prove every pollster in own {
     any poll in polls { poll.pollster == pollster and poll.figure(party) is not none }
@@ -99,6 +101,7 @@ pub fn is_dropped(party: Size, polls: [Poll]) -> Bool {
   dropping.size >= 3
 }
 
+// A list of the pollsters that drop a party, each once, has three exactly when three polls do.
 proof fn has_three(pollsters: [Text], party: Size, polls: [Poll]) {
   require pollsters.all_distinct(pollster => pollster)
   require every poll in polls {

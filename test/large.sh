@@ -25,6 +25,12 @@ test "$(grep -c '<circle' year.svg)" = 6048
 grep -q '19,152 earlier polls also count' year.svg
 grep -q 'No clear change since 31 Dec 2018' year.svg
 
+# Every poll again in another spelling, with a Hebrew party that's dropped in the last days.
+sed -e '1s/,A,/,א,/' -e '/,2019-12-2[2-4],2019/s/^\(\([^,]*,\)\{4\}\)[^,]*/\1/' many.csv > dropped.csv
+{ cat dropped.csv; sed -e 1d -e 's/^P/ṕ/' dropped.csv; } | "$PROGRAM" - --out dropped.svg
+grep -q '>20,160 polls from 100 pollsters' dropped.svg
+grep -q '>B leads C by .* Left out for lack of recent polls: .*א' dropped.svg
+
 cat > extremes.csv <<END
 pollster,start,end,sample,A,B
 First,0000-01-01,0000-01-01,1,0,100
