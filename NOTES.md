@@ -12,9 +12,13 @@ None.
 3. On every day, whatever its window, no pollster gets more than the set share of the weight when
    enough others are available. That's when enough have a poll within that day's window for their
    shares to reach 100%: three at a limit of 40%.
-4. A leader is named only when its gap to every rival exceeds that gap's uncertainty, which is the
-   sum of their two 95% margins. A party with no recent poll is a rival until three polls on later
-   days have omitted it. With `--whole`, that has to be so both in whole numbers and to one decimal.
+4. A party is named the leader only if all of these hold:
+   - It has a recent poll. A party that has been dropped has none, even within the window. That's once
+     three different pollsters that have reported it each have a poll on a later day than its last.
+   - Its gap to every rival exceeds that gap's uncertainty, which is the sum of their two 95% margins.
+     A party with no recent poll is a rival until three polls on later days have omitted it.
+   - If any published polls within the latest day's window report both it and a rival that has a
+     recent poll, one has it strictly ahead.
 5. An interview that several rolling polls reuse counts no more than once, on average: a
    pollster's polls together never count for more interviews than it did.
 6. A pollster that starts or stops publishing moves the line only by the part of its lean that isn't
@@ -26,14 +30,10 @@ None.
 8. Polls that end after a date never change the race as it stood on that date.
 9. `--from` changes what's shown, and never a figure or who leads.
 10. A party is said to have moved only when its change exceeds its uncertainty, and the table and the
-    chart always agree. With `--whole`, it has to exceed it both in whole numbers and to one decimal.
+    chart always agree.
 11. With `--whole`, every gap, change and uncertainty that's printed can be worked out from the whole
-    figures and margins.
-12. A party that has been dropped has no recent poll, even within the window, so it's never named the
-    leader. That's once three different pollsters that have reported it each have a poll on a later
-    day than its last.
-13. No party is named the leader against every recent poll. If any published polls within the latest
-    day's window report both it and a rival that has a recent poll, one has it strictly ahead.
+    figures and margins. Rounding never makes a leader or a move: rules 4 and 10 have to hold both in
+    whole numbers and to one decimal.
 
 ## Other rules
 - Names are shown as they were first spelled, and the panel lists pollsters by that spelling, with
@@ -49,17 +49,14 @@ None.
   days' interviews, whatever their methods.
 - A poll's discount falls on all of its interviews alike, so rule 5 is about the total. If two
   three-day polls share one day, that day's interviews count 1.5 times and the others 0.75.
-- Too few available pollsters needn't count equally. One whose nearest poll is outside the window can
-  still have up to the limit until a quarter of a window later, then less and less, and none at twice
-  the window. So beside two that are slightly stale, two available ones can have 40% and 21%. Only if
-  all of them together can't reach 100% is the limit raised, and the available ones then count equally.
-  The footnote says that too few had polled only if some pollster is over the limit in a party's last
-  figure.
-- The limit covers only the weights, and not a pollster's sway over the leans. If two newcomers are
+- When too few pollsters are available, one whose nearest poll is outside the window can still have
+  up to the limit until a quarter of a window later, then less and less, and none at twice the window.
+  So beside two that are slightly stale, two available ones can have 40% and 21%. If the limit has to
+  be raised, the available ones count equally. The footnote says that too few had polled only if some
+  pollster is over the limit in a party's last figure.
+- A pollster can move the line by more than its share, through the leans. If two newcomers are
   measured only against a tracker with 40% of the weight, a rise of 10 points in its recent polls
   can raise the latest figure by 7.
-- The latest figure doesn't follow a slope, and lags a fast swing by about half a window. Its margin
-  widens instead, on both sides.
 - The panel shows each lean from a consensus that includes that pollster. So two pollsters that are
   4 points apart are shown as about +2 and −2.
 - A newcomer joins the consensus, so the whole line shifts, back to its start, by up to lean ÷ N plus
@@ -85,7 +82,7 @@ None.
 - With `--from`, the panel's count of polls and the scale of its bars, the footnote and the warnings
   about polls still go by every poll that counts. A row's "weight now" is the one in the panel.
 - If `--from` falls in a gap in a line, the dotted bridge starts on that day, part of the way along.
-- `--since` adds no warnings about the race as it stood. `--since` may be before `--from`.
+- The race as it stood on the `--since` date gets no warnings, and that date may be before `--from`.
 - `--table` gives the same warnings and refusals as the chart would. A party that's alone in the race
   isn't its leader. A name is written as it is, even if a spreadsheet would take it for a formula.
 - `--out` refuses to overwrite an input, even one that was piped in unchanged, or an exact copy of
