@@ -1,5 +1,5 @@
 import unicode
-import ./samples { date }
+import ./helpers/samples { date }
 
 const header = "pollster,start,end,sample,method,Red,Blue\n"
 const acme = "Acme,2027-01-01,2027-01-03,1000,phone,41.25,38\n"

@@ -1,8 +1,8 @@
 // Runs the command with --as-of, which gives the race as it stood.
 import server/scenarios { run_command, write_file }
-import ./campaign { polls, refusal, with_campaign }
-import ./samples { Day, Entries, date, file_of, header, row }
-import ./viewer { all_between, texts }
+import ./helpers/campaign { polls, refusal, with_campaign }
+import ./helpers/samples { Day, Entries, date, file_of, header, row }
+import ./helpers/viewer { all_between, texts }
 
 test "the race as it stood has no later poll, party or event" with scenarios {
   with_campaign(() => {

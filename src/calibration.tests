@@ -3,7 +3,7 @@ import random
 import ./archive
 import ./latest
 import ./lead
-import ./samples { date, header, row }
+import ./helpers/samples { date, header, row }
 import ./trend { Estimates, Point }
 import ./windows { Smoothing }
 

@@ -1,9 +1,9 @@
 // Tests what has changed, mostly by running the command with --since.
 import csv
 import server/scenarios { CommandResult, read_file, run_command, write_file }
-import ./campaign { refusal, with_campaign }
-import ./samples { Day, Entries, date, file_of }
-import ./viewer { all_between, texts }
+import ./helpers/campaign { refusal, with_campaign }
+import ./helpers/samples { Day, Entries, date, file_of }
+import ./helpers/viewer { all_between, texts }
 
 test "a change has to exceed its uncertainty, which is rounded up unless it's exact" {
   earlier = Standing { party: 0, percent: 30, margin: 3 }

@@ -1,7 +1,7 @@
 // These tests read the finished SVG, as a viewer would.
 import ./sheet
-import ./samples { Day, Entries, Entry, date, file_of, header, row, weekly }
-import ./viewer {
+import ./helpers/samples { Day, Entries, Entry, date, file_of, header, row, weekly }
+import ./helpers/viewer {
   all_between, attribute, day_at, draw, draw_in_color, number, party_colors, percent_at,
   percents_along, texts,
 }

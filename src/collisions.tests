@@ -3,11 +3,11 @@ import ./archive
 import ./changes { Change, Changes }
 import ./drawing
 import ./events { Event }
-import ./lettering { Font }
+import ./helpers/lettering { Font }
 import ./panel { Panel }
-import ./samples { Entries, Share, date, file_of, header, row }
+import ./helpers/samples { Entries, Share, date, file_of, header, row }
 import ./trend
-import ./viewer { all_between, draw, number }
+import ./helpers/viewer { all_between, draw, number }
 import ./windows { Smoothing }
 
 fn check_no_collisions(svg: Str) {

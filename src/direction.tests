@@ -1,9 +1,9 @@
 // Checks that a right-to-left name doesn't reorder what's around it. By Unicode's rules, it can't
 // if it's between an isolate's two marks.
 import server/scenarios { run_command, write_file }
-import ./campaign { with_campaign }
-import ./samples { date, rounds }
-import ./viewer { all_between, texts, without_tags }
+import ./helpers/campaign { with_campaign }
+import ./helpers/samples { date, rounds }
+import ./helpers/viewer { all_between, texts, without_tags }
 
 // Shows the marks as « and ».
 fn with_marks_shown(text: Str) -> Text { text.replace("\u{2068}", "«").replace("\u{2069}", "»") }

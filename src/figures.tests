@@ -1,9 +1,9 @@
 // Runs the command with --table.
 import server/scenarios { CommandResult, read_file, run_command, write_file }
-import ./campaign { with_campaign }
+import ./helpers/campaign { with_campaign }
 import ./drawing
-import ./samples { Day, Entries, Entry, date, file_of, header, row }
-import ./viewer { all_between, attribute, texts, without_tags }
+import ./helpers/samples { Day, Entries, Entry, date, file_of, header, row }
+import ./helpers/viewer { all_between, attribute, texts, without_tags }
 
 test "the table gives every party's latest figure, and is printed or saved" with scenarios {
   with_campaign(() => {

@@ -1,8 +1,10 @@
 // Runs the command with --from, which changes what's shown and never a figure.
 import server/scenarios { run_command, write_file }
-import ./campaign { refusal, with_campaign }
-import ./samples { Day, Entries, date, file_of, header, row }
-import ./viewer { all_between, attribute, day_at, number, percent_at, percents_along, texts }
+import ./helpers/campaign { refusal, with_campaign }
+import ./helpers/samples { Day, Entries, date, file_of, header, row }
+import ./helpers/viewer {
+  all_between, attribute, day_at, number, percent_at, percents_along, texts,
+}
 
 const plot_left = 64.0
 

@@ -1,9 +1,13 @@
 // Checks the headline as a reader could, from the labels beside the lines and the polls.
 import ./archive
 import ./latest
-import ./samples { Entries, Entry, Share, date, file_of, header, is_never_ahead_in, row, squeezed }
+import ./helpers/samples {
+  Entries, Entry, Share, date, file_of, header, is_never_ahead_in, row, squeezed,
+}
 import ./trend
-import ./viewer { all_between, attribute, draw_in_color, party_colors, percents_along, texts }
+import ./helpers/viewer {
+  all_between, attribute, draw_in_color, party_colors, percents_along, texts,
+}
 import ./windows { Smoothing }
 
 type Tenths = Decimal(1)

@@ -1,5 +1,5 @@
 import ./archive
-import ./samples { date, header, row, weekly }
+import ./helpers/samples { date, header, row, weekly }
 import ./trend
 import ./windows { Smoothing }
 

@@ -1,6 +1,6 @@
 import ./archive
 import ./readings
-import ./samples { header, row, weekly }
+import ./helpers/samples { header, row, weekly }
 
 fn leans_of(rows: [Text]) -> List<Lean> {
   polls = archive.read(header + rows.join("")).polls

@@ -1,6 +1,6 @@
 // These tests run the real main on a simulated machine.
 import server/scenarios { CommandResult, read_file, run_command, write_file }
-import ./viewer { texts }
+import ./helpers/viewer { texts }
 
 const polls = """
   pollster,start,end,sample,method,Red,Blue

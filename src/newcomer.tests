@@ -1,6 +1,6 @@
 // Checks how far a pollster with a lean can move the line by starting or stopping (rule 6).
 import ./archive
-import ./samples { header, row, weekly }
+import ./helpers/samples { header, row, weekly }
 import ./shares { Limit }
 import ./trend
 import ./weights { Window }

@@ -1,4 +1,4 @@
-import ./samples { Day, Length, date }
+import ./helpers/samples { Day, Length, date }
 
 fn poll(pollster: Str, start: Int, length: Int, sample: Int) -> Poll {
   end = date(start + length - 1)

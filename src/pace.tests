@@ -4,9 +4,9 @@ import ./archive
 import ./chart { Chart }
 import ./events { Event }
 import ./latest
-import ./samples { date, header, row }
+import ./helpers/samples { date, header, row }
 import ./trend { Point }
-import ./viewer { texts }
+import ./helpers/viewer { texts }
 import ./windows { Smoothing }
 
 fn chart_of(rows: [Text]) -> Chart {

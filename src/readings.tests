@@ -1,5 +1,5 @@
 import ./archive
-import ./samples { Entries, Entry, date, file_of }
+import ./helpers/samples { Entries, Entry, date, file_of }
 
 fn batch(entry: Entry) -> Int { entry.sample / entry.length }
 

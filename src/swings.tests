@@ -1,7 +1,7 @@
 // Checks that the headline doesn't go on naming a party that the polls show has been overtaken.
 import ./archive
 import ./latest
-import ./samples { header, row }
+import ./helpers/samples { header, row }
 import ./shares { Limit }
 import ./trend
 import ./windows { Smoothing }

@@ -1,5 +1,5 @@
 import ./archive
-import ./samples { Entries, date, file_of, header, row, weekly }
+import ./helpers/samples { Entries, date, file_of, header, row, weekly }
 import ./weights { Window }
 
 fn estimates_for(rows: [Text], limit: Int = 40) -> Estimates {

@@ -1,6 +1,6 @@
 import ./archive
 import ./readings
-import ./samples { Day, Entries, file_of, header, row }
+import ./helpers/samples { Day, Entries, file_of, header, row }
 
 fn red_readings(file: Str) -> List<Reading> {
   polls = archive.read(file).polls

@@ -1,9 +1,9 @@
 // Runs the command with --whole.
 import csv
 import server/scenarios { CommandResult, read_file, run_command, write_file }
-import ./campaign { with_campaign }
-import ./samples { Day, Entries, Entry, date, file_of, header, squeezed }
-import ./viewer { all_between, percents_along, texts, without_tags }
+import ./helpers/campaign { with_campaign }
+import ./helpers/samples { Day, Entries, Entry, date, file_of, header, squeezed }
+import ./helpers/viewer { all_between, percents_along, texts, without_tags }
 
 // Blue overtakes Red in February. Gray stops being polled, and Bread, Peace starts.
 const swing = """

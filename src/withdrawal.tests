@@ -1,9 +1,9 @@
 // Runs the command on parties that their pollsters have stopped reporting.
 import csv
 import server/scenarios { run_command, write_file }
-import ./campaign { with_campaign }
-import ./samples { Method, Pollster, date, header, rounds }
-import ./viewer { texts, without_tags }
+import ./helpers/campaign { with_campaign }
+import ./helpers/samples { Method, Pollster, date, header, rounds }
+import ./helpers/viewer { texts, without_tags }
 
 const regulars: List<Text> = ["Acme", "Best", "Civic"]
 

@@ -1,6 +1,6 @@
 // A campaign for the tests of reports on a period, and a simulated machine that has its files.
 import server/scenarios { CommandResult }
-import ./main
+import ../main
 
 // Blue overtakes Red after the debate. Gray stops being polled, and Bread, Peace starts. Delta's
 // one poll stands before the debate, but ends after it.

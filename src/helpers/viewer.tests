@@ -1,12 +1,12 @@
 // Draws a chart for the tests, and reads the finished SVG as a viewer would.
 import time { Date }
-import ./archive
-import ./changes { Changes }
-import ./chart { Chart }
-import ./colors
-import ./events { Event }
-import ./trend
-import ./windows { Smoothing }
+import ../archive
+import ../changes { Changes }
+import ../chart { Chart }
+import ../colors
+import ../events { Event }
+import ../trend
+import ../windows { Smoothing }
 
 pub fn draw(
   polls: Str,

@@ -1,6 +1,6 @@
 // Builds files of polls for the tests.
 import time { Date }
-import ./archive
+import ../archive
 
 pub const header = "pollster,start,end,sample,method,Red,Blue,Green\n"
 

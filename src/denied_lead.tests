@@ -1,8 +1,8 @@
 // Runs the command on leads that the recent polls, as they were published, may not show.
 import server/scenarios { run_command }
-import ./campaign { with_campaign }
-import ./samples { Pollster, date, header, rounds }
-import ./viewer { texts }
+import ./helpers/campaign { with_campaign }
+import ./helpers/samples { Pollster, date, header, rounds }
+import ./helpers/viewer { texts }
 
 const old_pollsters: List<Text> = ["Acme", "Best", "Civic", "Delta", "Echo", "Fox"]
 
