@@ -1,11 +1,12 @@
 // Runs the command with --as-of, which gives the race as it stood.
 import server/scenarios { run_command, write_file }
-import ./helpers/campaign { polls, refusal, with_campaign }
+import ./helpers/campaign { polls }
+import ./helpers/command { refusal, with_tool }
 import ./helpers/samples { Day, Entries, date, file_of, header, row }
 import ./helpers/viewer { all_between, texts }
 
 test "the race as it stood has no later poll, party or event" with scenarios {
-  with_campaign(() => {
+  with_tool(campaign.files, () => {
     done =
       run_command("polls.csv --as-of 2026-03-01 --events events.csv --color 'Bread, Peace=#e4003b'")
     expect done.exit_code == 0 and done.stderr == ""
@@ -32,7 +33,7 @@ test "--as-of gives the same chart and warnings as deleting what came later" (
   news: List<Day>,
   day: Day,
 ) with scenarios {
-  with_campaign(() => {
+  with_tool(() => {
     ended = entries.filter(entry => entry.start + entry.length - 1 <= day)
     write_file("all", events_on(news))
     write_file("earlier", events_on(news.filter(it => it <= day)))
@@ -48,7 +49,7 @@ test "--as-of gives the same chart and warnings as deleting what came later" (
 }
 
 test "a later poll doesn't decide how a name is spelled, even from the first row" with scenarios {
-  with_campaign(() => {
+  with_tool(() => {
     earlier = row("Acme", 0, 40, method: "Phone")
     later = row("ACME", 0, 40, length: 2, method: "PHONE")
     expect run_command("- --as-of {date(0)}", input: header + later + earlier)
@@ -57,7 +58,7 @@ test "a later poll doesn't decide how a name is spelled, even from the first row
 }
 
 test "a poll that was then the latest by far gets its warning" with scenarios {
-  with_campaign(() => {
+  with_tool(() => {
     file = header + row("a", 0, 40) + row("b", 200, 40) + row("c", 201, 40)
     expect run_command("-", input: file).stderr == ""
     expect run_command("- --as-of {date(200)}", input: file).stderr.contains("comes 200 days after")
@@ -65,7 +66,7 @@ test "a poll that was then the latest by far gets its warning" with scenarios {
 }
 
 test "a mistake in a later row, or in a later party's color, is still refused" with scenarios {
-  with_campaign(() => {
+  with_tool(campaign.files, () => {
     expect run_command("- --as-of 2026-03-01", input: polls + "Z,2026-05-01,2026-05-01,0,,1,,,,\n")
       == refusal(1, `standard input, line 52: "0" isn't a number of people interviewed`)
 
@@ -79,7 +80,7 @@ test "a mistake in a later row, or in a later party's color, is still refused" w
 }
 
 test "--as-of needs a real date, by which a poll had ended" with scenarios {
-  with_campaign(() => {
+  with_tool(campaign.files, () => {
     expect run_command("polls.csv --as-of 2026-01-06")
       == refusal(2, "no poll had ended by 2026-01-06")
     expect run_command("polls.csv --as-of 2026-01-07").exit_code == 0

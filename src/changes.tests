@@ -1,9 +1,9 @@
 // Tests what has changed, mostly by running the command with --since.
-import csv
 import server/scenarios { CommandResult, read_file, run_command, write_file }
-import ./helpers/campaign { refusal, with_campaign }
+import ./helpers/campaign
+import ./helpers/command { refusal, table_rows, with_tool }
 import ./helpers/samples { Day, Entries, date, file_of }
-import ./helpers/viewer { all_between, texts }
+import ./helpers/viewer { all_between, headline_in, texts }
 
 test "a change has to exceed its uncertainty, which is rounded up unless it's exact" {
   earlier = Standing { party: 0, percent: 30, margin: 3 }
@@ -40,7 +40,7 @@ test "a whole change goes by the whole figures, and a move has to hold in tenths
 }
 
 test "the table gives each change, whatever --from hides" with scenarios {
-  with_campaign(() => {
+  with_tool(campaign.files, () => {
     expect run_command("polls.csv --since 2026-03-01 --from 2026-04-01 --table").stdout == """
       party,date,percent,margin,leader,change,uncertainty,moved
       Blue,2026-04-25,39.1,3.0,yes,7.1,3.7,yes
@@ -53,14 +53,14 @@ test "the table gives each change, whatever --from hides" with scenarios {
 }
 
 test "a report on the weeks since the debate" with scenarios {
-  with_campaign(() => {
+  with_tool(campaign.files, () => {
     options = "--from 2026-03-02 --since 2026-03-01 --events events.csv"
     expect run_command("polls.csv {options} -o chart.svg") == CommandResult {}
 
     svg = read_file("chart.svg") else panic("it was saved")
     expect svg.count("<circle") == 94 and texts(svg, "house").size == 3
     expect svg.count(`<g class="event">`) == 1
-    expect texts(svg, "verdict").join(" ")
+    expect headline_in(svg)
       == "Blue leads Red by 6.4 points (±5.5). "
         + "Left out for lack of recent polls: Gray. Since 1 Mar 2026: Blue up 7.1, Red down 5.4."
     expect texts(svg, "latest").map(label => all_between(label, " (", ")").first() else "")
@@ -75,15 +75,15 @@ test "a report on the weeks since the debate" with scenarios {
 }
 
 test "nothing has changed since a date after the latest poll" with scenarios {
-  with_campaign(() => {
+  with_tool(campaign.files, () => {
     svg = run_command("polls.csv --since 2026-05-01").stdout
-    expect texts(svg, "verdict").join(" ").ends_with("Gray. No clear change since 1 May 2026.")
+    expect headline_in(svg).ends_with("Gray. No clear change since 1 May 2026.")
     expect svg.count(" (0.0)</tspan></text>") == 4
   })
 }
 
 test "two past dates can be compared" with scenarios {
-  with_campaign(() => {
+  with_tool(campaign.files, () => {
     expect run_command("polls.csv --as-of 2026-03-08 --since 2026-02-01 --table").stdout == """
       party,date,percent,margin,leader,change,uncertainty,moved
       Blue,2026-03-07,35.8,6.7,no,3.7,7.0,no
@@ -95,7 +95,7 @@ test "two past dates can be compared" with scenarios {
 }
 
 test "--since needs a real date, by which a poll had ended, and not after --as-of" with scenarios {
-  with_campaign(() => {
+  with_tool(campaign.files, () => {
     expect run_command("polls.csv --since 2026-13-01")
       == refusal(2, `--since: "2026-13-01" isn't a date such as 2026-03-01`)
     expect run_command("polls.csv --since 2026-01-06")
@@ -105,10 +105,6 @@ test "--since needs a real date, by which a poll had ended, and not after --as-o
     expect run_command("polls.csv --since 2026-03-01 --as-of 2026-03-01 --table").stdout
       .contains("Red,2026-02-28,38.1,2.1,yes,0.0,3.0,no")
   })
-}
-
-fn table_rows(options: Str) -> List<List<Text>> {
-  copy csv.rows(run_command("in --table {options}").stdout, ',')[1..]
 }
 
 // A party with a recent poll has a figure for the latest day.
@@ -134,7 +130,7 @@ test "the changes are those that a reader would work out from the two days' tabl
   entries: Entries,
   days_on: Day,
 ) with scenarios {
-  with_campaign(() => {
+  with_tool(() => {
     write_file("in", file_of(entries))
     since = date(entries[0].start + entries[0].length - 1 + days_on / 3)
     options = each("", "--window 5 --max-share 25")

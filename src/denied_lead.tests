@@ -1,17 +1,12 @@
 // Runs the command on leads that the recent polls, as they were published, may not show.
 import server/scenarios { run_command }
-import ./helpers/campaign { with_campaign }
+import ./helpers/command { headline_of, with_tool }
 import ./helpers/samples { Pollster, date, header, rounds }
-import ./helpers/viewer { texts }
 
 const old_pollsters: List<Text> = ["Acme", "Best", "Civic", "Delta", "Echo", "Fox"]
 
-fn headline_of(polls: Str, options: Str = "") -> Text {
-  texts(run_command("- {options}", input: polls).stdout, "verdict").join(" ")
-}
-
 test "nobody leads if no recent poll has the top party ahead, and the figures stay" with scenarios {
-  with_campaign(() => {
+  with_tool(() => {
     polls = header
       + rounds(old_pollsters, 0, 25, "2000,,48,32,")
       + rounds(["Gale", "Hart"], 26, 51, "2000,,39,41,")
@@ -27,7 +22,7 @@ test "nobody leads if no recent poll has the top party ahead, and the figures st
 }
 
 test "one recent poll that has the top party ahead is enough" with scenarios {
-  with_campaign(() => {
+  with_tool(() => {
     polls = header
       + rounds(old_pollsters[..4], 0, 19, "2000,,48,32,")
       + rounds(["Gale"], 0, 25, "2000,,39,41,")
@@ -80,7 +75,7 @@ fn leads(polls: [Small], rival: fn(Small) -> Published) -> List<F64> {
 
 test "a clear lead is named unless the recent polls of it and some rival never show it" (polls: Few)
     with scenarios {
-  with_campaign(() => {
+  with_tool(() => {
     by_rival = [("Green", leads(polls, it => it.green)), ("Blue", leads(polls, it => it.blue))]
     unbeaten = by_rival.first_where(((_, gaps)) => gaps.max() is some(best) and best <= 0)
 
@@ -100,7 +95,7 @@ test "a clear lead is named unless the recent polls of it and some rival never s
 
 test "a rival that has been dropped isn't in the way, though the recent polls had it ahead"
     with scenarios {
-  with_campaign(() => {
+  with_tool(() => {
     names: List<Text> = ["Acme", "Best", "Civic"]
     polls = header + rounds(names, 0, 0, "2000,,35,45,10") + rounds(names, 1, 1, "2000,,35,,10")
     expect headline_of(polls, "--window 14").starts_with("Red leads Green")

@@ -1,7 +1,7 @@
 // Checks that a right-to-left name doesn't reorder what's around it. By Unicode's rules, it can't
 // if it's between an isolate's two marks.
 import server/scenarios { run_command, write_file }
-import ./helpers/campaign { with_campaign }
+import ./helpers/command { with_tool }
 import ./helpers/samples { date, rounds }
 import ./helpers/viewer { all_between, texts, without_tags }
 
@@ -10,7 +10,7 @@ fn with_marks_shown(text: Str) -> Text { text.replace("\u{2068}", "«").replace(
 
 test "a Hebrew name keeps to its place in its label and the headline, and is bare in the table"
     with scenarios {
-  with_campaign(() => {
+  with_tool(() => {
     pollsters: List<Text> = ["Acme", "Best", "Civic"]
     polls = "pollster,start,end,sample,הליכוד,יש עתיד\n"
       + rounds(pollsters, 0, 7, "1500,30,28")
@@ -83,7 +83,7 @@ fn check_isolated(text: Str) {
 
 test "no right-to-left name reorders what's around it, anywhere in the chart" (names: [Name; 6])
     with scenarios {
-  with_campaign(() => {
+  with_tool(() => {
     [top, second, lapsed, pollster, method, event] =
       List.filled_by(6, at => names[at].text(at + 1)) else panic("there are six")
     write_file("news", "date,label\n{date(30)},{event}\n")
@@ -112,7 +112,7 @@ test "no right-to-left name reorders what's around it, anywhere in the chart" (n
 }
 
 test "a chart with no right-to-left text gets no marks" with scenarios {
-  with_campaign(() => {
+  with_tool(() => {
     name = each("Κάπα", "自民党", "Léger\u{200e}", "A\u{feff}B", "Long name ".repeat(20))
     polls = "pollster,start,end,sample,{name}\n{name},{date(0)},{date(0)},1000,40\n"
     svg = run_command("-", input: polls).stdout

@@ -1,12 +1,13 @@
 // Runs the command with --table.
 import server/scenarios { CommandResult, read_file, run_command, write_file }
-import ./helpers/campaign { with_campaign }
+import ./helpers/campaign
 import ./drawing
+import ./helpers/command { with_tool }
 import ./helpers/samples { Day, Entries, Entry, date, file_of, header, row }
-import ./helpers/viewer { all_between, attribute, texts, without_tags }
+import ./helpers/viewer { all_between, attribute, headline_in, texts, without_tags }
 
 test "the table gives every party's latest figure, and is printed or saved" with scenarios {
-  with_campaign(() => {
+  with_tool(campaign.files, () => {
     expected = """
       party,date,percent,margin,leader
       Blue,2026-04-25,39.1,3.0,yes
@@ -25,7 +26,7 @@ test "the table gives every party's latest figure, and is printed or saved" with
 }
 
 test "the table gives the race as it stood" with scenarios {
-  with_campaign(() => {
+  with_tool(campaign.files, () => {
     expect run_command("polls.csv --as-of 2026-03-01 --table").stdout == """
       party,date,percent,margin,leader
       Red,2026-02-28,38.1,2.1,yes
@@ -37,7 +38,7 @@ test "the table gives the race as it stood" with scenarios {
 }
 
 test "a name is whole, and is quoted only where it has to be" with scenarios {
-  with_campaign(() => {
+  with_tool(() => {
     cell = each("Long name ".repeat(20) + "too", `"The ""New"" Left"`, "+Europa", "#1; A|B & <C>")
     file = "pollster,start,end,sample,{cell}\na,{date(0)},{date(0)},1000,30\n"
     expect run_command("- --table", input: file).stdout.lines()[1]
@@ -47,7 +48,7 @@ test "a name is whole, and is quoted only where it has to be" with scenarios {
 
 test "nobody is the leader if the race is close, or an unpolled rival is in the way"
     with scenarios {
-  with_campaign(() => {
+  with_tool(() => {
     rows = each(row("a", 0, 38), "a,{date(0)},{date(0)},1000,,30,10,60\n" + row("b", 30, 60))
     printed = run_command("- --table", input: header + rows).stdout
     expect printed.contains(",no\n") and not printed.contains("yes")
@@ -58,7 +59,7 @@ test "nobody is the leader if the race is close, or an unpolled rival is in the 
 fn check_against_chart(options: Str, polls: Str) {
   svg = run_command("- {options}", input: polls).stdout
   rows = csv.rows(run_command("- --table {options}", input: polls).stdout, ',')[1..]
-  headline = texts(svg, "verdict").join(" ")
+  headline = headline_in(svg)
   labels = texts(svg, "latest").map(label => without_tags(label))
   expect not rows.is_empty() and labels.size == rows.size
 
@@ -74,7 +75,7 @@ fn check_against_chart(options: Str, polls: Str) {
 }
 
 test "the table agrees with the chart" (entries: Entries) with scenarios {
-  with_campaign(() => check_against_chart(each("", "--whole"), file_of(entries)))
+  with_tool(() => check_against_chart(each("", "--whole"), file_of(entries)))
 }
 
 // A change as a label gives it, from its cell in the table.
@@ -85,7 +86,7 @@ fn in_brackets(change: Str) -> Text {
 
 test "the table and the chart agree on what has changed" (entries: Entries, days_on: Day)
     with scenarios {
-  with_campaign(() => {
+  with_tool(() => {
     // Large samples make the margins small enough that parties often move.
     write_file("in", file_of(entries.map(entry => Entry { ..entry, sample: 5000 })))
     since = date(entries[0].start + entries[0].length - 1 + days_on / 3)
@@ -122,6 +123,6 @@ test "the table and the chart agree on what has changed" (entries: Entries, days
       "Since {day}: {moves.join(", ")}."
     }
 
-    expect texts(svg, "verdict").join(" ") == "{texts(plain, "verdict").join(" ")} {sentence}"
+    expect headline_in(svg) == "{headline_in(plain)} {sentence}"
   })
 }

@@ -1,15 +1,16 @@
 // Runs the command with --from, which changes what's shown and never a figure.
 import server/scenarios { run_command, write_file }
-import ./helpers/campaign { refusal, with_campaign }
+import ./helpers/campaign
+import ./helpers/command { refusal, with_tool }
 import ./helpers/samples { Day, Entries, date, file_of, header, row }
 import ./helpers/viewer {
-  all_between, attribute, day_at, number, percent_at, percents_along, texts,
+  all_between, attribute, corners, day_at, headline_in, number, percent_at, percents_along, texts,
 }
 
 const plot_left = 64.0
 
 test "only the period is shown, and the line of sources says what else counts" with scenarios {
-  with_campaign(() => {
+  with_tool(campaign.files, () => {
     done = run_command("polls.csv --from 2026-03-02 --events events.csv")
     expect done.stderr == "" and done.stdout.count("<circle") == 94
     expect all_between(done.stdout, `<g class="event"><title>`, "<")
@@ -25,7 +26,7 @@ test "only the period is shown, and the line of sources says what else counts" w
 
 test "a party has a label and a column until the plot starts after its line has ended"
     with scenarios {
-  with_campaign(() => {
+  with_tool(campaign.files, () => {
     last_shown = run_command("polls.csv --from 2026-03-10").stdout
     expect texts(last_shown, "latest").size == 5 and texts(last_shown, "party").size == 5
 
@@ -33,12 +34,12 @@ test "a party has a label and a column until the plot starts after its line has 
     expect texts(svg, "latest").map(label => Text(label.cut('<').0))
       == ["39.1% Blue", "32.7% Red", "11.9% Green", "5.7% Bread, Peace"]
     expect texts(svg, "party") == ["Blue", "Red", "Green", "Bread, Peace"]
-    expect texts(svg, "verdict").join(" ").ends_with("Left out for lack of recent polls: Gray.")
+    expect headline_in(svg).ends_with("Left out for lack of recent polls: Gray.")
   })
 }
 
 test "the panel keeps a row that has a dot, or any weight now" with scenarios {
-  with_campaign(() => {
+  with_tool(campaign.files, () => {
     expect texts(run_command("polls.csv --from 2026-03-02").stdout, "house")
       == ["Acme", "Best", "Civic"]
 
@@ -53,7 +54,7 @@ test "the panel keeps a row that has a dot, or any weight now" with scenarios {
 }
 
 test "the plot starts on the date, unless it already starts later" with scenarios {
-  with_campaign(() => {
+  with_tool(() => {
     write_file("in", header + row("a", 30, 40) + row("a", 40, 40))
     write_file("news", "date,label\n{date(20)},Launch\n")
     expect run_command("in --events news --from {date(each(5, 20))}")
@@ -68,7 +69,7 @@ test "the plot starts on the date, unless it already starts later" with scenario
 }
 
 test "an event that's far from the polls gets no warning if it's before the date" with scenarios {
-  with_campaign(() => {
+  with_tool(campaign.files, () => {
     write_file("news", "date,label\n2020-01-01,Old\n2020-01-02,Newer\n")
     expect run_command("polls.csv --events news --from 2020-01-02").stderr
       == "polltrend: warning: \"Newer\" on 2020-01-02 is too far from the polls to be marked\n"
@@ -76,7 +77,7 @@ test "an event that's far from the polls gets no warning if it's before the date
 }
 
 test "a plot that starts in a gap shows the rest of the bridge, and fits it" with scenarios {
-  with_campaign(() => {
+  with_tool(() => {
     file = header + row("a", 0, 10) + row("a", 100, 40)
     svg = run_command("- --window 10 --from {date(50)}", input: file).stdout
     bridges = all_between(svg, "class='gap'", "/>").map(shape => percents_along(svg, shape))
@@ -86,20 +87,13 @@ test "a plot that starts in a gap shows the rest of the bridge, and fits it" wit
 }
 
 test "--from needs a real date, which leaves a poll to show" with scenarios {
-  with_campaign(() => {
+  with_tool(campaign.files, () => {
     command = "polls.csv --as-of 2026-03-01{each("", " --table")} --from"
     expect run_command("{command} 2026-02-28").exit_code == 0
     expect run_command("{command} 2026-03-01")
       == refusal(2, "--from 2026-03-01 leaves no poll to show")
     expect run_command("{command} March")
       == refusal(2, `--from: "March" isn't a date such as 2026-03-01`)
-  })
-}
-
-fn corners(shape: Str) -> List<(F64, F64)> {
-  all_between(shape, "points='", "'")[0].words().map(corner => {
-    [x, y] = corner.split(',').filter_map(it => it.to_float()) else panic("it has two numbers")
-    (x, y)
   })
 }
 
@@ -116,7 +110,7 @@ fn marks(svg: Str) -> List<(F64, F64)> {
 
 test "the band of a party that's polled only on the first day shown stays on the plot"
     with scenarios {
-  with_campaign(() => {
+  with_tool(() => {
     last = date(each(54, 300))
     file = header + "a,{date(0)},{date(5)},1,,0,,0\nb,{last},{last},1,,0,,\n"
     svg = run_command("- --window 5 --from {date(3)}", input: file).stdout
@@ -154,7 +148,7 @@ test "--from shows a part of the same chart, and changes no figure" (
   entries: Entries,
   drawn_day: Day,
 ) with scenarios {
-  with_campaign(() => {
+  with_tool(() => {
     days = entries.map(entry => entry.start + entry.length / 2)
     first = entries.map(entry => Int(entry.start)).min() else panic("there's a poll")
     last = entries.map(entry => entry.start + entry.length - 1).max() else first

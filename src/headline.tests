@@ -6,7 +6,7 @@ import ./helpers/samples {
 }
 import ./trend
 import ./helpers/viewer {
-  all_between, attribute, draw_in_color, party_colors, percents_along, texts,
+  all_between, attribute, draw_in_color, headline_in, party_colors, percents_along, texts,
 }
 import ./windows { Smoothing }
 
@@ -101,7 +101,7 @@ fn checked_headline(polls: Str) -> Text {
     )
   }
 
-  headline = texts(svg, "verdict").join(" ")
+  headline = headline_in(svg)
   expect headline == expected
   headline
 }

@@ -1,5 +1,6 @@
 // These tests run the real main on a simulated machine.
 import server/scenarios { CommandResult, read_file, run_command, write_file }
+import ./helpers/command { refusal, with_tool }
 import ./helpers/viewer { texts }
 
 const polls = """
@@ -8,16 +9,8 @@ const polls = """
   Best,2027-01-04,2027-01-05,2000,online,45.5,35\n
   """
 
-fn with_tool(scene: fn()) {
-  scenarios.run(main, autostart: false, files: [("in", polls)], scene)
-}
-
-fn refusal(exit_code: u8, message: Str) -> CommandResult {
-  CommandResult { exit_code, stderr: "polltrend: {message}\n" }
-}
-
 test "the chart is printed or saved, from a file or from standard input" with scenarios {
-  with_tool(() => {
+  with_tool([("in", polls)], () => {
     printed = run_command("in")
     expect printed.exit_code == 0 and printed.stderr == ""
     expect printed.stdout.starts_with("<svg ") and printed.stdout.ends_with("</svg>\n")
@@ -28,7 +21,7 @@ test "the chart is printed or saved, from a file or from standard input" with sc
 }
 
 test "the title and the colors can be chosen" with scenarios {
-  with_tool(() => {
+  with_tool([("in", polls)], () => {
     svg = run_command("in --title Q&A --color blue=#123456").stdout
     expect svg.contains(">Q&amp;A</text>") and svg.contains(`fill="#123456"><title>Blue 36%`)
   })
@@ -42,7 +35,7 @@ test "the method can be ignored" with scenarios {
 }
 
 test "ignoring a column is like deleting it, or else it's a wrong option" with scenarios {
-  with_tool(() => {
+  with_tool([("in", polls)], () => {
     rows = polls.lines().map(line => line.split(',').list())
     column = each(0..rows[0].size)
     without = rows.map(cells => (cells[..column] + cells[column + 1..]).join(",")).join("\n")
@@ -101,7 +94,7 @@ test "a mistyped year gets a warning, and the poll is used as it stands" with sc
 }
 
 test "each mistake has its message and exit code, and leaves the files alone" with scenarios {
-  with_tool(() => {
+  with_tool([("in", polls)], () => {
     write_file("old.svg", "old")
     write_file("bad", polls.replace("2000", "many"))
     write_file("binary", [0xff, 0xfe])
@@ -119,7 +112,7 @@ test "each mistake has its message and exit code, and leaves the files alone" wi
 }
 
 test "events are marked, and one that's far from the polls gets a warning" with scenarios {
-  with_tool(() => {
+  with_tool([("in", polls)], () => {
     write_file("news", "date,label\n2027-01-02,Debate\n2020-01-01,Old news\n")
     done = run_command("in --events news")
     expect done.stdout.contains(">Debate</text>") and not done.stdout.contains("Old news")

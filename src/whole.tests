@@ -1,9 +1,9 @@
 // Runs the command with --whole.
-import csv
 import server/scenarios { CommandResult, read_file, run_command, write_file }
-import ./helpers/campaign { with_campaign }
+import ./helpers/campaign
+import ./helpers/command { headline_of, table_rows, with_tool }
 import ./helpers/samples { Day, Entries, Entry, date, file_of, header, squeezed }
-import ./helpers/viewer { all_between, percents_along, texts, without_tags }
+import ./helpers/viewer { all_between, headline_in, percents_along, texts, without_tags }
 
 // Blue overtakes Red in February. Gray stops being polled, and Bread, Peace starts.
 const swing = """
@@ -56,17 +56,13 @@ fn table_of(polls: Str, options: Str = "") -> Text {
   run_command("- --whole --table {options}", input: polls).stdout
 }
 
-fn headline_of(polls: Str, options: Str = "--whole") -> Text {
-  texts(run_command("- {options}", input: polls).stdout, "verdict").join(" ")
-}
-
 // A poll of Red, Blue and Green, on one day.
 fn poll(day: Int, sample: Int, figures: Str) -> Text {
   "a,{date(day)},{date(day)},{sample},,{figures}\n"
 }
 
 test "a half goes up, and a margin is at least 1" with scenarios {
-  with_campaign(() => {
+  with_tool(() => {
     polls = """
       pollster,start,end,sample,method,Red,Blue,Green,Pirates
       Acme,2026-05-04,2026-05-06,2000,,44.5,30.4,12.5,0.4\n
@@ -82,14 +78,14 @@ test "a half goes up, and a margin is at least 1" with scenarios {
 }
 
 test "it's the one-decimal figure that's rounded" with scenarios {
-  with_campaign(() => {
-    expect headline_of(header + poll(0, 1000, "44.46,,")) == "Red is on 45% (±5)."
-    expect headline_of(header + poll(0, 1000, "44.44,,")) == "Red is on 44% (±5)."
+  with_tool(() => {
+    expect headline_of(header + poll(0, 1000, "44.46,,"), "--whole") == "Red is on 45% (±5)."
+    expect headline_of(header + poll(0, 1000, "44.44,,"), "--whole") == "Red is on 44% (±5)."
   })
 }
 
 test "parties that are level in whole numbers keep their order" with scenarios {
-  with_campaign(() => {
+  with_tool(() => {
     polls = """
       pollster,start,end,sample,method,Red,Blue,Green
       Acme,2026-05-04,2026-05-06,1500,,36,37,12
@@ -102,13 +98,13 @@ test "parties that are level in whole numbers keep their order" with scenarios {
       Red,2026-05-07,36,2,no
       Green,2026-05-07,13,2,no\n
       """
-    expect headline_of(polls)
+    expect headline_of(polls, "--whole")
       == "Too close to call: the 0-point gap between Red and Blue is within its uncertainty (±4)."
   })
 }
 
 test "a party with no recent poll has a whole figure too" with scenarios {
-  with_campaign(() => {
+  with_tool(() => {
     expect table_of(swing) == """
       party,date,percent,margin,leader
       Blue,2026-04-11,41,4,yes
@@ -122,26 +118,27 @@ test "a party with no recent poll has a whole figure too" with scenarios {
 }
 
 test "rounding doesn't make a leader of a race that's too close to call" with scenarios {
-  with_campaign(() => {
+  with_tool(() => {
     polls = header + poll(0, 1200, "43.5,35.4,")
-    expect headline_of(polls, "").starts_with("Too close to call: the 8.1-point gap")
-    expect headline_of(polls) == "No leader can be named: only rounding makes a lead."
+    expect headline_of(polls).starts_with("Too close to call: the 8.1-point gap")
+    expect headline_of(polls, "--whole") == "No leader can be named: only rounding makes a lead."
     expect table_of(polls).lines()[1..] == ["Red,2027-01-01,44,4,no", "Blue,2027-01-01,35,4,no"]
   })
 }
 
 test "a lead has to show in the whole numbers" with scenarios {
-  with_campaign(() => {
+  with_tool(() => {
     polls = header + poll(0, 1000, "44.4,35.3,")
-    expect headline_of(polls, "") == "Red leads Blue by 9.1 points (±9.0)."
-    expect headline_of(polls)
+    expect headline_of(polls) == "Red leads Blue by 9.1 points (±9.0)."
+    expect headline_of(polls, "--whole")
       == "Too close to call: the 9-point gap between Red and Blue is within its uncertainty (±9)."
-    expect headline_of(header + poll(0, 1000, "44.5,35.3,")) == "Red leads Blue by 10 points (±9)."
+    expect headline_of(header + poll(0, 1000, "44.5,35.3,"), "--whole")
+      == "Red leads Blue by 10 points (±9)."
   })
 }
 
 test "a leader has to be clear of an unpolled rival both ways" with scenarios {
-  with_campaign(() => {
+  with_tool(() => {
     for (sample, red, green, in_tenths, in_whole) in [
       (1200, "43.5", "35.4", "No leader can be named.", "No leader can be named: only rounding"),
       (1000, "44.4", "35.3", "Red leads", "No leader can be named."),
@@ -155,7 +152,7 @@ test "a leader has to be clear of an unpolled rival both ways" with scenarios {
 }
 
 test "the table gives whole changes" with scenarios {
-  with_campaign(() => {
+  with_tool(() => {
     expect table_of(swing, "--since 2026-02-15") == """
       party,date,percent,margin,leader,change,uncertainty,moved
       Blue,2026-04-11,41,4,yes,8,4,yes
@@ -177,12 +174,12 @@ test "the table gives whole changes" with scenarios {
 }
 
 test "the chart gives whole changes" with scenarios {
-  with_campaign(() => {
+  with_tool(() => {
     expect run_command("- --whole --since 2026-02-15 -o chart.svg", input: swing)
       == CommandResult {}
 
     svg = read_file("chart.svg") else panic("it was saved")
-    expect texts(svg, "verdict").join(" ")
+    expect headline_in(svg)
       == "Blue leads Red by 11 points (±8). "
         + "Left out for lack of recent polls: Gray. Since 15 Feb 2026: Blue up 8, Red down 9."
     expect texts(svg, "latest").map(label => without_tags(label)) == [
@@ -197,7 +194,7 @@ test "the chart gives whole changes" with scenarios {
 }
 
 test "a change that only rounding makes a move is printed, but isn't called one" with scenarios {
-  with_campaign(() => {
+  with_tool(() => {
     polls = header + poll(0, 1000, "30.4,,") + poll(60, 1050, "36.5,,")
     options = "--window 14 --since {date(0)}"
     expect headline_of(polls, options)
@@ -211,7 +208,7 @@ test "a change that only rounding makes a move is printed, but isn't called one"
 
 test "the footnote says why a change that exceeds its whole uncertainty may not be bold"
     with scenarios {
-  with_campaign(() => {
+  with_tool(campaign.files, () => {
     svg = run_command("polls.csv --whole --since 2026-03-01").stdout
     green = texts(svg, "latest")[2]
     expect without_tags(green) == "12% Green ±1 (+2)" and green.contains("'normal'> (+2)<")
@@ -228,15 +225,11 @@ test "the footnote says why a change that exceeds its whole uncertainty may not 
 
 test "the headline says so when only rounding makes a lead, and then what has changed"
     with scenarios {
-  with_campaign(() => {
+  with_tool(() => {
     polls = "pollster,start,end,sample,Red,Blue\nAcme,2026-05-04,2026-05-06,1180,43.5,35.4\n"
     expect headline_of(polls, "--whole --since 2026-05-06")
       == "No leader can be named: only rounding makes a lead. No clear change since 6 May 2026."
   })
-}
-
-fn rows_of(options: Str) -> List<List<Text>> {
-  copy csv.rows(run_command("in --table {options}").stdout, ',')[1..]
 }
 
 // A party's figure and margin, rounded by hand from its row in a table with one decimal.
@@ -276,9 +269,9 @@ fn close_race(entries: [Entry]) -> Text {
 test "the whole headline is the one that a reader would work out, unless only rounding makes a lead" (
   entries: Entries,
 ) with scenarios {
-  with_campaign(() => {
+  with_tool(() => {
     write_file("in", close_race(entries))
-    rows = rows_of("")
+    rows = table_rows("")
     ranked = wholes(rows)
     top = ranked[0]
     close =
@@ -286,9 +279,9 @@ test "the whole headline is the one that a reader would work out, unless only ro
     rival = close else ranked[1]
     (gap, doubt) = (top.percent - rival.percent, top.margin + rival.margin)
     pair = ["Red", "Blue", "Green"].filter(name => name == top.party or name == rival.party)
-    in_tenths = texts(run_command("in").stdout, "verdict").join(" ")
+    in_tenths = headline_in(run_command("in").stdout)
 
-    expect texts(run_command("in --whole").stdout, "verdict").join(" ")
+    expect headline_in(run_command("in --whole").stdout)
       == if close is not none {
         "Too close to call: the {gap}-point gap between {pair.join(" and ")} is within its "
           + "uncertainty (±{doubt})."
@@ -306,11 +299,11 @@ test "the whole table is the one that a reader would work out from two days' tab
   entries: Entries,
   days_on: Day,
 ) with scenarios {
-  with_campaign(() => {
+  with_tool(() => {
     write_file("in", each(file_of(entries), close_race(entries)))
     since = date(entries[0].start + entries[0].length - 1 + days_on / 3)
-    (tenths, found) = (rows_of("--since {since}"), rows_of("--since {since} --whole"))
-    then = wholes(rows_of("--as-of {since}"))
+    (tenths, found) = (table_rows("--since {since}"), table_rows("--since {since} --whole"))
+    then = wholes(table_rows("--as-of {since}"))
     expect found.size == tenths.size
 
     for at, now in wholes(tenths) {
@@ -333,16 +326,16 @@ test "the whole table is the one that a reader would work out from two days' tab
 test "where a reader's sums show a lead or a move that the chart doesn't, it says why"
     with scenarios {
   (gap, tenth) = (each(78..=92), each(0..10))
-  with_campaign(() => {
+  with_tool(() => {
     [before, now, rival] = [28, gap, 0].map(above => (F64(350 + tenth + above) / 10).to_fixed(1))
       else panic("there are three")
     write_file("in", header + poll(0, 1200, "{before},35,") + poll(60, 1200, "{now},{rival},"))
     options = "--whole --window 14 --since {date(0)}"
-    [top, second] = rows_of(options).map(cells => cells.filter_map(cell => cell.to_int()))
+    [top, second] = table_rows(options).map(cells => cells.filter_map(cell => cell.to_int()))
       else panic("there are two parties")
     svg = run_command("in {options}").stdout
 
-    headline = texts(svg, "verdict").join(" ")
+    headline = headline_in(svg)
     expect (top[0] - second[0] > top[1] + second[1])
       == (headline.starts_with("Red leads") or headline.contains("only rounding makes a lead"))
     if top[2] > top[3] and not texts(svg, "latest")[0].contains("'bold'") {
@@ -364,7 +357,7 @@ fn the_rest(svg: Str) -> (List<List<Text>>, List<F64>) {
 
 test "the dots, the lines, the bands and the panel keep their values" (entries: Entries)
     with scenarios {
-  with_campaign(() => {
+  with_tool(() => {
     write_file("in", file_of(entries))
     (plain, whole) = (run_command("in"), run_command("in --whole"))
     expect whole.exit_code == 0 and whole.stderr == plain.stderr

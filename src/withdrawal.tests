@@ -1,9 +1,9 @@
 // Runs the command on parties that their pollsters have stopped reporting.
 import csv
 import server/scenarios { run_command, write_file }
-import ./helpers/campaign { with_campaign }
+import ./helpers/command { with_tool }
 import ./helpers/samples { Method, Pollster, date, header, rounds }
-import ./helpers/viewer { texts, without_tags }
+import ./helpers/viewer { headline_in, texts, without_tags }
 
 const regulars: List<Text> = ["Acme", "Best", "Civic"]
 
@@ -12,7 +12,7 @@ fn until_red_withdraws() -> Text { header + rounds(regulars, 0, 7, "1500,,45,35,
 
 test "a party that three of its pollsters have dropped is left out, even within the window"
     with scenarios {
-  with_campaign(() => {
+  with_tool(() => {
     polls = until_red_withdraws() + rounds(regulars, 8, 11, "1500,,,35,15")
     expect run_command("- --since 2026-02-21 --table", input: polls).stdout == """
       party,date,percent,margin,leader,change,uncertainty,moved
@@ -22,7 +22,7 @@ test "a party that three of its pollsters have dropped is left out, even within 
       """
 
     svg = run_command("- --since 2026-02-21", input: polls).stdout
-    expect texts(svg, "verdict").join(" ")
+    expect headline_in(svg)
       == "Blue leads Green by 20.0 points (±3.8). "
         + "Left out for lack of recent polls: Red. No clear change since 21 Feb 2026."
     expect without_tags(texts(svg, "latest")[0]) == "45.0% Red on 20 Feb 2026"
@@ -30,7 +30,7 @@ test "a party that three of its pollsters have dropped is left out, even within 
 }
 
 test "a pollster that never reported a party isn't one of the three" with scenarios {
-  with_campaign(() => {
+  with_tool(() => {
     polls = until_red_withdraws()
       + rounds(["Acme", "Best"], 8, 9, "1500,,,35,15")
       + rounds(["Delta"], 9, 9, "1200,,,35,15")
@@ -60,7 +60,7 @@ data Habit { never_had_red: Bool, early: Day, later: [Day; 2], method: Method }
 test "a party is in the race until the window passes, or three of its own pollsters drop it" (
   habits: [Habit; 5],
 ) with scenarios {
-  with_campaign(() => {
+  with_tool(() => {
     var polls: List<Asked> = [Asked { pollster: :acme, day: 0, method: :phone, has_red: true }]
     for at, habit in habits {
       (pollster, has_red) = (Pollster.all[at], not habit.never_had_red)
@@ -87,7 +87,7 @@ test "a party is in the race until the window passes, or three of its own pollst
     expect (red[4] == "yes") == is_in and (red[5] != "") == is_in
     if dropped_by >= 3 { expect blue[4] == "yes" }
 
-    headline = texts(run_command(command).stdout, "verdict").join(" ")
+    headline = headline_in(run_command(command).stdout)
     expect headline.contains("Left out for lack of recent polls: Red.") == not is_in
   })
 }

@@ -1,6 +1,4 @@
-// A campaign for the tests of reports on a period, and a simulated machine that has its files.
-import server/scenarios { CommandResult }
-import ../main
+// A campaign for the tests of reports on a period.
 
 // Blue overtakes Red after the debate. Gray stops being polled, and Bread, Peace starts. Delta's
 // one poll stands before the debate, but ends after it.
@@ -65,15 +63,4 @@ const events = """
   2026-03-02,Minister resigns\n
   """
 
-pub fn with_campaign(scene: fn()) {
-  scenarios.run(
-    main.main,
-    autostart: false,
-    files: [("polls.csv", polls), ("events.csv", events)],
-    scene,
-  )
-}
-
-pub fn refusal(exit_code: u8, message: Str) -> CommandResult {
-  CommandResult { exit_code, stderr: "polltrend: {message}\n" }
-}
+pub const files: [(Str, [u8])] = [("polls.csv", polls), ("events.csv", events)]

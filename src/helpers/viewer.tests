@@ -40,6 +40,9 @@ pub fn texts(svg: Str, class: Str) -> List<Text> {
   all_between(svg, "<text class=\"{class}", "</text>").map(text => Text(text.cut('>').1 else ""))
 }
 
+// The headline may be set on several lines.
+pub fn headline_in(svg: Str) -> Text { texts(svg, "verdict").join(" ") }
+
 pub fn without_tags(label: Str) -> Text {
   label.split('<').map(piece => Text(piece.cut('>').1 else piece)).join("")
 }
@@ -54,11 +57,16 @@ pub fn percent_at(svg: Str, y: F64) -> F64 {
   low + (high - low) * (y - low_y) / (high_y - low_y)
 }
 
-// Reads the heights of a polyline's or a polygon's corners.
-pub fn percents_along(svg: Str, shape: Str) -> List<F64> {
+// Reads the positions of a polyline's or a polygon's corners.
+pub fn corners(shape: Str) -> List<(F64, F64)> {
   all_between(shape, "points='", "'")[0].words().map(corner => {
-    percent_at(svg, corner.cut(',').1?.to_float() else panic("it's a number"))
+    [x, y] = corner.split(',').filter_map(it => it.to_float()) else panic("it has two numbers")
+    (x, y)
   })
+}
+
+pub fn percents_along(svg: Str, shape: Str) -> List<F64> {
+  corners(shape).map(((_, y)) => percent_at(svg, y))
 }
 
 const months: List<Text> = [
