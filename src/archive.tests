@@ -1,5 +1,5 @@
 import unicode
-import ./helpers/samples { date }
+import ./helpers/samples { date, row_with }
 
 const header = "pollster,start,end,sample,method,Red,Blue\n"
 const acme = "Acme,2027-01-01,2027-01-03,1000,phone,41.25,38\n"
@@ -119,24 +119,22 @@ fn retyped(name: [Keystroke]) -> Text {
   text
 }
 
-fn poll_by(pollster: Str, method: Str, blue: Str = "") -> Text {
-  "{pollster},2027-01-01,2027-01-03,1000,{method},44,{blue}\n"
-}
-
 test "a name is its letters, whatever is typed between them, and any blank is the same" (
   pollster: List<Keystroke>,
   method: List<Keystroke>,
   blank: u8,
   extra: u8,
 ) {
-  first = header + poll_by("x{plain(pollster)}", plain(method))
+  first = header + row_with("x{plain(pollster)}", 0, "44,", method: plain(method))
   (name, dash) = ("X{retyped(pollster)}", pick(blanks, blank))
-  again = poll_by(name, if method.is_empty() { dash } else { retyped(method) }, dash)
+  typed = if method.is_empty() { dash } else { retyped(method) }
+  again = row_with(name, 0, "44,{dash}", method: typed)
   expect read(first + again) == read(first)
 
   // One more letter does make another pollster, or another method if there was one.
   letter = pick(letters, extra)
-  others = poll_by(name + letter, retyped(method)) + poll_by(name, retyped(method) + letter)
+  others = row_with(name + letter, 0, "44,", method: retyped(method))
+    + row_with(name, 0, "44,", method: retyped(method) + letter)
   expect read(first + others).polls.size == if method.is_empty() { 2 } else { 3 }
 }
 
@@ -174,14 +172,14 @@ fn spell(line: u8, way: u8) -> Text { pick(pick(spellings, line).words().map(it 
 test "a poll that's entered again changes nothing, however its pollster is spelled" (
   name: List<Spelled>,
 ) {
-  first = header + poll_by("x" + name.map(it => spell(it.line, it.first)).join(""), "")
-  again = poll_by("x" + name.map(it => spell(it.line, it.again)).join(""), "")
+  first = header + row_with("x" + name.map(it => spell(it.line, it.first)).join(""), 0, "44,")
+  again = row_with("x" + name.map(it => spell(it.line, it.again)).join(""), 0, "44,")
   expect read(first + again) == read(first)
 }
 
 test "two pollsters are one exactly when their letters are" {
   ways = spellings.flat_map(line => line.words().map(it => Text(it)))
-  found = read(header + ways.map(way => poll_by("x{way}x", "")).join(""))
+  found = read(header + ways.map(way => row_with("x{way}x", 0, "44,")).join(""))
   expect found.pollster_names.values() == spellings.map(line => "x{line.cut(' ').0}x")
   expect found.polls.size == spellings.size
 }
@@ -203,13 +201,15 @@ test "likely typos are kept, with a warning" {
 }
 
 test "polls that differ only in pollster or method all count, and get one warning" {
-  (others, names) = each(
-    (poll_by("Acme/The Courier", "phone"), "Acme, Acme/The Courier"),
-    (poll_by("ACME", "phóne") + poll_by("Acme", ""), "Acme (phone), Acme (phóne)"),
-    (poll_by("Civic", "") + poll_by("Best", "web"), "Acme (phone), Best (web), Civic (no method)"),
+  (sources, names) = each<(List<(Text, Text)>, Text)>(
+    ([("Acme/The Courier", "phone")], "Acme, Acme/The Courier"),
+    ([("ACME", "phóne"), ("Acme", "")], "Acme (phone), Acme (phóne)"),
+    ([("Civic", ""), ("Best", "web")], "Acme (phone), Best (web), Civic (no method)"),
   )
 
-  found = read(header + poll_by("Acme", "phone") + others + others)
+  first = row_with("Acme", 0, "44,", length: 3, method: "phone")
+  others = sources.map(((name, method)) => row_with(name, 0, "44,", length: 3, method: method))
+  found = read(header + first + others.join("").repeat(2))
   count = names.count(",") + 1
   expect found.polls.size == count
     and found.warnings() == [

@@ -34,7 +34,7 @@ test "--as-of gives the same chart and warnings as deleting what came later" (
   day: Day,
 ) with scenarios {
   with_tool(() => {
-    ended = entries.filter(entry => entry.start + entry.length - 1 <= day)
+    ended = entries.filter(entry => entry.last_day() <= day)
     write_file("all", events_on(news))
     write_file("earlier", events_on(news.filter(it => it <= day)))
 

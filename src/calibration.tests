@@ -3,7 +3,7 @@ import random
 import ./archive
 import ./latest
 import ./lead
-import ./helpers/samples { date, header, row }
+import ./helpers/samples { date, header, row, row_with }
 import ./trend { Estimates, Point }
 import ./windows { Smoothing }
 
@@ -78,7 +78,7 @@ test "a lone poll's band usually holds the truth, however small the poll or the 
   sample = each(1, 2, 3, 5, 10, 30, 100, 300)
   results = List.filled_by(sample + 1, supporters => {
     percent = 100 * F64(supporters) / F64(sample)
-    published = archive.read(header + "a,{date(0)},{date(0)},{sample},,{percent.to_fixed(4)},,\n")
+    published = archive.read(header + row_with("a", 0, "{percent.to_fixed(4)},,", sample: sample))
     latest.last_point(trend.estimate(published, Smoothing.fixed(14, 40)), 0)
   })
 
@@ -159,7 +159,7 @@ test "the band holds the truth both in quiet years and in the campaign that foll
       if day < 730 and rng.below(15) > 0 { continue }
       at = rng.below(6)
       red = truth[day] + leans[at] + 1.7 * rng.normal()
-      rows.push("p{at},{date(day)},{date(day)},1000,,{red.to_fixed(2)},,\n")
+      rows.push(row_with("p{at}", day, "{red.to_fixed(2)},,"))
     }
 
     published = archive.read(header + rows.join(""))

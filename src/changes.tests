@@ -132,7 +132,7 @@ test "the changes are those that a reader would work out from the two days' tabl
 ) with scenarios {
   with_tool(() => {
     write_file("in", file_of(entries))
-    since = date(entries[0].start + entries[0].length - 1 + days_on / 3)
+    since = date(entries[0].last_day() + days_on / 3)
     options = each("", "--window 5 --max-share 25")
     (then, now) = (table_rows("{options} --as-of {since}"), table_rows(options))
     expect table_rows("{options} --since {since}") == now.map(

@@ -1,6 +1,6 @@
 // These tests read the finished SVG, as a viewer would.
 import ./sheet
-import ./helpers/samples { Day, Entries, Entry, date, file_of, header, row, weekly }
+import ./helpers/samples { Day, Entries, Entry, date, file_of, header, row, row_with, weekly }
 import ./helpers/viewer {
   all_between, attribute, day_at, draw, draw_in_color, number, party_colors, percent_at,
   percents_along, texts,
@@ -25,7 +25,7 @@ test "each published figure has one dot, at its height and date and in its party
 ) {
   var expected = List<Dot>()
   for entry in Set.of(entries) {
-    day = date(entry.start + entry.length / 2).day_number()
+    day = date(entry.middle_day()).day_number()
     for (party, share) in [("Red", some(entry.red)), ("Blue", entry.blue), ("Green", entry.green)] {
       figure = share else continue
       expected.push(Dot { party, color: party_colors[party], day, figure: F64(figure) })
@@ -200,7 +200,7 @@ test "a lean is pale exactly when its range takes in zero" (entries: Entries) {
 }
 
 test "the panel's weights are those of the top party that's still polled" {
-  svg = draw(header + row("a", 0, 30) + "b,{date(60)},{date(60)},1000,,30,,\n")
+  svg = draw(header + row("a", 0, 30) + row_with("b", 60, "30,,"))
   expect texts(svg, "party") == ["Blue", "Red"] and texts(svg, "weight") == ["0%", "100%"]
 }
 
@@ -217,7 +217,7 @@ test "the footnote says when there were too few pollsters to keep the limit" {
   two = header + row("a", 0, 40, sample: 9000) + row("b", 0, 40)
   expect notes(draw(two)).ends_with("Too few had for the latest figures.")
   expect notes(draw(two + row("c", 0, 40))).ends_with("enough have polled within 14 days.")
-  expect notes(draw(two + "c,{date(0)},{date(0)},1000,,40,,\n")).ends_with("figures of Blue.")
+  expect notes(draw(two + row_with("c", 0, "40,,"))).ends_with("figures of Blue.")
 }
 
 test "the panel's weights keep the limit, or else the footnote says that they don't" (
@@ -233,9 +233,9 @@ test "the panel's weights keep the limit, or else the footnote says that they do
     totals.get_or_insert(pollster, 0) += weight.trim_suffix("%").to_int() else 0
   }
 
-  days = entries.map(entry => entry.start + entry.length / 2)
+  days = entries.map(entry => entry.middle_day())
   last_day = days.max() else panic("there's a poll")
-  recent = entries.filter(entry => last_day - (entry.start + entry.length / 2) <= 14)
+  recent = entries.filter(entry => last_day - entry.middle_day() <= 14)
   has_enough = Set.of(recent.map(entry => entry.pollster)).size >= 3
 
   most = totals.values().max() else panic("there's a pollster")

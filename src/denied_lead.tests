@@ -1,22 +1,22 @@
 // Runs the command on leads that the recent polls, as they were published, may not show.
 import server/scenarios { run_command }
 import ./helpers/command { headline_of, with_tool }
-import ./helpers/samples { Pollster, date, header, rounds }
+import ./helpers/samples { Pollster, date, header, rounds, row_with }
 
 const old_pollsters: List<Text> = ["Acme", "Best", "Civic", "Delta", "Echo", "Fox"]
 
 test "nobody leads if no recent poll has the top party ahead, and the figures stay" with scenarios {
   with_tool(() => {
     polls = header
-      + rounds(old_pollsters, 0, 25, "2000,,48,32,")
-      + rounds(["Gale", "Hart"], 26, 51, "2000,,39,41,")
-        .replace("Gale,2026-12-10,2026-12-12,2000,,39,41", "Gale,2026-12-10,2026-12-12,2000,,40,40")
+      + rounds(old_pollsters, 0, 25, "48,32,", sample: 2000)
+      + rounds(["Gale", "Hart"], 26, 51, "39,41,", sample: 2000)
+        .replace("Gale,2027-12-10,2027-12-12,2000,,39,41", "Gale,2027-12-10,2027-12-12,2000,,40,40")
     expect run_command("- --table", input: polls).stdout == """
       party,date,percent,margin,leader
-      Red,2026-12-25,43.9,3.1,no
-      Blue,2026-12-25,36.1,3.1,no\n
+      Red,2027-12-25,43.9,3.1,no
+      Blue,2027-12-25,36.1,3.1,no\n
       """
-    expect headline_of(polls, each("", "--whole", "--from 2026-12-25"))
+    expect headline_of(polls, each("", "--whole", "--from 2027-12-25"))
       == "No leader can be named: no recent poll has Red ahead of Blue."
   })
 }
@@ -24,13 +24,13 @@ test "nobody leads if no recent poll has the top party ahead, and the figures st
 test "one recent poll that has the top party ahead is enough" with scenarios {
   with_tool(() => {
     polls = header
-      + rounds(old_pollsters[..4], 0, 19, "2000,,48,32,")
-      + rounds(["Gale"], 0, 25, "2000,,39,41,")
-      + rounds(["Acme"], 23, 23, "2000,,48,32,")
+      + rounds(old_pollsters[..4], 0, 19, "48,32,", sample: 2000)
+      + rounds(["Gale"], 0, 25, "39,41,", sample: 2000)
+      + rounds(["Acme"], 23, 23, "48,32,", sample: 2000)
     expect run_command("- --table", input: polls).stdout == """
       party,date,percent,margin,leader
-      Red,2026-06-26,46.1,3.9,yes
-      Blue,2026-06-26,33.9,3.9,no\n
+      Red,2027-06-26,46.1,3.9,yes
+      Blue,2027-06-26,33.9,3.9,no\n
       """
   })
 }
@@ -41,7 +41,7 @@ fn backdrop() -> Text {
   var text: Text = header
   for i in 0..8 {
     for (party, figures) in [("r", "60,,"), ("b", ",10,"), ("g", ",,25")] {
-      text.add("{party}{i},{date(0)},{date(0)},5000,,{figures}\n")
+      text.add(row_with("{party}{i}", 0, figures, sample: 5000))
     }
   }
 
@@ -62,8 +62,8 @@ type Few = List<Small> where it.size <= 4
 
 fn Small.row(self) -> Text {
   if [@red, @blue, @green].all(it => it is :omitted) { return "" }
-  dates = "{date(-@age - 1)},{date(-@age + 1)}"
-  "{@pollster.name},{dates},10,,{@red.cell},{@blue.cell},{@green.cell}\n"
+  figures = "{@red.cell},{@blue.cell},{@green.cell}"
+  row_with(@pollster.name, -@age - 1, figures, sample: 10, length: 3)
 }
 
 // Red's lead in each of the recent polls that report both it and its rival.
@@ -97,7 +97,9 @@ test "a rival that has been dropped isn't in the way, though the recent polls ha
     with scenarios {
   with_tool(() => {
     names: List<Text> = ["Acme", "Best", "Civic"]
-    polls = header + rounds(names, 0, 0, "2000,,35,45,10") + rounds(names, 1, 1, "2000,,35,,10")
+    polls = header
+      + rounds(names, 0, 0, "35,45,10", sample: 2000)
+      + rounds(names, 1, 1, "35,,10", sample: 2000)
     expect headline_of(polls, "--window 14").starts_with("Red leads Green")
   })
 }

@@ -12,14 +12,14 @@ test "a Hebrew name keeps to its place in its label and the headline, and is bar
     with scenarios {
   with_tool(() => {
     pollsters: List<Text> = ["Acme", "Best", "Civic"]
-    polls = "pollster,start,end,sample,הליכוד,יש עתיד\n"
-      + rounds(pollsters, 0, 7, "1500,30,28")
-      + rounds(pollsters, 8, 19, "1500,38,20")
-    svg = with_marks_shown(run_command("- --since 2026-02-01", input: polls).stdout)
+    polls = "pollster,start,end,sample,method,הליכוד,יש עתיד\n"
+      + rounds(pollsters, 0, 7, "30,28", sample: 1500)
+      + rounds(pollsters, 8, 19, "38,20", sample: 1500)
+    svg = with_marks_shown(run_command("- --since 2027-02-01", input: polls).stdout)
     expect without_tags(texts(svg, "latest")[0]) == "38.0% «הליכוד» ±4.2 (+8.0)"
     expect texts(svg, "verdict")[0].starts_with("«הליכוד» leads «יש עתיד» by 18.0 points")
     expect run_command("- --table", input: polls).stdout.lines()[1]
-      == "הליכוד,2026-05-15,38.0,4.2,yes"
+      == "הליכוד,2027-05-15,38.0,4.2,yes"
   })
 }
 

@@ -3,7 +3,7 @@ import server/scenarios { CommandResult, read_file, run_command, write_file }
 import ./helpers/campaign
 import ./drawing
 import ./helpers/command { with_tool }
-import ./helpers/samples { Day, Entries, Entry, date, file_of, header, row }
+import ./helpers/samples { Day, Entries, Entry, date, file_of, header, row, row_with }
 import ./helpers/viewer { all_between, attribute, headline_in, texts, without_tags }
 
 test "the table gives every party's latest figure, and is printed or saved" with scenarios {
@@ -49,7 +49,7 @@ test "a name is whole, and is quoted only where it has to be" with scenarios {
 test "nobody is the leader if the race is close, or an unpolled rival is in the way"
     with scenarios {
   with_tool(() => {
-    rows = each(row("a", 0, 38), "a,{date(0)},{date(0)},1000,,30,10,60\n" + row("b", 30, 60))
+    rows = each(row("a", 0, 38), row_with("a", 0, "30,10,60") + row("b", 30, 60))
     printed = run_command("- --table", input: header + rows).stdout
     expect printed.contains(",no\n") and not printed.contains("yes")
   })
@@ -89,7 +89,7 @@ test "the table and the chart agree on what has changed" (entries: Entries, days
   with_tool(() => {
     // Large samples make the margins small enough that parties often move.
     write_file("in", file_of(entries.map(entry => Entry { ..entry, sample: 5000 })))
-    since = date(entries[0].start + entries[0].length - 1 + days_on / 3)
+    since = date(entries[0].last_day() + days_on / 3)
     command = each("in", "in --whole")
     svg = run_command("{command} --since {since}").stdout
     rows = csv.rows(run_command("{command} --since {since} --table").stdout, ',')[1..]

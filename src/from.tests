@@ -149,9 +149,9 @@ test "--from shows a part of the same chart, and changes no figure" (
   drawn_day: Day,
 ) with scenarios {
   with_tool(() => {
-    days = entries.map(entry => entry.start + entry.length / 2)
+    days = entries.map(entry => entry.middle_day())
     first = entries.map(entry => Int(entry.start)).min() else panic("there's a poll")
-    last = entries.map(entry => entry.start + entry.length - 1).max() else first
+    last = entries.map(entry => entry.last_day()).max() else first
     day = first + drawn_day % ((days.max() else first) - first + 1)
 
     write_file("in", file_of(entries))
@@ -161,7 +161,7 @@ test "--from shows a part of the same chart, and changes no figure" (
     expect run_command("{command} --table --from {date(day)}") == run_command("{command} --table")
     expect texts(part.stdout, "verdict") == texts(whole.stdout, "verdict")
 
-    later = Set.of(entries).keys().filter(entry => entry.start + entry.length / 2 >= day)
+    later = Set.of(entries).keys().filter(entry => entry.middle_day() >= day)
     figures = later.sum(entry => 1 + [entry.blue, entry.green].count(it => it is not none))
     expect part.stdout.count("<circle") == figures
 

@@ -2,7 +2,7 @@
 import ./archive
 import ./latest
 import ./helpers/samples {
-  Entries, Entry, Share, date, file_of, header, is_never_ahead_in, row, squeezed,
+  Entries, Entry, Share, file_of, header, is_never_ahead_in, row, row_with, squeezed,
 }
 import ./trend
 import ./helpers/viewer {
@@ -137,32 +137,32 @@ test "the headline agrees with the labels when Green goes unpolled after a lull"
 }
 
 test "a gap that just equals its uncertainty has no leader, and a tenth more has" {
-  expect checked_headline(header + "a,{date(0)},{date(0)},1000,,35,44,\n")
+  expect checked_headline(header + row_with("a", 0, "35,44,"))
     == "Too close to call: the 9.0-point gap between Red and Blue is within its uncertainty (±9.0)."
-  expect checked_headline(header + "a,{date(0)},{date(0)},1000,,35,44.1,\n")
+  expect checked_headline(header + row_with("a", 0, "35,44.1,"))
     == "Blue leads Red by 9.1 points (±9.0)."
 }
 
 test "a party can be named until its last poll is more than a window old" {
-  (first, rest) = (header + "a,{date(0)},{date(0)},1000,,30,10,50\n", ",1000,,30,10,\n")
-  expect checked_headline(first + "a,{date(14)},{date(14)}" + rest).starts_with("Green leads Red")
-  expect checked_headline(first + "a,{date(15)},{date(15)}" + rest).starts_with("No leader")
+  first = header + row_with("a", 0, "30,10,50")
+  expect checked_headline(first + row_with("a", 14, "30,10,")).starts_with("Green leads Red")
+  expect checked_headline(first + row_with("a", 15, "30,10,")).starts_with("No leader")
 }
 
 test "a leader has to exceed an unpolled rival by more than their two margins" {
-  (first, later) = ("a,{date(0)},{date(0)},1000,,,,35\n", "a,{date(30)},{date(30)},1000,,")
-  expect checked_headline(header + first + later + "44,10,\n").starts_with("No leader")
-  expect checked_headline(header + first + later + "44.1,10,\n").starts_with("Red leads Blue")
+  first = header + row_with("a", 0, ",,35")
+  expect checked_headline(first + row_with("a", 30, "44,10,")).starts_with("No leader")
+  expect checked_headline(first + row_with("a", 30, "44.1,10,")).starts_with("Red leads Blue")
 }
 
 test "only distinct polls on later days count toward the three that omit a party" {
-  first = header + "a,{date(0)},{date(0)},1000,,30,10,60\n" + row("b", 30, 60) + row("c", 30, 60)
+  first = header + row_with("a", 0, "30,10,60") + row("b", 30, 60) + row("c", 30, 60)
   expect checked_headline(first + each(row("d", -1, 60), row("d", 0, 60), row("c", 30, 60)))
     .starts_with("No leader")
   expect checked_headline(first + row("d", 1, 60)).starts_with("Red leads Blue")
 }
 
 test "a third party's wide margin keeps the race open, in the headline too" {
-  rows = [row("a", 0, 46), row("b", 0, 46), "c,{date(0)},{date(0)},20,,,,30\n"]
+  rows = [row("a", 0, 46), row("b", 0, 46), row_with("c", 0, ",,30", sample: 20)]
   expect checked_headline(header + rows.join("")).contains("16.0-point gap between Red and Green")
 }

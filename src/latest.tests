@@ -1,5 +1,5 @@
 import ./archive
-import ./helpers/samples { date, header, row, weekly }
+import ./helpers/samples { header, row, row_with, weekly }
 import ./trend
 import ./windows { Smoothing }
 
@@ -14,8 +14,8 @@ expect verdict_on(row("a", 0, 38))
   == "Too close to call: the 4.0-point gap between Red and Blue is within its uncertainty (±9.1)."
 
 test "one interview doesn't make a leader, and nobody in a hundred doesn't rule out 3%" {
-  expect verdict_on("a,{date(0)},{date(0)},1,,100,0,\n").starts_with("Too close to call")
-  expect verdict_on("a,{date(0)},{date(0)},100,,0,,\n") == "Red is on 0.0% (±3.9)."
+  expect verdict_on(row_with("a", 0, "100,0,", sample: 1)).starts_with("Too close to call")
+  expect verdict_on(row_with("a", 0, "0,,", sample: 100)) == "Red is on 0.0% (±3.9)."
 }
 
 test "a party that trails in all six of this week's polls isn't named the leader" {
@@ -25,7 +25,7 @@ test "a party that trails in all six of this week's polls isn't named the leader
 }
 
 test "a party that's no longer polled is left out of the race, and the verdict says so" {
-  expect verdict_on(row("a", 0, 30) + "a,{date(60)},{date(60)},1000,,30,,\n")
+  expect verdict_on(row("a", 0, 30) + row_with("a", 60, "30,,"))
     == "Red is on 30.0% (±4.3). Left out for lack of recent polls: Blue."
 }
 

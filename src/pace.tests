@@ -4,7 +4,7 @@ import ./archive
 import ./chart { Chart }
 import ./events { Event }
 import ./latest
-import ./helpers/samples { date, header, row }
+import ./helpers/samples { date, header, row, row_with }
 import ./trend { Point }
 import ./helpers/viewer { texts }
 import ./windows { Smoothing }
@@ -141,7 +141,7 @@ test "whether a party has a recent poll goes by the latest window" {
   (gaps, window) =
     each((List.filled(30, 30) + daily(28), 14), (daily(28) + List.filled(30, 30), 90))
   age = window + each(0, 1)
-  green = "g,{date(927 - age)},{date(927 - age)},1000,,,,10\n"
+  green = row_with("g", 927 - age, ",,10")
   drawn = chart_of(polls_on(days_at(gaps), _ => 40) + [green])
   expect latest.is_current(drawn.estimates, 2) == (age == window)
 }

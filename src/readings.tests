@@ -19,7 +19,7 @@ test "a pollster's readings are worth no more interviews than it did" (drawn: En
       .filter(entry => entry.pollster.name == name and entry.blue is not none)
       .keys()
     expect group.map(reading => reading.day)
-      == own.map(entry => date(entry.start + entry.length / 2).day_number()).sorted()
+      == own.map(entry => date(entry.middle_day()).day_number()).sorted()
 
     var done = Map<Int, Int>()
     for entry in own {

@@ -1,5 +1,5 @@
 import ./archive
-import ./helpers/samples { Entries, date, file_of, header, row, weekly }
+import ./helpers/samples { Entries, date, file_of, header, row, row_with, weekly }
 import ./weights { Window }
 
 fn estimates_for(rows: [Text], limit: Int = 40) -> Estimates {
@@ -24,7 +24,7 @@ test "there's no line through a long gap" {
 }
 
 test "the line of a party that's no longer polled stops at its last poll" {
-  found = estimates_for([row("a", 0, 40), "a,{date(15)},{date(15)},1000,,40,,\n"])
+  found = estimates_for([row("a", 0, 40), row_with("a", 15, "40,,")])
   expect found.trends.map(trend => trend.points.size) == [16, 1]
 }
 
@@ -101,7 +101,7 @@ test "no pollster is over the limit on any day of the rounded line" (
       for point in weight_in_line(pollster, published, smoothing) {
         today = point.day - date(0).day_number()
         window = windows[today]
-        recent = entries.filter(entry => (entry.start + entry.length / 2 - today).abs() <= window)
+        recent = entries.filter(entry => (entry.middle_day() - today).abs() <= window)
         count = Set.of(recent.map(entry => entry.pollster)).size
         expect point.percent <= max(F64(limit), 100 / F64(count)) + 2e-7
         totals.get_or_insert(point.day, 0) += point.percent

@@ -43,9 +43,7 @@ test "no pollster is over the limit when enough are available" (
   limit: Limit,
 ) {
   available = Set.of(
-    entries
-      .filter(entry => (entry.start + entry.length / 2 - day).abs() <= window)
-      .map(entry => entry.pollster)
+    entries.filter(entry => (entry.middle_day() - day).abs() <= window).map(entry => entry.pollster)
   )
 
   found = red_readings(file_of(entries))

@@ -2,7 +2,7 @@
 import server/scenarios { CommandResult, read_file, run_command, write_file }
 import ./helpers/campaign
 import ./helpers/command { headline_of, table_rows, with_tool }
-import ./helpers/samples { Day, Entries, Entry, date, file_of, header, squeezed }
+import ./helpers/samples { Day, Entries, Entry, date, file_of, header, row_with, squeezed }
 import ./helpers/viewer { all_between, headline_in, percents_along, texts, without_tags }
 
 // Blue overtakes Red in February. Gray stops being polled, and Bread, Peace starts.
@@ -56,11 +56,6 @@ fn table_of(polls: Str, options: Str = "") -> Text {
   run_command("- --whole --table {options}", input: polls).stdout
 }
 
-// A poll of Red, Blue and Green, on one day.
-fn poll(day: Int, sample: Int, figures: Str) -> Text {
-  "a,{date(day)},{date(day)},{sample},,{figures}\n"
-}
-
 test "a half goes up, and a margin is at least 1" with scenarios {
   with_tool(() => {
     polls = """
@@ -79,8 +74,8 @@ test "a half goes up, and a margin is at least 1" with scenarios {
 
 test "it's the one-decimal figure that's rounded" with scenarios {
   with_tool(() => {
-    expect headline_of(header + poll(0, 1000, "44.46,,"), "--whole") == "Red is on 45% (±5)."
-    expect headline_of(header + poll(0, 1000, "44.44,,"), "--whole") == "Red is on 44% (±5)."
+    expect headline_of(header + row_with("a", 0, "44.46,,"), "--whole") == "Red is on 45% (±5)."
+    expect headline_of(header + row_with("a", 0, "44.44,,"), "--whole") == "Red is on 44% (±5)."
   })
 }
 
@@ -119,7 +114,7 @@ test "a party with no recent poll has a whole figure too" with scenarios {
 
 test "rounding doesn't make a leader of a race that's too close to call" with scenarios {
   with_tool(() => {
-    polls = header + poll(0, 1200, "43.5,35.4,")
+    polls = header + row_with("a", 0, "43.5,35.4,", sample: 1200)
     expect headline_of(polls).starts_with("Too close to call: the 8.1-point gap")
     expect headline_of(polls, "--whole") == "No leader can be named: only rounding makes a lead."
     expect table_of(polls).lines()[1..] == ["Red,2027-01-01,44,4,no", "Blue,2027-01-01,35,4,no"]
@@ -128,11 +123,11 @@ test "rounding doesn't make a leader of a race that's too close to call" with sc
 
 test "a lead has to show in the whole numbers" with scenarios {
   with_tool(() => {
-    polls = header + poll(0, 1000, "44.4,35.3,")
+    polls = header + row_with("a", 0, "44.4,35.3,")
     expect headline_of(polls) == "Red leads Blue by 9.1 points (±9.0)."
     expect headline_of(polls, "--whole")
       == "Too close to call: the 9-point gap between Red and Blue is within its uncertainty (±9)."
-    expect headline_of(header + poll(0, 1000, "44.5,35.3,"), "--whole")
+    expect headline_of(header + row_with("a", 0, "44.5,35.3,"), "--whole")
       == "Red leads Blue by 10 points (±9)."
   })
 }
@@ -144,7 +139,9 @@ test "a leader has to be clear of an unpolled rival both ways" with scenarios {
       (1000, "44.4", "35.3", "Red leads", "No leader can be named."),
       (1000, "44.5", "35.3", "Red leads", "Red leads"),
     ] {
-      polls = header + poll(0, sample, ",,{green}") + poll(30, sample, "{red},10,")
+      polls = header
+        + row_with("a", 0, ",,{green}", sample: sample)
+        + row_with("a", 30, "{red},10,", sample: sample)
       expect headline_of(polls, "--window 14").starts_with(in_tenths)
       expect headline_of(polls, "--window 14 --whole").starts_with(in_whole)
     }
@@ -195,7 +192,7 @@ test "the chart gives whole changes" with scenarios {
 
 test "a change that only rounding makes a move is printed, but isn't called one" with scenarios {
   with_tool(() => {
-    polls = header + poll(0, 1000, "30.4,,") + poll(60, 1050, "36.5,,")
+    polls = header + row_with("a", 0, "30.4,,") + row_with("a", 60, "36.5,,", sample: 1050)
     options = "--window 14 --since {date(0)}"
     expect headline_of(polls, options)
       == "Red is on 36.5% (±4.4). No clear change since 1 Jan 2027."
@@ -301,7 +298,7 @@ test "the whole table is the one that a reader would work out from two days' tab
 ) with scenarios {
   with_tool(() => {
     write_file("in", each(file_of(entries), close_race(entries)))
-    since = date(entries[0].start + entries[0].length - 1 + days_on / 3)
+    since = date(entries[0].last_day() + days_on / 3)
     (tenths, found) = (table_rows("--since {since}"), table_rows("--since {since} --whole"))
     then = wholes(table_rows("--as-of {since}"))
     expect found.size == tenths.size
@@ -329,7 +326,12 @@ test "where a reader's sums show a lead or a move that the chart doesn't, it say
   with_tool(() => {
     [before, now, rival] = [28, gap, 0].map(above => (F64(350 + tenth + above) / 10).to_fixed(1))
       else panic("there are three")
-    write_file("in", header + poll(0, 1200, "{before},35,") + poll(60, 1200, "{now},{rival},"))
+    write_file(
+      "in",
+      header
+        + row_with("a", 0, "{before},35,", sample: 1200)
+        + row_with("a", 60, "{now},{rival},", sample: 1200),
+    )
     options = "--whole --window 14 --since {date(0)}"
     [top, second] = table_rows(options).map(cells => cells.filter_map(cell => cell.to_int()))
       else panic("there are two parties")

@@ -9,6 +9,19 @@ pub fn date(day: Int) -> Date {
   Date { year: 2027, month: 1, day: 1 }.plus_days(day) else panic("the day is in range")
 }
 
+// The row that the other helpers are built on. `figures` has the parties' cells, such as "44,36,",
+// and `length` is the number of days in the field.
+pub fn row_with(
+  pollster: Str,
+  start: Int,
+  figures: Str,
+  sample: Int = 1000,
+  length: Int = 1,
+  method: Str = "",
+) -> Text {
+  "{pollster},{date(start)},{date(start + length - 1)},{sample},{method},{figures}\n"
+}
+
 // A poll that gives Red its figure, and Blue the rest of 80 points.
 pub fn row(
   pollster: Str,
@@ -18,8 +31,7 @@ pub fn row(
   length: Int = 1,
   method: Str = "",
 ) -> Text {
-  dates = "{date(start)},{date(start + length - 1)}"
-  "{pollster},{dates},{sample},{method},{red.to_fixed(2)},{(80 - red).to_fixed(2)},\n"
+  row_with(pollster, start, "{red.to_fixed(2)},{(80 - red).to_fixed(2)},", sample, length, method)
 }
 
 // `figure` gives Red's figure for a day.
@@ -27,14 +39,18 @@ pub fn weekly(pollster: Str, weeks: Int, figure: fn(Int) -> F64) -> List<Text> {
   List.filled_by(weeks, week => row(pollster, 7 * week, figure(7 * week)))
 }
 
-// Each pollster has a three-day poll in each of these weeks, with `cells` after its dates. Week 0
-// starts on 1 January 2026.
-pub fn rounds(pollsters: [Text], first_week: Int, last_week: Int, cells: Str) -> Text {
+// Each pollster has a three-day poll in each of these weeks. Week 0 starts on day 0.
+pub fn rounds(
+  pollsters: [Text],
+  first_week: Int,
+  last_week: Int,
+  figures: Str,
+  sample: Int,
+) -> Text {
   var text = ""
   for week in first_week..=last_week {
-    start = 7 * week - 365
     for pollster in pollsters {
-      text.add("{pollster},{date(start)},{date(start + 2)},{cells}\n")
+      text.add(row_with(pollster, 7 * week, figures, sample, length: 3))
     }
   }
 
@@ -66,6 +82,11 @@ pub data Entry {
   green: Share?,
 }
 
+// The tests' own account of the day that a poll stands on, to check `Poll.day` against.
+pub fn Entry.middle_day(self) -> Int { @start + @length / 2 }
+
+pub fn Entry.last_day(self) -> Int { @start + @length - 1 }
+
 pub type Entries = List<Entry> where it.size > 0
 
 fn cell(share: Share?) -> Text { share.map(known => known.text()) else "" }
@@ -81,13 +102,9 @@ pub fn is_never_ahead_in(file: Str, window: Int, party: Str, rival: Str) -> Bool
   gaps.max() is some(best) and best <= 0
 }
 
-pub fn file_of(entries: [Entry]) -> Text {
-  var text: Text = header
-  for entry in entries {
-    dates = "{date(entry.start)},{date(entry.start + entry.length - 1)}"
-    figures = "{entry.red},{cell(entry.blue)},{cell(entry.green)}"
-    text.add("{entry.pollster.name},{dates},{entry.sample},{entry.method.name},{figures}\n")
-  }
-
-  text
+fn Entry.row(self) -> Text {
+  figures = "{@red},{cell(@blue)},{cell(@green)}"
+  row_with(@pollster.name, @start, figures, @sample, @length, @method.name)
 }
+
+pub fn file_of(entries: [Entry]) -> Text { header + entries.map(entry => entry.row()).join("") }
