@@ -1,9 +1,10 @@
 // Reads the newsroom's file of polls.
 import decimal
 import time { Date }
+import ./names { key_of, pollster_key }
 import ./overlap { field_days }
 import ./polls { Figure, Finding, Percent, Poll, Sample }
-import ./sheet { Mistake, Row, Sheet, key_of, pollster_key }
+import ./sheet { Mistake, Row, Sheet }
 
 // Every party has a figure in some poll. The polls are sorted, by their first day and then by all
 // else, so the order of the rows can't affect any sum. `pollster_names` and `method_names` give the

@@ -1,5 +1,5 @@
 // The parties' colors.
-import ./sheet { key_of }
+import ./names { key_of }
 
 pub type Color = Text where is_color(it)
 
