@@ -1,5 +1,6 @@
 import unicode
 import ./helpers/samples { date, row_with }
+import ./warnings
 
 const header = "pollster,start,end,sample,method,Red,Blue\n"
 const acme = "Acme,2027-01-01,2027-01-03,1000,phone,41.25,38\n"
@@ -15,7 +16,7 @@ test "figures are read exactly, and a party may be left out" {
   expect found.polls.map(poll => poll.sample) == [1000, 1200]
   expect found.polls[0].figure(0) == 41.25 and found.polls[0].figure(1) == 38
   expect found.polls[1].figure(0) is none and found.polls[1].figure(1) == 33.3333333333333333
-  expect found.warnings().is_empty()
+  expect warnings.about(found).is_empty()
 }
 
 fn figure_in(cell: Str) -> Figure? {
@@ -189,74 +190,6 @@ test "columns may be in any order, and some may be empty or ignored" {
     "Red;End;Link;Start;Green;Sample;Pollster;\n40;2027-01-02;x;2027-01-01;;500;Acme;\n;;;;;;;\n"
   expect read(text, ["link"]).parties == ["Red"]
   expect mistake_in(text) == `2: "x" under "Link" isn't a figure from 0 to 100`
-}
-
-test "likely typos are kept, with a warning" {
-  found = read(header + acme + acme.replace("38", "83"))
-  expect found.polls.size == 2
-  expect found.warnings() == [
-    "Acme's poll of 2027-01-01 to 2027-01-03 is entered in 2 different versions",
-    "the figures in Acme's poll of 2027-01-01 to 2027-01-03 add up to more than 100",
-  ]
-}
-
-test "polls that differ only in pollster or method all count, and get one warning" {
-  (sources, names) = each<(List<(Text, Text)>, Text)>(
-    ([("Acme/The Courier", "phone")], "Acme, Acme/The Courier"),
-    ([("ACME", "phóne"), ("Acme", "")], "Acme (phone), Acme (phóne)"),
-    ([("Civic", ""), ("Best", "web")], "Acme (phone), Best (web), Civic (no method)"),
-  )
-
-  first = row_with("Acme", 0, "44,", length: 3, method: "phone")
-  others = sources.map(((name, method)) => row_with(name, 0, "44,", length: 3, method: method))
-  found = read(header + first + others.join("").repeat(2))
-  count = names.count(",") + 1
-  expect found.polls.size == count
-    and found.warnings() == [
-      "{count} polls of 2027-01-01 to 2027-01-03 have the same sample and figures, and each counts: "
-        + names,
-    ]
-}
-
-test "another pollster's poll gets no warning if its dates, sample or figures differ" {
-  (was, now) =
-    each(("01-01", "01-02"), ("01-03", "01-04"), ("1000", "999"), ("38", "39"), ("38", ""))
-  expect read(header + acme + acme.replace("Acme", "Best").replace(was, now)).warnings().is_empty()
-}
-
-// Few enough choices that polls often stand on one day, or just either side of a limit.
-const middles: List<Int> = [0, 1, 180, 181, 182, 361, 362, 13_000]
-const lengths: List<Int> = [1, 2, 90, 91, 366]
-
-type Dates = List<(u8, u8)> where 1 <= it.size <= 6
-
-test "a poll gets a warning exactly when its fieldwork is long or it's the latest by far" (
-  drawn: Dates,
-) {
-  days = drawn.map(((middle, _)) => middles[Int(middle) % middles.size])
-  earlier = days.filter(day => day != days.max()).max()
-
-  var file: Text = header, expected = List<Text>()
-  for i, day in days {
-    length = lengths[Int(drawn[i].1) % lengths.size]
-    (start, end) = (date(day - length / 2), date(day - length / 2 + length - 1))
-    file.add("p{i},{start},{end},{1000 + i},,40,38\n")
-
-    name = "p{i}'s poll of {start} to {end}"
-    if length > 90 { expected.push("{name} was in the field for {length} days") }
-    if earlier is some(before) and day - before > 180 {
-      expected.push("{name} comes {(day - before).with_commas()} days after the poll before it")
-    }
-  }
-
-  found = read(file)
-  expect found.warnings().sorted() == expected.sorted() and found.polls.size == drawn.size
-}
-
-test "the latest poll may come 180 days after the one before, but not 181" {
-  gap = each(180, 181)
-  found = read(header + "a,{date(0)},{date(0)},9,,4,\nb,{date(gap - 1)},{date(gap)},9,,4,\n")
-  expect found.warnings().size == gap - 180
 }
 
 fn mistake_with(good: Str, bad: Str) -> Text { mistake_in((header + acme).replace(good, bad)) }

@@ -13,6 +13,7 @@ import ./lead { Precision }
 import ./shares { Limit }
 import ./sheet { Mistake }
 import ./trend { Estimates }
+import ./warnings
 import ./weights { Window }
 import ./windows { Smoothing }
 
@@ -179,7 +180,7 @@ fn run(options: Options) {
     precision,
   }
 
-  for warning in drawn.published.warnings() { warn(warning) }
+  for warning in warnings.about(drawn.published) { warn(warning) }
   for event in drawn.unmarked_events() {
     warn("\"{event.label}\" on {event.date} is too far from the polls to be marked")
   }
