@@ -27,9 +27,10 @@ pub fn isolated(name: Str) -> Text {
   if has_right_to_left(bare) { "{start}{bare}{end}" } else { bare }
 }
 
-// Gives a piece that was cut from `whole` the marks that it lost, if a cut fell inside an isolate.
-pub fn mended(piece: Str, whole: Str) -> Text {
-  if not has_right_to_left(whole) { return piece }
+// Gives a piece that was cut from `original` the marks that it lost, if a cut fell inside an
+// isolate.
+pub fn mended(piece: Str, original: Str) -> Text {
+  if not has_right_to_left(original) { return piece }
 
   marks = piece.char_list().filter(c => is_isolate_mark(c))
   before = if marks.first() == end { "{start}" } else { "" }

@@ -169,7 +169,7 @@ pub fn is_over_limit(estimates: Estimates, party: Size) -> Bool {
     totals.get_or_insert(estimates.houses[at].pollster, 0) += report.latest_share
   }
 
-  // The allowance is for rounding in these sums, and is less than one part of the whole.
+  // The allowance is for rounding in these sums, and is less than one of `shares.all_parts`.
   totals.any((_, total) => total > F64(estimates.smoothing.limit) / 100 + 1e-10)
 }
 

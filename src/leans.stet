@@ -93,7 +93,7 @@ fn baseline(certainties: [F64], found: [Reading], limit: Limit) -> List<F64> {
   for i, share in shares.share_out(bids, limit) {
     total = pollsters[i].sum(house => certainties[house])
     for house in pollsters[i] {
-      parts[house] = F64(share) / F64(shares.whole) * certainties[house] / total
+      parts[house] = F64(share) / F64(shares.all_parts) * certainties[house] / total
     }
   }
 

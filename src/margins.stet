@@ -118,10 +118,10 @@ test "drift adds up over the days between the polls and the estimate" {
   })
 
   halves = [
-    Weight { reading: 0, parts: shares.whole / 2 },
-    Weight { reading: 1, parts: shares.whole / 2 },
+    Weight { reading: 0, parts: shares.all_parts / 2 },
+    Weight { reading: 1, parts: shares.all_parts / 2 },
   ]
   expect [-3, 0, 4, 10, 12].map(day => days_of_drift(day, halves, found))
     == [5.5, 2.5, 2.5, 2.5, 4.5]
-  expect days_of_drift(0, [Weight { reading: 0, parts: shares.whole }], found) == 0
+  expect days_of_drift(0, [Weight { reading: 0, parts: shares.all_parts }], found) == 0
 }

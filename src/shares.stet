@@ -1,9 +1,9 @@
 // Shares out the weight among pollsters, so that none has more than the limit.
 //
-// Shares are whole numbers, so that the limit holds exactly and not just to within rounding.
+// Shares are integers, so that the limit holds exactly and not just to within rounding.
 
 // The parts that all of the shares add up to.
-pub const whole = 1_000_000_000
+pub const all_parts = 1_000_000_000
 
 // The most that one pollster may have, in percent.
 pub type Limit = Int where 1 <= it <= 100
@@ -21,38 +21,34 @@ spec fn available(bids: [Bid]) -> Int { bids.count(bid => bid.presence == fully_
 
 // A share is within the limit, or else no more than an equal part among `pollsters`, rounded up.
 pub spec fn is_fair(share: Int, limit: Int, pollsters: Int) -> Bool {
-  share * 100 <= limit * whole or (share - 1) * pollsters < whole
+  share * 100 <= limit * all_parts or (share - 1) * pollsters < all_parts
 }
 
 // Returns each pollster's share. Those that aren't held back are in proportion to their weights.
 pub fn share_out(bids: [Bid], limit: Limit) -> List<Int> {
   require not bids.is_empty()
-  claim result.size == bids.size and result.sum() == whole
+  claim result.size == bids.size and result.sum() == all_parts
   claim every share in result { share >= 0 }
 
   // With enough pollsters available, none is over the limit.
   claim if available(bids) * limit >= 100 {
-    every share in result { share * 100 <= limit * whole }
+    every share in result { share * 100 <= limit * all_parts }
   }
 
   // With too few, none that's over the limit has more than an equal part, rounded up.
-  claim every share in result {
-    share * 100 <= limit * whole or (share - 1) * available(bids) < whole
-  }
+  claim every share in result { is_fair(share, limit, available(bids)) }
 
   most = ceilings(bids, limit)
   settle(fill(bids, most), most)
 }
 
 // Returns the most that each pollster may have. These are raised above the limit only as far as it
-// takes for them to reach the whole.
+// takes for them to reach `all_parts`.
 fn ceilings(bids: [Bid], limit: Limit) -> List<Int> {
   require not bids.is_empty()
-  claim result.size == bids.size and result.sum() >= whole
+  claim result.size == bids.size and result.sum() >= all_parts
   claim every most in result { most >= 0 }
-  claim every most in result {
-    most * 100 <= limit * whole or (most - 1) * available(bids) < whole
-  }
+  claim every most in result { is_fair(most, limit, available(bids)) }
 
   var present = 0
   for at, bid in bids {
@@ -65,14 +61,12 @@ fn ceilings(bids: [Bid], limit: Limit) -> List<Int> {
   var allowed = List<Int>()
   for at, bid in bids {
     invariant allowed.size == at
-    invariant allowed.sum() * present >= whole * bids[..at].sum(each => each.presence)
+    invariant allowed.sum() * present >= all_parts * bids[..at].sum(each => each.presence)
     invariant every most in allowed { most >= 0 }
-    invariant every most in allowed {
-      most * 100 <= limit * whole or (most - 1) * available(bids) < whole
-    }
+    invariant every most in allowed { is_fair(most, limit, available(bids)) }
 
-    within_limit = whole / 100 * limit * bid.presence / fully_present
-    equal_part = (whole * bid.presence).ceil_div(present)
+    within_limit = all_parts / 100 * limit * bid.presence / fully_present
+    equal_part = (all_parts * bid.presence).ceil_div(present)
     allowed.push(max(within_limit, equal_part))
   }
 
@@ -88,7 +82,7 @@ fn fill(bids: [Bid], most: [Int]) -> List<Int> {
   var weight_from = List.filled(bids.size + 1, 0.0)
   for at, i in reverse order { weight_from[at] = weight_from[at + 1] + bids[i].weight }
 
-  var proposed = List.filled(bids.size, 0), left = whole
+  var proposed = List.filled(bids.size, 0), left = all_parts
   for at, i in order {
     fair = (F64(left) * (bids[i].weight / weight_from[at])).round().to_int()
       else panic("weights are above zero")
@@ -99,16 +93,16 @@ fn fill(bids: [Bid], most: [Int]) -> List<Int> {
   proposed
 }
 
-// Keeps as near to the proposal as it can while staying under the ceilings and giving out the
-// whole.
+// Keeps as near to the proposal as it can while staying under the ceilings and giving out all of
+// the parts.
 fn settle(proposed: [Int], most: [Int]) -> List<Int> {
-  proved require most.sum() >= whole and every ceiling in most { ceiling >= 0 }
-  claim result.size == most.size and result.sum() == whole
+  proved require most.sum() >= all_parts and every ceiling in most { ceiling >= 0 }
+  claim result.size == most.size and result.sum() == all_parts
   claim every i, share in result { 0 <= share <= most[i] }
 
-  var settled = List<Int>(), left = whole, room = most.sum()
+  var settled = List<Int>(), left = all_parts, room = most.sum()
   for at, ceiling in most {
-    invariant settled.size == at and settled.sum() + left == whole
+    invariant settled.size == at and settled.sum() + left == all_parts
     invariant room == most[at..].sum() and 0 <= left <= room
 
     room -= ceiling

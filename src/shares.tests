@@ -1,5 +1,5 @@
 fn percents(bids: [Bid], limit: Limit) -> List<F64> {
-  share_out(bids, limit).map(share => (F64(share) * 100 / F64(whole)).round_to(3))
+  share_out(bids, limit).map(share => (F64(share) * 100 / F64(all_parts)).round_to(3))
 }
 
 fn present(weights: [F64]) -> List<Bid> {

@@ -4,7 +4,7 @@ import ./leans
 import ./margins { Noise }
 import ./polls { Poll }
 import ./readings { House, Reading, is_in_day_order }
-import ./shares { is_fair, whole }
+import ./shares { all_parts }
 import ./weights { Weight, available, parts_of }
 import ./windows { Smoothing }
 
@@ -196,9 +196,9 @@ pub proof fn the_rounded_line_keeps_the_limit(
 
   spec around = neighbors(points, at, smoothing)
   claim around.sum(near => near.nearness * parts_of(pollster, blends[near.at], found)) * 100
-    <= around.sum(near => near.nearness) * whole * smoothing.limit
+    <= around.sum(near => near.nearness) * all_parts * smoothing.limit
 
-  most = whole / 100 * smoothing.limit
+  most = all_parts / 100 * smoothing.limit
 
   // Whoever is available on this day still counts on each neighbor's, so each of those keeps the
   // limit, and then so does any blend of them.

@@ -1,6 +1,6 @@
 // Decides how much each poll counts in one day's average.
 import ./readings { Reading, is_in_day_order }
-import ./shares { Bid, Limit, Presence, fully_present, is_fair, whole }
+import ./shares { Bid, Limit, Presence, all_parts, fully_present, is_fair }
 
 // In days. No two dates are further apart than the largest.
 pub type Window = Int where 1 <= it <= 4_000_000
@@ -14,10 +14,10 @@ pub fn Averaging.reach(self) -> Int { 2 * @window }
 // The line's corners are rounded by blending each day with those up to this far from it.
 pub fn Averaging.rounding(self) -> Int { @window / 4 }
 
-// `reading` is a position in the list of readings, and it has this many `parts` of the whole.
+// `reading` is a position in the list of readings, and it has this many `parts` of `all_parts`.
 pub data Weight { reading: Size, parts: Int }
 
-pub fn Weight.share(self) -> F64 { F64(@parts) / F64(whole) }
+pub fn Weight.share(self) -> F64 { F64(@parts) / F64(all_parts) }
 
 // The triweight kernel.
 fn Averaging.closeness(self, distance: Int) -> F64 {
@@ -77,12 +77,12 @@ fn first_from(day: Int, readings: [Reading]) -> Size {
   readings.partition_point(reading => reading.day < day)
 }
 
-// Returns weights that add up to the whole, in order of their readings' days. There are none if no
-// pollster is available.
+// Returns weights that add up to `all_parts`, in order of their readings' days. There are none if
+// no pollster is available.
 pub fn Averaging.weights_on(self, day: Int, readings: [Reading]) -> List<Weight> {
   proved require is_in_day_order(readings)
   claim result.is_empty() == available(readings, day, @window).is_empty()
-  claim result.is_empty() or result.sum(weight => weight.parts) == whole
+  claim result.is_empty() or result.sum(weight => weight.parts) == all_parts
   claim every weight in result { weight.reading < readings.size and weight.parts >= 0 }
 
   // No pollster is over the limit, or else over an equal part if too few are available. Those just
@@ -160,7 +160,7 @@ data Purse { left: Int, rate: F64, last: Size }
 
 fn open_purses(bidders: Map<Size, Bidder>, limit: Limit) -> Map<Size, Purse> {
   require not bidders.is_empty()
-  claim result.values().sum(purse => purse.left) == whole
+  claim result.values().sum(purse => purse.left) == all_parts
   claim every pollster, purse in result {
     bidders.get(pollster)?.last == purse.last
       and purse.left >= 0
