@@ -66,7 +66,7 @@ test "a lean's range holds the real lean about 95 times in 100" {
 test "a race that's really tied seldom gets a leader" {
   var named = 0
   for seed in 0..200 {
-    standings = latest.current_standings(campaign(seed, 0).estimates)
+    standings = latest.standings_in_race(campaign(seed, 0).estimates)
     if lead.leader(standings) is not none { named += 1 }
   }
 
@@ -79,7 +79,7 @@ test "a lone poll's band usually holds the truth, however small the poll or the 
   results = List.filled_by(sample + 1, supporters => {
     percent = 100 * F64(supporters) / F64(sample)
     published = archive.read(header + row_with("a", 0, "{percent.to_fixed(4)},,", sample: sample))
-    latest.last_point(trend.estimate(published, Smoothing.fixed(14, 40)), 0)
+    trend.estimate(published, Smoothing.fixed(14, 40)).last_point(0)
   })
 
   for halves in 1..200 {
@@ -134,7 +134,7 @@ fn Campaign.is_held(self, point: Point, days_before: Int = 0) -> Bool {
 }
 
 fn Campaign.is_latest_held(self, days_before: Int = 0) -> Bool {
-  @is_held(latest.last_point(@estimates, 0), days_before)
+  @is_held(@estimates.last_point(0), days_before)
 }
 
 test "while opinion only wanders, the band holds it with few pollsters or many, weekly or monthly" {

@@ -112,13 +112,13 @@ fn change_of(
   party: Size,
   precision: Precision,
 ) -> Change? {
-  claim (result is not none) == (latest.is_current(earlier, was) and latest.is_current(now, party))
+  claim (result is not none) == (earlier.is_in_race(was) and now.is_in_race(party))
   claim if result is some(change) {
     change
       == Change.between(latest.standing_of(earlier, was), latest.standing_of(now, party), precision)
   }
 
-  if not latest.is_current(earlier, was) or not latest.is_current(now, party) { return none }
+  if not earlier.is_in_race(was) or not now.is_in_race(party) { return none }
   Change.between(latest.standing_of(earlier, was), latest.standing_of(now, party), precision)
 }
 

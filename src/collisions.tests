@@ -46,7 +46,7 @@ data Name { letter: Letter, repeats: Repeats }
 fn Name.text(self) -> Text { tight_letters[@letter].repeat(@repeats) }
 
 type Span = Int where 0 <= it <= 6000
-data Party { name: Name, figure: Share, is_lapsed: Bool }
+data Party { name: Name, figure: Share, is_left_out: Bool }
 type Parties = List<Party> where 1 <= it.size <= 30
 type Houses = List<(Name, Name?)> where it.size <= 8
 
@@ -65,17 +65,17 @@ test "no text covers another, whatever the names, the dates and the events" (
     file.add("{pollster.text()},{dates},1000,{method?.text() else ""}{figures}\n")
   }
 
-  // This poll has the first party, so that it's never empty, and all that haven't lapsed.
+  // This poll has the first party, so that it's never empty, and all that aren't left out.
   file.add("Last,{date(span)},{date(span)},1000,")
   for at, party in parties {
-    file.add(if at > 0 and party.is_lapsed { "," } else { ",50" })
+    file.add(if at > 0 and party.is_left_out { "," } else { ",50" })
   }
 
   listed = news.map(((day, label)) => Event { date: date(day % (span + 1)), label: label.text() })
   check_no_collisions(draw(file, listed, title: title.text()))
 }
 
-// The dates are closest just before their spacing changes. A long name for a party that has lapsed
+// The dates are closest just before their spacing changes. A long name for a party that's left out
 // leaves the plot the least room.
 test "the dates stay apart on the narrowest plot" {
   first = each(-5, 125, 364)

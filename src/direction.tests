@@ -84,7 +84,7 @@ fn check_isolated(text: Str) {
 test "no right-to-left name reorders what's around it, anywhere in the chart" (names: [Name; 6])
     with scenarios {
   with_tool(() => {
-    [top, second, lapsed, pollster, method, event] =
+    [top, second, left_out, pollster, method, event] =
       List.filled_by(6, at => names[at].text(at + 1)) else panic("there are six")
     write_file("news", "date,label\n{date(30)},{event}\n")
 
@@ -93,7 +93,7 @@ test "no right-to-left name reorders what's around it, anywhere in the chart" (n
     write_file(
       "in",
       """
-        pollster,start,end,sample,method,{top},{second},{lapsed}
+        pollster,start,end,sample,method,{top},{second},{left_out}
         {pollster},{date(0)},{date(0)},2000,,20,60,5
         {pollster},{date(60)},{date(60)},2000,{method},{figures},
         b,{date(60)},{date(60)},2000,,{figures},

@@ -32,7 +32,7 @@ pub fn as_csv(
     printed = standing.printed(precision)
     var cells: List<Text> = [
       parties[standing.party],
-      "{Date.from_day_number(latest.last_point(estimates, standing.party).day)}",
+      "{Date.from_day_number(estimates.last_point(standing.party).day)}",
       precision.text(printed.percent),
       precision.text(printed.margin),
       yes_or_no(leader == standing.party),

@@ -46,8 +46,7 @@ test "a name is whole, and is quoted only where it has to be" with scenarios {
   })
 }
 
-test "nobody is the leader if the race is close, or an unpolled rival is in the way"
-    with scenarios {
+test "nobody is the leader if the race is close, or a left-out rival is in the way" with scenarios {
   with_tool(() => {
     rows = each(row("a", 0, 38), row_with("a", 0, "30,10,60") + row("b", 30, 60))
     printed = run_command("- --table", input: header + rows).stdout

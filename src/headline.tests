@@ -1,6 +1,5 @@
 // Checks the headline as a reader could, from the labels beside the lines and the polls.
 import ./archive
-import ./latest
 import ./helpers/samples {
   Entries, Entry, Share, file_of, header, is_never_ahead_in, row, row_with, squeezed,
 }
@@ -37,11 +36,11 @@ fn as_rival(label: Label, polls: Str) -> Label? {
   since = published.polls.count(poll => reporting.all(earlier => earlier.day() < poll.day()))
   if since >= 3 { return none }
 
-  end = latest.last_point(trend.estimate(published, Smoothing.fixed(14, 40)), party)
+  end = trend.estimate(published, Smoothing.fixed(14, 40)).last_point(party)
   Label { ..label, margin: Tenths.from_float(end.margin, :up) }
 }
 
-fn race_in_words(racing: [Label], unpolled: [Label], polls: Str) -> Text {
+fn race_in_words(racing: [Label], still_rivals: [Label], polls: Str) -> Text {
   top = racing[0]
   if racing.size == 1 {
     return "{top.party} is on {top.percent}% (±{top.margin else 0})."
@@ -51,7 +50,7 @@ fn race_in_words(racing: [Label], unpolled: [Label], polls: Str) -> Text {
   rival = close.first() else racing[1]
   (gap, uncertainty) = (top.percent - rival.percent, "(±{doubt(top, rival)})")
   if close.is_empty() {
-    if unpolled.any(other => top.percent - other.percent <= doubt(top, other)) {
+    if still_rivals.any(other => top.percent - other.percent <= doubt(top, other)) {
       return "No leader can be named."
     }
 
@@ -92,12 +91,13 @@ fn checked_headline(polls: Str) -> Text {
   expect labels.map(label => -label.percent).is_sorted()
   for label in labels { check_against_line(svg, label) }
 
-  lapsed = labels.filter(label => label.margin is none)
-  unpolled = lapsed.filter_map(label => as_rival(label, polls))
-  var expected = race_in_words(labels.filter(label => label.margin is not none), unpolled, polls)
-  if not lapsed.is_empty() {
+  left_out = labels.filter(label => label.margin is none)
+  still_rivals = left_out.filter_map(label => as_rival(label, polls))
+  var expected =
+    race_in_words(labels.filter(label => label.margin is not none), still_rivals, polls)
+  if not left_out.is_empty() {
     expected.add(
-      " Left out for lack of recent polls: {lapsed.map(label => label.party).join(", ")}."
+      " Left out for lack of recent polls: {left_out.map(label => label.party).join(", ")}."
     )
   }
 
@@ -125,7 +125,7 @@ test "the headline agrees with the labels in a close race" (entries: Entries) {
 type Few = List<Entry> where 1 <= it.size <= 4
 
 // Red is well ahead of Blue, and Green was last seen anywhere from well behind Red to well ahead.
-test "the headline agrees with the labels when Green goes unpolled after a lull" (
+test "the headline agrees with the labels when Green is left out after a lull" (
   earlier: Few,
   later: Few,
   green: Share,
@@ -149,7 +149,7 @@ test "a party can be named until its last poll is more than a window old" {
   expect checked_headline(first + row_with("a", 15, "30,10,")).starts_with("No leader")
 }
 
-test "a leader has to exceed an unpolled rival by more than their two margins" {
+test "a leader has to exceed a left-out rival by more than their two margins" {
   first = header + row_with("a", 0, ",,35")
   expect checked_headline(first + row_with("a", 30, "44,10,")).starts_with("No leader")
   expect checked_headline(first + row_with("a", 30, "44.1,10,")).starts_with("Red leads Blue")

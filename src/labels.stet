@@ -20,7 +20,7 @@ const connector_width = 20.0
 pub data Label {
   party: Size,
   end: Point,
-  is_current: Bool,
+  is_in_race: Bool,
   heading: Text,
   detail: Text,
   change: Change?,
@@ -41,16 +41,16 @@ pub fn for_parties(
   precision: Precision,
 ) -> List<Label> {
   latest.shown_standings(estimates, first_day).map(standing => {
-    end = latest.last_point(estimates, standing.party)
-    is_current = latest.is_current(estimates, standing.party)
+    end = estimates.last_point(standing.party)
+    is_in_race = estimates.is_in_race(standing.party)
     printed = standing.printed(precision)
     name = fit(parties[standing.party], font_size, max_name_width)
     Label {
       party: standing.party,
       end,
-      is_current,
+      is_in_race,
       heading: "{precision.text(printed.percent)}% {name}",
-      detail: if is_current {
+      detail: if is_in_race {
         "±{precision.text(printed.margin)}"
       } else {
         "on {long_date(Date.from_day_number(end.day))}"
@@ -88,7 +88,7 @@ pub fn draw(labels: [Label], party_colors: [Color], plot: Plot) -> Html {
   var parts = List<Html>()
   for i, label in labels {
     color = party_colors[label.party]
-    if label.is_current {
+    if label.is_in_race {
       y = px(plot.y(label.end.percent))
       (start, elbow) = (px(plot.x(label.end.day)), px(plot.right + 4))
       finish = px(plot.right + connector_width)

@@ -1,21 +1,13 @@
 // The latest figures, and the sentence that sums them up.
 import ./archive { Archive }
 import ./lead { Precision, Race, Standing, gap_uncertainty, has_highest_first, is_clear_of }
-import ./polls { all_deny_lead, is_dropped_by_three, is_never_ahead }
-import ./trend { Estimates, Point }
+import ./polls { all_deny_lead, is_never_ahead }
+import ./status { is_dropped_by_three }
+import ./trend { Estimates }
 import ./windows { Smoothing }
 
-pub fn last_point(estimates: Estimates, party: Size) -> Point {
-  estimates.trends[party].points.last() else panic("every party has a poll")
-}
-
-// A party is current if it has been polled within the window, and hasn't been dropped since.
-pub fn is_current(estimates: Estimates, party: Size) -> Bool {
-  last_point(estimates, party).day == estimates.last_day
-}
-
 pub fn standing_of(estimates: Estimates, party: Size) -> Standing {
-  point = last_point(estimates, party)
+  point = estimates.last_point(party)
   Standing.rounded(party, point.percent, point.margin)
 }
 
@@ -28,20 +20,20 @@ pub fn standings(estimates: Estimates) -> List<Standing> {
 
   List
     .filled_by(estimates.trends.size, party => standing_of(estimates, party))
-    .sorted_by(standing => -last_point(estimates, standing.party).percent)
+    .sorted_by(standing => -estimates.last_point(standing.party).percent)
     .sorted_by(standing => -standing.percent)
 }
 
-pub fn current_standings(estimates: Estimates) -> List<Standing> {
+pub fn standings_in_race(estimates: Estimates) -> List<Standing> {
   claim has_highest_first(result)
-  claim every standing in result { is_current(estimates, standing.party) }
+  claim every standing in result { estimates.is_in_race(standing.party) }
 
   // No rival is overlooked.
   claim every party in 0..estimates.trends.size {
-    if is_current(estimates, party) { result.has(standing_of(estimates, party)) }
+    if estimates.is_in_race(party) { result.has(standing_of(estimates, party)) }
   }
 
-  standings(estimates).filter(standing => is_current(estimates, standing.party))
+  standings(estimates).filter(standing => estimates.is_in_race(standing.party))
 }
 
 // The standings of the parties whose lines reach a plot that starts on `first_day`.
@@ -51,36 +43,30 @@ pub fn shown_standings(estimates: Estimates, first_day: Int) -> List<Standing> {
   // No figure is changed, and no party with a recent poll is hidden if the latest poll is shown.
   claim every standing in result { standing == standing_of(estimates, standing.party) }
   claim every party in 0..estimates.trends.size {
-    if is_current(estimates, party) and first_day <= estimates.last_day {
+    if estimates.is_in_race(party) and first_day <= estimates.last_day {
       result.has(standing_of(estimates, party))
     }
   }
 
-  standings(estimates).filter(standing => last_point(estimates, standing.party).day >= first_day)
+  standings(estimates).filter(standing => estimates.last_point(standing.party).day >= first_day)
 }
 
-// A party with no recent poll stays a rival until this many later polls have omitted it.
-const omissions_to_drop_out = 3
-
 fn race_by_figures(estimates: Estimates, precision: Precision) -> Race {
-  // A leader has a recent poll, and is clear of every rival, even one that has just gone unpolled.
+  // A leader has a recent poll, and is clear of every rival, even one that has just been left out.
   // That's so both as the figures are printed and in tenths.
   claim if result is :led(top, _) {
-    is_current(estimates, top.party) and every party in 0..estimates.trends.size {
-      if party != top.party
-          and (is_current(estimates, party) or estimates.trends[party].omissions < 3) {
+    estimates.is_in_race(top.party) and every party in 0..estimates.trends.size {
+      if party != top.party and estimates.trends[party].status is not :gone {
         is_clear_of(top, standing_of(estimates, party).printed(precision))
           and is_clear_of(standing_of(estimates, top.party), standing_of(estimates, party))
       }
     }
   }
 
-  unpolled = standings(estimates).filter(standing => {
-    not is_current(estimates, standing.party)
-      and estimates.trends[standing.party].omissions < omissions_to_drop_out
-  })
+  still_rivals =
+    standings(estimates).filter(standing => estimates.trends[standing.party].status is :still_rival)
 
-  lead.printed_race(current_standings(estimates), unpolled, precision)
+  lead.printed_race(standings_in_race(estimates), still_rivals, precision)
 }
 
 // The figures can take a swing for new pollsters' leans, so a lead has to show in some poll too.
@@ -90,9 +76,9 @@ fn race_of(estimates: Estimates, precision: Precision) -> Race {
     race_by_figures(estimates, precision) is :led(first, _)
       and top == first
       and rival.party != top.party
-      and is_current(estimates, rival.party)
+      and estimates.is_in_race(rival.party)
       and all_deny_lead(estimates.recent_polls, top.party, rival.party)
-      and every other in current_standings(estimates) {
+      and every other in standings_in_race(estimates) {
         if other.party != top.party and other.percent > rival.percent {
           not all_deny_lead(estimates.recent_polls, top.party, other.party)
         }
@@ -103,7 +89,7 @@ fn race_of(estimates: Estimates, precision: Precision) -> Race {
 
   claim if result is :led(top, _) {
     every party in 0..estimates.trends.size {
-      if party != top.party and is_current(estimates, party) {
+      if party != top.party and estimates.is_in_race(party) {
         not all_deny_lead(estimates.recent_polls, top.party, party)
       }
     }
@@ -111,7 +97,7 @@ fn race_of(estimates: Estimates, precision: Precision) -> Race {
 
   race = race_by_figures(estimates, precision)
   :led(top, _) = race else return race
-  unbeaten = current_standings(estimates).first_where(rival => {
+  unbeaten = standings_in_race(estimates).first_where(rival => {
     rival.party != top.party and is_never_ahead(top.party, rival.party, estimates.recent_polls)
   })
 
@@ -132,7 +118,7 @@ pub proof fn a_dropped_party_never_leads(
 ) {
   require party < published.parties.size and is_dropped_by_three(party, published.polls)
   claim if trend.estimate(published, smoothing) returns estimates {
-    if is_current(estimates, party) returns is_so { not is_so }
+    if estimates.is_in_race(party) returns is_so { not is_so }
   }
 
   claim if trend.estimate(published, smoothing) returns estimates {
@@ -157,7 +143,7 @@ pub proof fn no_party_leads_against_every_recent_poll(
 
   claim if trend.estimate(published, smoothing) returns estimates {
     if named_leader(estimates, precision) returns leader {
-      leader != party or not is_current(estimates, rival)
+      leader != party or not estimates.is_in_race(rival)
     }
   }
 }
@@ -175,10 +161,10 @@ pub fn is_over_limit(estimates: Estimates, party: Size) -> Bool {
 
 pub fn verdict(estimates: Estimates, parties: [Text], precision: Precision) -> Text {
   race = race_summary(race_of(estimates, precision), parties, precision)
-  lapsed = standings(estimates).filter(standing => not is_current(estimates, standing.party))
-  if lapsed.is_empty() { return race }
+  left_out = standings(estimates).filter(standing => not estimates.is_in_race(standing.party))
+  if left_out.is_empty() { return race }
 
-  names = lapsed.map(standing => parties[standing.party]).join(", ")
+  names = left_out.map(standing => parties[standing.party]).join(", ")
   "{race} Left out for lack of recent polls: {names}."
 }
 

@@ -44,7 +44,7 @@ test "two polls that omit the top party don't hand the lead to the second, but t
     == "Blue leads Green by 20.0 points (±3.3). Left out for lack of recent polls: Red."
 }
 
-test "a small party that's gone unpolled doesn't keep a leader from being named" {
+test "a small party that's left out doesn't keep a leader from being named" {
   expect verdict_after_lull(["Delta"], "45,30,")
     == "Red leads Blue by 15.0 points (±5.0). Left out for lack of recent polls: Green."
 }

@@ -103,8 +103,8 @@ pub type Race =
   | made_by_rounding  // The whole numbers show a lead, but the tenths don't.
   | denied(top: Standing, rival: Standing)  // The figures show a lead, but no recent poll does.
 
-// The `unpolled` are rivals that can't be named themselves.
-pub fn race(ranked: [Standing], unpolled: [Standing]) -> Race {
+// The `still_rivals` can't be named themselves.
+pub fn race(ranked: [Standing], still_rivals: [Standing]) -> Race {
   require not ranked.is_empty()
   proved require has_highest_first(ranked)
   claim match result {
@@ -113,10 +113,10 @@ pub fn race(ranked: [Standing], unpolled: [Standing]) -> Race {
       and is_clear_of_all(ranked, 0)
       and top == ranked[0]
       and second == ranked[1]
-      and unpolled.all(rival => is_clear_of(top, rival))
+      and still_rivals.all(rival => is_clear_of(top, rival))
     :withheld => ranked.size >= 2
       and is_clear_of_all(ranked, 0)
-      and unpolled.any(rival => not is_clear_of(ranked[0], rival))
+      and still_rivals.any(rival => not is_clear_of(ranked[0], rival))
     :too_close(top, rival) => top == ranked[0]
       and ranked[1..].has(rival)
       and 0 <= top.percent - rival.percent <= top.margin + rival.margin
@@ -126,7 +126,8 @@ pub fn race(ranked: [Standing], unpolled: [Standing]) -> Race {
   top = ranked[0]
   if ranked.size == 1 { return :alone(top) }
   if leader(ranked) is not none {
-    is_blocked = unpolled.any(other => top.percent - other.percent <= gap_uncertainty(top, other))
+    is_blocked =
+      still_rivals.any(other => top.percent - other.percent <= gap_uncertainty(top, other))
     return if is_blocked { :withheld } else { :led(top, ranked[1]) }
   }
 
@@ -138,15 +139,15 @@ pub fn race(ranked: [Standing], unpolled: [Standing]) -> Race {
 
 // The race by the figures as they're printed. Whole numbers can widen a gap and narrow its
 // uncertainty, so a lead has to hold in tenths too.
-pub fn printed_race(ranked: [Standing], unpolled: [Standing], precision: Precision) -> Race {
+pub fn printed_race(ranked: [Standing], still_rivals: [Standing], precision: Precision) -> Race {
   require not ranked.is_empty()
   proved require has_highest_first(ranked)
 
   spec first = ranked[0].printed(precision)
   spec leads_in_tenths = ranked[1..].all(rival => is_clear_of(ranked[0], rival))
-    and unpolled.all(rival => is_clear_of(ranked[0], rival))
+    and still_rivals.all(rival => is_clear_of(ranked[0], rival))
   spec leads_as_printed = ranked[1..].all(rival => is_clear_of(first, rival.printed(precision)))
-    and unpolled.all(rival => is_clear_of(first, rival.printed(precision)))
+    and still_rivals.all(rival => is_clear_of(first, rival.printed(precision)))
   claim (result is :led(_, _)) == (ranked.size >= 2 and leads_in_tenths and leads_as_printed)
 
   // The headline is given the figures that the labels show.
@@ -155,7 +156,7 @@ pub fn printed_race(ranked: [Standing], unpolled: [Standing], precision: Precisi
     :led(top, second) => top == first and second == ranked[1].printed(precision)
     :withheld => ranked.size >= 2
       and ranked[1..].all(rival => is_clear_of(first, rival.printed(precision)))
-      and unpolled.any(rival => not is_clear_of(first, rival.printed(precision)))
+      and still_rivals.any(rival => not is_clear_of(first, rival.printed(precision)))
     :made_by_rounding => ranked.size >= 2 and leads_as_printed and not leads_in_tenths
     :too_close(top, rival) => top == first
       and ranked[1..].any(other => other.printed(precision) == rival)
@@ -165,9 +166,9 @@ pub fn printed_race(ranked: [Standing], unpolled: [Standing], precision: Precisi
 
   printed = race(
     ranked.map(standing => standing.printed(precision)),
-    unpolled.map(standing => standing.printed(precision)),
+    still_rivals.map(standing => standing.printed(precision)),
   )
-  if printed is :led(_, _) and race(ranked, unpolled) is not :led(_, _) {
+  if printed is :led(_, _) and race(ranked, still_rivals) is not :led(_, _) {
     :made_by_rounding
   } else {
     printed
@@ -178,7 +179,7 @@ pub fn printed_race(ranked: [Standing], unpolled: [Standing], precision: Precisi
 // party's real support is within its margin in tenths.
 pub proof fn rounding_never_names_the_wrong_leader(
   ranked: [Standing],
-  unpolled: [Standing],
+  still_rivals: [Standing],
   precision: Precision,
   real: [Points],
 ) {
@@ -187,7 +188,7 @@ pub proof fn rounding_never_names_the_wrong_leader(
     standing.percent - standing.margin <= real[at] <= standing.percent + standing.margin
   }
 
-  claim if printed_race(ranked, unpolled, precision) is :led(top, _) {
+  claim if printed_race(ranked, still_rivals, precision) is :led(top, _) {
     top.party == ranked[0].party and every at in 1..real.size { real[at] < real[0] }
   }
 }

@@ -3,7 +3,6 @@ import time { Date }
 import ./archive
 import ./chart { Chart }
 import ./events { Event }
-import ./latest
 import ./helpers/samples { date, header, row, row_with }
 import ./trend { Point }
 import ./helpers/viewer { texts }
@@ -43,7 +42,7 @@ test "four quiet years don't make a campaign's latest figures stale" {
     points = drawn.estimates.trends[party].points
     expect is_unbroken(points)
     expect points.all(point => point.day >= october or point.percent.is_near(before, 0.5))
-    expect latest.last_point(drawn.estimates, party).percent.is_near(after, 0.5)
+    expect drawn.estimates.last_point(party).percent.is_near(after, 0.5)
   }
 }
 
@@ -70,7 +69,7 @@ test "whatever came before, four weeks of daily polls decide the latest figures"
   swing = days[days.size - 28]
   drawn = chart_of(polls_on(days, day => if day < swing { 43.0 } else { 37 }))
   expect drawn.footnote().contains("within 14 days")
-  expect latest.last_point(drawn.estimates, 0).percent.is_near(37, 0.5)
+  expect drawn.estimates.last_point(0).percent.is_near(37, 0.5)
 }
 
 test "a campaign doesn't break the line of the quiet times around it, however irregular" (
@@ -143,5 +142,5 @@ test "whether a party has a recent poll goes by the latest window" {
   age = window + each(0, 1)
   green = row_with("g", 927 - age, ",,10")
   drawn = chart_of(polls_on(days_at(gaps), _ => 40) + [green])
-  expect latest.is_current(drawn.estimates, 2) == (age == window)
+  expect drawn.estimates.is_in_race(2) == (age == window)
 }

@@ -75,7 +75,7 @@ data Row { house: Size, share: F64 }
 // A house has a row if it has a dot or any weight now. Parties may be polled by different
 // pollsters, so the weights shown are the top party's.
 fn Panel.rows(self) -> List<Row> {
-  top_party = latest.current_standings(@estimates)[0].party
+  top_party = latest.standings_in_race(@estimates)[0].party
   var rows = List<Row>()
   for at, house in @estimates.houses {
     share = @estimates.trends[top_party].houses[at].latest_share

@@ -5,6 +5,7 @@ import ./margins { Noise }
 import ./polls { Poll }
 import ./readings { House, Reading, is_in_day_order }
 import ./shares { all_parts }
+import ./status { Status, is_dropped_by_three }
 import ./weights { Weight, available, parts_of }
 import ./windows { Smoothing }
 
@@ -22,8 +23,8 @@ pub data Habit { points: F64, margin: F64 }
 pub data HouseReport { habit: Habit?, latest_share: F64 }
 
 // There's a point for each day on which a pollster was available, in order, and a report for each
-// house. `omissions` counts the polls that stand on later days than the party's last.
-pub data Trend { points: List<Point>, houses: List<HouseReport>, omissions: Size }
+// house. The line reaches the latest day only if the party is in the race.
+pub data Trend { points: List<Point>, houses: List<HouseReport>, status: Status }
 
 pub fn Trend.points_from(self, day: Int) -> [Point] {
   @points[@points.partition_point(point => point.day < day)..]
@@ -39,6 +40,12 @@ pub data Estimates {
   trends: List<Trend>,
 }
 
+pub fn Estimates.is_in_race(self, party: Size) -> Bool { @trends[party].status is :in_race }
+
+pub fn Estimates.last_point(self, party: Size) -> Point {
+  @trends[party].points.last() else panic("every party has a poll")
+}
+
 pub fn estimate(published: Archive, smoothing: Smoothing) -> Estimates {
   claim result.trends.size == published.parties.size
   claim published.polls.map(poll => poll.day()).max() == result.last_day
@@ -46,26 +53,28 @@ pub fn estimate(published: Archive, smoothing: Smoothing) -> Estimates {
     poll => result.last_day - poll.day() <= smoothing.on(result.last_day).window
   )
   claim every party, trend in result.trends {
-    if polls.is_dropped_by_three(party, published.polls) {
+    trend.status == Status.of(party, published.polls, result.recent_polls)
+  }
+
+  claim every party, trend in result.trends {
+    if is_dropped_by_three(party, published.polls) {
       every point in trend.points { point.day < result.last_day }
     }
   }
 
   houses = readings.houses(published.polls)
-  days = published.polls.map(poll => poll.day())
-  last_day = days.max() else panic("there's a poll")
+  last_day = published.polls.map(poll => poll.day()).max() else panic("there's a poll")
   window = smoothing.on(last_day).window
+  recent_polls = published.polls.filter(poll => last_day - poll.day() <= window)
   trends = List.filled_by(published.parties.size, party => {
     found = readings.of_party(published.polls, party, houses)
-    last_polled = found[found.size - 1].day
-    omissions = days.count(day => day > last_polled)
+    status = Status.of(party, published.polls, recent_polls)
 
-    // The line of a party that's no longer being polled stops at its last poll.
-    is_polled = last_day - last_polled <= window and not polls.is_dropped(party, published.polls)
-    follow(found, houses.size, smoothing, if is_polled { last_day } else { last_polled }, omissions)
+    // The line of a party that's left out stops at its last poll.
+    end = if status is :in_race { last_day } else { found[found.size - 1].day }
+    follow(found, houses.size, smoothing, end, status)
   })
 
-  recent_polls = published.polls.filter(poll => last_day - poll.day() <= window)
   Estimates { smoothing, last_day, recent_polls, houses, trends }
 }
 
@@ -75,7 +84,7 @@ fn follow(
   house_count: Size,
   smoothing: Smoothing,
   end: Int,
-  omissions: Size,
+  status: Status,
 ) -> Trend {
   proved require is_in_day_order(found)
   claim every point in result.points { point.day <= end }
@@ -98,7 +107,7 @@ fn follow(
     houses[term.at].latest_share = term.value
   }
 
-  Trend { points: round_corners(points, smoothing), houses, omissions }
+  Trend { points: round_corners(points, smoothing), houses, status }
 }
 
 // Averages `figures`, which has one for each reading, on each day up to `end` that has weights.

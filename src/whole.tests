@@ -132,7 +132,7 @@ test "a lead has to show in the whole numbers" with scenarios {
   })
 }
 
-test "a leader has to be clear of an unpolled rival both ways" with scenarios {
+test "a leader has to be clear of a left-out rival both ways" with scenarios {
   with_tool(() => {
     for (sample, red, green, in_tenths, in_whole) in [
       (1200, "43.5", "35.4", "No leader can be named.", "No leader can be named: only rounding"),
