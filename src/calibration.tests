@@ -1,9 +1,10 @@
 // Polls made-up campaigns, whose truth is known, to see that the stated uncertainties are honest.
 import random
 import ./archive
-import ./latest
+import ./headline
 import ./lead
 import ./helpers/samples { date, header, row, row_with }
+import ./standings
 import ./trend { Estimates, Point }
 import ./windows { Smoothing }
 
@@ -66,7 +67,7 @@ test "a lean's range holds the real lean about 95 times in 100" {
 test "a race that's really tied seldom gets a leader" {
   var named = 0
   for seed in 0..200 {
-    standings = latest.standings_in_race(campaign(seed, 0).estimates)
+    standings = standings.in_race(campaign(seed, 0).estimates)
     if lead.leader(standings) is not none { named += 1 }
   }
 
@@ -204,7 +205,7 @@ test "a lead that holds or grows is named, and one that's been lost seldom is" {
   named = List
     .filled_by(100, seed => scheduled_campaign(seed, schedule, 0, weekly_gain))
     .count(it => {
-      latest.verdict(it.estimates, ["Red", "Blue"], :tenths).starts_with("Blue leads")
+      headline.verdict(it.estimates, ["Red", "Blue"], :tenths).starts_with("Blue leads")
     })
 
   expect least <= named <= most

@@ -2,8 +2,7 @@
 // can check it.
 import time { Date }
 import ./drawing { long_date }
-import ./latest
-import ./lead { Points, Precision, Standing, nearest_whole }
+import ./standings { Points, Precision, Standing, nearest_whole, standing_of }
 import ./trend { Estimates }
 
 // Both the chart and the table go by `is_move`.
@@ -114,18 +113,17 @@ fn change_of(
 ) -> Change? {
   claim (result is not none) == (earlier.is_in_race(was) and now.is_in_race(party))
   claim if result is some(change) {
-    change
-      == Change.between(latest.standing_of(earlier, was), latest.standing_of(now, party), precision)
+    change == Change.between(standing_of(earlier, was), standing_of(now, party), precision)
   }
 
   if not earlier.is_in_race(was) or not now.is_in_race(party) { return none }
-  Change.between(latest.standing_of(earlier, was), latest.standing_of(now, party), precision)
+  Change.between(standing_of(earlier, was), standing_of(now, party), precision)
 }
 
 // The headline's last sentence, which lists the parties that moved, in the order of the labels.
 pub fn Changes.summary(self, now: Estimates, parties: [Text], precision: Precision) -> Text {
   var moves = List<Text>()
-  for standing in latest.standings(now) {
+  for standing in standings.of_all(now) {
     if @by_party[standing.party] is some(change) and change.is_move {
       direction = if change.points > 0 { "up" } else { "down" }
       moves.push("{parties[standing.party]} {direction} {precision.text(change.points.abs())}")

@@ -9,12 +9,13 @@ import ./direction { isolated }
 import ./dots
 import ./drawing { Section, long_date, page_margin, page_width, paragraph, px }
 import ./events { Event }
+import ./headline
 import ./labels { label_height }
 import ./latest
-import ./lead { Precision }
 import ./lines
 import ./panel { Panel }
 import ./polls { Poll }
+import ./standings { Precision }
 import ./trend { Estimates }
 import ./weights { Averaging }
 
@@ -79,7 +80,7 @@ fn Chart.percent_axis(self, dotted: [Poll], first_day: Int) -> PercentAxis {
 }
 
 fn Chart.headline(self) -> Text {
-  verdict = latest.verdict(@estimates, @published.parties, @precision)
+  verdict = headline.verdict(@estimates, @published.parties, @precision)
   found = @compared else return verdict
   "{verdict} {found.summary(@estimates, @published.parties, @precision)}"
 }
@@ -105,7 +106,7 @@ fn Chart.method(self) -> Text {
     + "The latest figures can lag a fast swing by about {lag}. Margins widen where polls show one."
 
   rule = "No pollster has more than {limit}% of the weight when enough have polled within {days}."
-  unmet = latest.standings(@estimates)
+  unmet = standings.of_all(@estimates)
     .filter(standing => latest.is_over_limit(@estimates, standing.party))
     .map(standing => @published.parties[standing.party])
   if unmet.is_empty() { return "{reading} {rule}" }

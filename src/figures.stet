@@ -3,7 +3,7 @@ import csv
 import time { Date }
 import ./changes { Change, Changes }
 import ./latest
-import ./lead { Precision }
+import ./standings { Precision }
 import ./trend { Estimates }
 
 fn yes_or_no(is_so: Bool) -> Text {
@@ -28,7 +28,7 @@ pub fn as_csv(
   out.write_row(headings)
 
   leader = latest.named_leader(estimates, precision)
-  for standing in latest.standings(estimates) {
+  for standing in standings.of_all(estimates) {
     printed = standing.printed(precision)
     var cells: List<Text> = [
       parties[standing.party],

@@ -5,9 +5,8 @@ import ./axes { Plot }
 import ./changes { Change, Changes }
 import ./colors { Color, ink }
 import ./drawing { fit, long_date, px, signed, text_width }
-import ./latest
 import ./layout
-import ./lead { Precision }
+import ./standings { Precision }
 import ./trend { Estimates, Point }
 
 pub const label_height = 20
@@ -40,7 +39,7 @@ pub fn for_parties(
   compared: Changes?,
   precision: Precision,
 ) -> List<Label> {
-  latest.shown_standings(estimates, first_day).map(standing => {
+  standings.shown(estimates, first_day).map(standing => {
     end = estimates.last_point(standing.party)
     is_in_race = estimates.is_in_race(standing.party)
     printed = standing.printed(precision)

@@ -1,62 +1,6 @@
 // Decides whether anyone leads. It goes by the figures as they're printed, so a reader can check
 // it.
-
-// Percentage points, to one place.
-pub type Points = Decimal(1)
-
-// How the latest figures are printed.
-pub table Precision | places: Size {
-  tenths            | 1
-  whole             | 0
-}
-
-// The points have to be rounded to this precision already.
-pub fn Precision.text(self, points: Points) -> Text {
-  match self {
-    :tenths => points.text()
-    :whole => points.text().without_trailing_zeros()
-  }
-}
-
-pub data Standing { party: Size, percent: Points, margin: Points }
-  where 0 <= percent <= 100 and margin >= 0
-
-// The margin is rounded up, so that rounding never makes an estimate look surer than it is.
-pub fn Standing.rounded(party: Size, percent: F64, margin: F64) -> Standing {
-  Standing {
-    party,
-    percent: Points.from_float(percent, :half_up) else panic("a percentage is finite"),
-    margin: Points.from_float(margin, :up) else panic("a margin is finite"),
-  }
-}
-
-// A half goes up.
-spec fn is_nearest_whole(whole: Points, to: Points) -> Bool {
-  whole.units % 10 == 0 and whole.units - 5 <= to.units < whole.units + 5
-}
-
-pub fn nearest_whole(points: Points) -> Points {
-  claim if points >= 0 { is_nearest_whole(result, points) }
-
-  Points.units(10 * points.to_int(:half_up))
-}
-
-// A whole margin is at least 1, since no poll is exact.
-pub fn Standing.printed(self, precision: Precision) -> Standing {
-  claim match precision {
-    :tenths => result == self
-    :whole => result.party == @party
-      and is_nearest_whole(result.percent, @percent)
-      and if @margin < 1 { result.margin == 1 } else { is_nearest_whole(result.margin, @margin) }
-  }
-
-  if precision is :tenths { return self }
-  Standing {
-    party: @party,
-    percent: nearest_whole(@percent),
-    margin: max(nearest_whole(@margin), 1),
-  }
-}
+import ./standings { Points, Precision, Standing, has_highest_first }
 
 // The margins are added, since a poll that overstates one party tends to understate its rival.
 pub fn gap_uncertainty(a: Standing, b: Standing) -> Points { a.margin + b.margin }
@@ -86,12 +30,6 @@ pub fn leader(standings: [Standing]) -> Size? {
   }
 
   top
-}
-
-pub spec fn has_highest_first(standings: [Standing]) -> Bool {
-  every j in 0..standings.size {
-    every i in 0..j { standings[i].percent >= standings[j].percent }
-  }
 }
 
 // What the headline says, with the parties that it names.

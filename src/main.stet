@@ -9,9 +9,9 @@ import ./chart { Chart }
 import ./colors
 import ./events { Event }
 import ./figures
-import ./lead { Precision }
 import ./shares { Limit }
 import ./sheet { Mistake }
+import ./standings { Precision }
 import ./trend { Estimates }
 import ./warnings
 import ./weights { Window }

@@ -3,8 +3,8 @@ import markup
 import ./archive { Archive }
 import ./colors { Color, ink }
 import ./drawing { Section, fit, page_margin, page_width, paragraph, px, signed, text_width }
-import ./latest
 import ./readings { House }
+import ./standings
 import ./trend { Estimates, Habit }
 
 const font_size = 13.0
@@ -75,7 +75,7 @@ data Row { house: Size, share: F64 }
 // A house has a row if it has a dot or any weight now. Parties may be polled by different
 // pollsters, so the weights shown are the top party's.
 fn Panel.rows(self) -> List<Row> {
-  top_party = latest.standings_in_race(@estimates)[0].party
+  top_party = standings.in_race(@estimates)[0].party
   var rows = List<Row>()
   for at, house in @estimates.houses {
     share = @estimates.trends[top_party].houses[at].latest_share
@@ -158,7 +158,7 @@ pub fn Panel.draw(self, top: F64) -> Section {
   )
 
   rows = @rows()
-  ranked = latest.shown_standings(@estimates, @first_day).map(standing => standing.party)
+  ranked = standings.shown(@estimates, @first_day).map(standing => standing.party)
   per_table = ranked.size.ceil_div(ranked.size.ceil_div(max_columns))
   cell_width = (page_width - page_margin + 6 - parties_left) / F64(per_table)
 

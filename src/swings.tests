@@ -1,6 +1,6 @@
 // Checks that the headline doesn't go on naming a party that the polls show has been overtaken.
 import ./archive
-import ./latest
+import ./headline
 import ./helpers/samples { header, row }
 import ./shares { Limit }
 import ./trend
@@ -40,5 +40,5 @@ test "a party that trails in every pollster's latest poll isn't named the leader
 
   published = archive.read(file)
   estimates = trend.estimate(published, Smoothing.choose(window, published.polls, limit))
-  expect not latest.verdict(estimates, published.parties, :tenths).starts_with("Red leads")
+  expect not headline.verdict(estimates, published.parties, :tenths).starts_with("Red leads")
 }
