@@ -4,6 +4,7 @@ import ./archive
 import ./headline
 import ./lead
 import ./helpers/samples { date, header, row, row_with }
+import ./report { Report }
 import ./standings
 import ./trend { Estimates, Point }
 import ./windows { Smoothing }
@@ -205,7 +206,7 @@ test "a lead that holds or grows is named, and one that's been lost seldom is" {
   named = List
     .filled_by(100, seed => scheduled_campaign(seed, schedule, 0, weekly_gain))
     .count(it => {
-      headline.verdict(it.estimates, ["Red", "Blue"], :tenths).starts_with("Blue leads")
+      headline.of(Report { estimates: it.estimates }).starts_with("Blue leads")
     })
 
   expect least <= named <= most

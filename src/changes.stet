@@ -1,7 +1,6 @@
 // What has changed since an earlier date. It goes by the figures as they're printed, so a reader
 // can check it.
 import time { Date }
-import ./drawing { long_date }
 import ./standings { Points, Precision, Standing, nearest_whole, standing_of }
 import ./trend { Estimates }
 
@@ -76,31 +75,27 @@ pub proof fn a_move_is_more_than_noise(earlier: Standing, now: Standing, precisi
 // `by_party` goes by today's list of parties.
 pub data Changes { since: Date, by_party: List<Change?> }
 
-// A party that wasn't yet polled is missing from `earlier_parties`, so they're matched by name.
-pub fn Changes.new(
-  since: Date,
-  earlier: Estimates,
-  earlier_parties: [Text],
-  now: Estimates,
-  parties: [Text],
-  precision: Precision,
-) -> Changes {
-  claim result.since == since and result.by_party.size == parties.size
-  claim every party, name in parties {
+// The estimates as they stood on a date.
+pub data Baseline { date: Date, estimates: Estimates }
+
+// A party that wasn't yet polled is missing from the baseline, so they're matched by name.
+pub fn Changes.new(baseline: Baseline, now: Estimates, precision: Precision) -> Changes {
+  claim result.since == baseline.date and result.by_party.size == now.parties.size
+  claim every party, name in now.parties {
     result.by_party[party]
-      == if earlier_parties.find(name) is some(was) {
-        change_of(earlier, was, now, party, precision)
+      == if baseline.estimates.parties.find(name) is some(was) {
+        change_of(baseline.estimates, was, now, party, precision)
       } else {
         none
       }
   }
 
-  by_party = List.filled_by(parties.size, party => {
-    was = try earlier_parties.find(parties[party])
-    change_of(earlier, was, now, party, precision)
+  by_party = List.filled_by(now.parties.size, party => {
+    was = try baseline.estimates.parties.find(now.parties[party])
+    change_of(baseline.estimates, was, now, party, precision)
   })
 
-  Changes { since, by_party }
+  Changes { since: baseline.date, by_party }
 }
 
 // A party has a change only if it has a recent poll in both. `was` is its position in `earlier`.
@@ -118,18 +113,4 @@ fn change_of(
 
   if not earlier.is_in_race(was) or not now.is_in_race(party) { return none }
   Change.between(standing_of(earlier, was), standing_of(now, party), precision)
-}
-
-// The headline's last sentence, which lists the parties that moved, in the order of the labels.
-pub fn Changes.summary(self, now: Estimates, parties: [Text], precision: Precision) -> Text {
-  var moves = List<Text>()
-  for standing in standings.of_all(now) {
-    if @by_party[standing.party] is some(change) and change.is_move {
-      direction = if change.points > 0 { "up" } else { "down" }
-      moves.push("{parties[standing.party]} {direction} {precision.text(change.points.abs())}")
-    }
-  }
-
-  if moves.is_empty() { return "No clear change since {long_date(@since)}." }
-  "Since {long_date(@since)}: {moves.join(", ")}."
 }

@@ -15,8 +15,9 @@ import ./latest
 import ./lines
 import ./panel { Panel }
 import ./polls { Poll }
-import ./standings { Precision }
-import ./trend { Estimates }
+import ./report { Report }
+import ./standings
+import ./trend
 import ./weights { Averaging }
 
 const style: Html = embed "style.html"
@@ -27,12 +28,10 @@ const min_plot_height = 460.0
 pub data Chart {
   title: Text,
   published: Archive,
-  estimates: Estimates,
+  report: Report,
   colors: List<Color>,
   events: List<Event>,
   from: Date? = none,
-  compared: Changes? = none,
-  precision: Precision = :tenths,
 }
 
 fn fieldwork(of_polls: [Poll]) -> (Date, Date) {
@@ -44,8 +43,8 @@ fn fieldwork(of_polls: [Poll]) -> (Date, Date) {
 // The plot stretches to take in an event that's within the window of the polls, but no further.
 pub fn Chart.has_room_for(self, event: Event) -> Bool {
   (first, last) = fieldwork(@published.polls)
-  earliest = first.day_number() - @estimates.smoothing.on(first.day_number()).window
-  furthest = last.day_number() + @estimates.smoothing.on(last.day_number()).window
+  earliest = first.day_number() - @report.estimates.smoothing.on(first.day_number()).window
+  furthest = last.day_number() + @report.estimates.smoothing.on(last.day_number()).window
   earliest <= event.date.day_number() <= furthest
 }
 
@@ -64,7 +63,7 @@ fn Chart.span(self) -> (Int, Int) {
 
 fn Chart.percent_axis(self, dotted: [Poll], first_day: Int) -> PercentAxis {
   var shown = dotted.flat_map(poll => poll.findings.map(finding => F64(finding.figure)))
-  for trend in @estimates.trends {
+  for trend in @report.estimates.trends {
     for point in trend.points_from(first_day) { shown.extend([point.low(), point.high()]) }
     if lines.bridge_height(trend, first_day) is some(percent) { shown.push(percent) }
   }
@@ -77,12 +76,6 @@ fn Chart.percent_axis(self, dotted: [Poll], first_day: Int) -> PercentAxis {
     (least - 0.5).floor().to_int_clamped(0, 100),
     (most + 0.5).ceil().to_int_clamped(0, 100),
   )
-}
-
-fn Chart.headline(self) -> Text {
-  verdict = headline.verdict(@estimates, @published.parties, @precision)
-  found = @compared else return verdict
-  "{verdict} {found.summary(@estimates, @published.parties, @precision)}"
 }
 
 fn Chart.sources(self, dotted: [Poll]) -> Text {
@@ -98,7 +91,7 @@ fn Chart.sources(self, dotted: [Poll]) -> Text {
 
 // Says how to read the chart, and owns up if the limit couldn't be kept in the latest figures.
 fn Chart.method(self) -> Text {
-  Averaging { window, limit } = @estimates.smoothing.on(@estimates.last_day)
+  Averaging { window, limit } = @report.estimates.smoothing.on(@report.estimates.last_day)
   days = window.with_noun("day", "days")
   lag = window.ceil_div(2).with_noun("day", "days")
   reading = "Dots are polls as published, and larger samples have larger dots. Lines are running "
@@ -106,8 +99,8 @@ fn Chart.method(self) -> Text {
     + "The latest figures can lag a fast swing by about {lag}. Margins widen where polls show one."
 
   rule = "No pollster has more than {limit}% of the weight when enough have polled within {days}."
-  unmet = standings.of_all(@estimates)
-    .filter(standing => latest.is_over_limit(@estimates, standing.party))
+  unmet = standings.of_all(@report.estimates)
+    .filter(standing => latest.is_over_limit(@report.estimates, standing.party))
     .map(standing => @published.parties[standing.party])
   if unmet.is_empty() { return "{reading} {rule}" }
 
@@ -116,8 +109,8 @@ fn Chart.method(self) -> Text {
 }
 
 fn Chart.small_print(self) -> Text {
-  found = @compared else return @method()
-  both_ways = if @precision is :whole { " both before and after rounding" } else { "" }
+  found = @report.changes else return @method()
+  both_ways = if @report.precision is :whole { " both before and after rounding" } else { "" }
   "{@method()} Changes are from the figures as they stood on {long_date(found.since)}, not from "
     + "the line, and are bold if they exceed their uncertainty{both_ways}."
 }
@@ -125,7 +118,7 @@ fn Chart.small_print(self) -> Text {
 // The plot, with the events above it, the labels beside it and the dates below it.
 fn Chart.plot(self, dotted: [Poll], first_day: Int, last_day: Int, top: F64) -> Section {
   shown = @events.filter(event => event.date.day_number() >= first_day and @has_room_for(event))
-  end_labels = labels.for_parties(@estimates, @published.parties, first_day, @compared, @precision)
+  end_labels = labels.for_parties(@report, first_day)
   var plot = Plot {
     left: plot_left,
     right: page_width - page_margin / 2 - labels.width(end_labels),
@@ -142,12 +135,15 @@ fn Chart.plot(self, dotted: [Poll], first_day: Int, last_day: Int, top: F64) -> 
 
   is_cut = @from?.day_number() == first_day
   var parts: List<Html> = [plot.grid(), events.draw(flags, plot)]
-  for party, trend in @estimates.trends {
+  for party, trend in @report.estimates.trends {
     parts.push(lines.band(trend, @colors[party], plot, is_cut))
   }
 
   parts.push(dots.draw(dotted, @published, @colors, plot))
-  for party, trend in @estimates.trends { parts.push(lines.line(trend, @colors[party], plot)) }
+  for party, trend in @report.estimates.trends {
+    parts.push(lines.line(trend, @colors[party], plot))
+  }
+
   parts.push(labels.draw(end_labels, @colors, plot))
   Section { svg: Html.join(parts), bottom: plot.bottom + date_axis_height }
 }
@@ -156,6 +152,7 @@ fn Chart.plot(self, dotted: [Poll], first_day: Int, last_day: Int, top: F64) -> 
 pub fn Chart.svg(self) -> Text {
   var shown = copy self
   for edit name in shown.published.parties { name = isolated(name) }
+  for edit name in shown.report.estimates.parties { name = isolated(name) }
   for _, edit name in shown.published.pollster_names { name = isolated(name) }
   for _, edit name in shown.published.method_names { name = isolated(name) }
   for edit event in shown.events { event.label = isolated(event.label) }
@@ -167,12 +164,16 @@ fn Chart.page(self) -> Text {
   dotted = @published.polls.filter(poll => poll.day() >= first_day)
 
   title = paragraph(@title, :title, page_margin - 6)
-  verdict = paragraph(@headline(), :verdict, title.bottom)
+  verdict = paragraph(headline.of(@report), :verdict, title.bottom)
   sources = paragraph(@sources(dotted), :note, verdict.bottom + 2)
   plot = @plot(dotted, first_day, last_day, sources.bottom + 20)
-  leans = Panel { published: @published, estimates: @estimates, colors: @colors, first_day }.draw(
-    plot.bottom + 14
-  )
+  leans = Panel {
+    published: @published,
+    estimates: @report.estimates,
+    colors: @colors,
+    first_day,
+  }.draw(plot.bottom + 14)
+
   method = paragraph(@small_print(), :note, leans.bottom + 20)
 
   parts: List<Html> = [title.svg, verdict.svg, sources.svg, plot.svg, leans.svg, method.svg]

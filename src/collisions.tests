@@ -95,7 +95,7 @@ test "no text covers another when the labels have the widest margins and changes
     Change { points: -100, uncertainty: 1, is_move: true },
     Change { points: 100, uncertainty: 140, is_move: false },
   )
-  compared = Changes { since: date(0), by_party: [change, change] }
+  changes = Changes { since: date(0), by_party: [change, change] }
   first = each(-5, 125, 364)
   for days in [12, 24, 84, 390, 780, 1170, 2340, 4380, 8760] {
     (start, end) = (date(first), date(first + days - 1))
@@ -104,7 +104,7 @@ test "no text covers another when the labels have the widest margins and changes
       a,{start},{start},1,0,100
       a,{end},{end},1,100,0\n
       """
-    check_no_collisions(draw(polls, compared: compared))
+    check_no_collisions(draw(polls, changes: changes))
   }
 }
 

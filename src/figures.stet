@@ -1,10 +1,10 @@
 // The latest figures as a table, in CSV.
 import csv
 import time { Date }
-import ./changes { Change, Changes }
+import ./changes { Change }
 import ./latest
+import ./report { Report }
 import ./standings { Precision }
-import ./trend { Estimates }
 
 fn yes_or_no(is_so: Bool) -> Text {
   if is_so { "yes" } else { "no" }
@@ -16,30 +16,26 @@ fn change_cells(change: Change?, precision: Precision) -> List<Text> {
 }
 
 // Every party has a row, in the order of the labels.
-pub fn as_csv(
-  estimates: Estimates,
-  parties: [Text],
-  compared: Changes?,
-  precision: Precision,
-) -> Text {
+pub fn as_csv(report: Report) -> Text {
+  Report { estimates, precision, changes } = report
   var out = csv.Writer.for_programs(',', line_ending: :lf)
   var headings: List<Text> = ["party", "date", "percent", "margin", "leader"]
-  if compared is not none { headings.extend(["change", "uncertainty", "moved"]) }
+  if changes is not none { headings.extend(["change", "uncertainty", "moved"]) }
   out.write_row(headings)
 
   leader = latest.named_leader(estimates, precision)
   for standing in standings.of_all(estimates) {
     printed = standing.printed(precision)
     var cells: List<Text> = [
-      parties[standing.party],
+      estimates.parties[standing.party],
       "{Date.from_day_number(estimates.last_point(standing.party).day)}",
       precision.text(printed.percent),
       precision.text(printed.margin),
       yes_or_no(leader == standing.party),
     ]
 
-    if compared is some(found) {
-      cells.append(change_cells(found.by_party[standing.party], precision))
+    if changes is not none {
+      cells.append(change_cells(report.change_of(standing.party), precision))
     }
 
     out.write_row(cells)

@@ -4,10 +4,11 @@ import ./standings { Standing }
 import ./trend
 import ./windows { Smoothing }
 
-fn verdict_on(rows: Str) -> Text {
-  published = archive.read(header + rows)
-  verdict(trend.estimate(published, Smoothing.fixed(14, 40)), published.parties, :tenths)
+fn report_on(rows: Str) -> Report {
+  Report { estimates: trend.estimate(archive.read(header + rows), Smoothing.fixed(14, 40)) }
 }
+
+fn verdict_on(rows: Str) -> Text { of(report_on(rows)) }
 
 expect verdict_on(row("a", 0, 30)) == "Blue leads Red by 20.0 points (±8.9)."
 
@@ -52,6 +53,6 @@ test "a small party that's left out doesn't keep a leader from being named" {
 
 test "the rival that keeps the race open needn't be the second" {
   ranked = [Standing.rounded(2, 40, 1), Standing.rounded(0, 35, 1), Standing.rounded(1, 34, 6)]
-  expect race_summary(lead.race(ranked, []), ["A", "B", "C"], :tenths)
-    .contains("6.0-point gap between B and C")
+  expect who_leads(lead.race(ranked, []), report_on(row_with("a", 0, "35,34,40")))
+    .contains("6.0-point gap between Blue and Green")
 }

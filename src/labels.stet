@@ -2,12 +2,13 @@
 import markup
 import time { Date }
 import ./axes { Plot }
-import ./changes { Change, Changes }
+import ./changes { Change }
 import ./colors { Color, ink }
 import ./drawing { fit, long_date, px, signed, text_width }
 import ./layout
+import ./report { Report }
 import ./standings { Precision }
-import ./trend { Estimates, Point }
+import ./trend { Point }
 
 pub const label_height = 20
 const font_size = 14.0
@@ -32,18 +33,13 @@ fn Label.change_text(self) -> Text {
 }
 
 // Returns a label for each party whose line is on the plot, with the highest first.
-pub fn for_parties(
-  estimates: Estimates,
-  parties: [Text],
-  first_day: Int,
-  compared: Changes?,
-  precision: Precision,
-) -> List<Label> {
+pub fn for_parties(report: Report, first_day: Int) -> List<Label> {
+  Report { estimates, precision, .. } = report
   standings.shown(estimates, first_day).map(standing => {
     end = estimates.last_point(standing.party)
     is_in_race = estimates.is_in_race(standing.party)
     printed = standing.printed(precision)
-    name = fit(parties[standing.party], font_size, max_name_width)
+    name = fit(report.name_of(standing.party), font_size, max_name_width)
     Label {
       party: standing.party,
       end,
@@ -54,7 +50,7 @@ pub fn for_parties(
       } else {
         "on {long_date(Date.from_day_number(end.day))}"
       },
-      change: if compared is some(found) { found.by_party[standing.party] } else { none },
+      change: report.change_of(standing.party),
       precision,
     }
   })

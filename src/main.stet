@@ -4,11 +4,12 @@ import io
 import system
 import time { Date }
 import ./archive { Archive, CantIgnore, NoPollYet }
-import ./changes { Changes }
+import ./changes { Baseline, Changes }
 import ./chart { Chart }
 import ./colors
 import ./events { Event }
 import ./figures
+import ./report { Report }
 import ./shares { Limit }
 import ./sheet { Mistake }
 import ./standings { Precision }
@@ -102,9 +103,11 @@ fn failure_in(name: Str, mistake: Mistake) -> Failure {
   Failure { exit_code: bad_data, message: "{name}, line {mistake.line}: {mistake.message}" }
 }
 
-// `published` is the file as of --as-of, and `later_parties` are polled only after that. `earlier`
-// is the file as of --since.
-data Polls { published: Archive, later_parties: List<Text>, earlier: Archive? }
+// The file as it stood on the date of --since.
+data Earlier { date: Date, published: Archive }
+
+// `published` is the file as of --as-of, and `later_parties` are polled only after that.
+data Polls { published: Archive, later_parties: List<Text>, earlier: Earlier? }
 
 fn read_polls(options: Options, period: Period) -> Polls {
   name: Text = options.polls.file()?.text() else "standard input"
@@ -115,7 +118,10 @@ fn read_polls(options: Options, period: Period) -> Polls {
     all_parties = published.parties
     if period.as_of is some(date) { published = archive.read_as_of(date, text, options.ignored) }
     later_parties = all_parties.filter(party => not published.parties.has(party))
-    earlier = period.since.map(date => archive.read_as_of(date, text, options.ignored))
+    earlier = period.since.map(date => {
+      Earlier { date, published: archive.read_as_of(date, text, options.ignored) }
+    })
+
     Polls { published, later_parties, earlier }
   } catch e {
     fail match e {
@@ -147,9 +153,21 @@ fn estimate(published: Archive, options: Options) -> Estimates {
   trend.estimate(published, Smoothing.choose(options.window, published.polls, options.max_share))
 }
 
+fn make_report(polls: Polls, options: Options) -> Report {
+  estimates = estimate(polls.published, options)
+  precision: Precision = if options.whole { :whole } else { :tenths }
+  changes = polls.earlier.map(earlier => {
+    baseline = Baseline { date: earlier.date, estimates: estimate(earlier.published, options) }
+    Changes(baseline, estimates, precision)
+  })
+
+  Report { estimates, precision, changes }
+}
+
 fn run(options: Options) {
   period = read_period(options)
-  Polls { published, later_parties, earlier } = read_polls(options, period)
+  polls = read_polls(options, period)
+  Polls { published, later_parties, .. } = polls
   if period.from is some(date) and published.polls.all(poll => poll.day() < date.day_number()) {
     fail Failure { exit_code: bad_command, message: "--from {date} leaves no poll to show" }
   }
@@ -161,23 +179,14 @@ fn run(options: Options) {
 
   news = read_events(options.events, options.out)
     .filter(event => event.date <= (period.as_of else event.date))
-  estimates = estimate(published, options)
-  precision: Precision = if options.whole { :whole } else { :tenths }
-  compared: Changes? = if period.since is some(date) and earlier is some(then) {
-    Changes(date, estimate(then, options), then.parties, estimates, published.parties, precision)
-  } else {
-    none
-  }
-
+  report = make_report(polls, options)
   drawn = Chart {
     title: options.title,
     published,
-    estimates,
+    report,
     colors: chosen,
     events: news,
     from: period.from,
-    compared,
-    precision,
   }
 
   for warning in warnings.about(drawn.published) { warn(warning) }
@@ -186,7 +195,7 @@ fn run(options: Options) {
   }
 
   (what, output) = if options.table {
-    ("table", figures.as_csv(drawn.estimates, drawn.published.parties, drawn.compared, precision))
+    ("table", figures.as_csv(drawn.report))
   } else {
     ("chart", drawn.svg())
   }

@@ -4,6 +4,7 @@ import ./archive
 import ./chart { Chart }
 import ./events { Event }
 import ./helpers/samples { date, header, row, row_with }
+import ./report { Report }
 import ./trend { Point }
 import ./helpers/viewer { texts }
 import ./windows { Smoothing }
@@ -11,7 +12,13 @@ import ./windows { Smoothing }
 fn chart_of(rows: [Text]) -> Chart {
   published = archive.read(header + rows.join(""))
   estimates = trend.estimate(published, Smoothing.choose(none, published.polls, 40))
-  Chart { title: "Test", published, estimates, colors: ["#c00", "#00c", "#070"], events: [] }
+  Chart {
+    title: "Test",
+    published,
+    report: Report { estimates },
+    colors: ["#c00", "#00c", "#070"],
+    events: [],
+  }
 }
 
 fn Chart.footnote(self) -> Text { texts(@svg(), "note").join(" ") }
@@ -39,10 +46,10 @@ test "four quiet years don't make a campaign's latest figures stale" {
 
   october = Date { year: 2025, month: 10, day: 1 }.day_number()
   for party, (before, after) in [(38.0, 33.0), (32.0, 39.0)] {
-    points = drawn.estimates.trends[party].points
+    points = drawn.report.estimates.trends[party].points
     expect is_unbroken(points)
     expect points.all(point => point.day >= october or point.percent.is_near(before, 0.5))
-    expect drawn.estimates.last_point(party).percent.is_near(after, 0.5)
+    expect drawn.report.estimates.last_point(party).percent.is_near(after, 0.5)
   }
 }
 
@@ -69,7 +76,7 @@ test "whatever came before, four weeks of daily polls decide the latest figures"
   swing = days[days.size - 28]
   drawn = chart_of(polls_on(days, day => if day < swing { 43.0 } else { 37 }))
   expect drawn.footnote().contains("within 14 days")
-  expect drawn.estimates.last_point(0).percent.is_near(37, 0.5)
+  expect drawn.report.estimates.last_point(0).percent.is_near(37, 0.5)
 }
 
 test "a campaign doesn't break the line of the quiet times around it, however irregular" (
@@ -78,7 +85,7 @@ test "a campaign doesn't break the line of the quiet times around it, however ir
   after: Gaps,
 ) {
   days = days_at(before.map(gap => Int(gap)) + daily(campaign) + after.map(gap => Int(gap)))
-  expect is_unbroken(chart_of(polls_on(days, _ => 40)).estimates.trends[0].points)
+  expect is_unbroken(chart_of(polls_on(days, _ => 40)).report.estimates.trends[0].points)
 }
 
 test "the window widens for polls that are far apart" {
@@ -95,8 +102,10 @@ test "polls at one pace have a window of four gaps, from 14 to 90 days" (gap: Pa
   drawn = chart_of(polls_on(days_at(List.filled(polls - 1, Int(gap))), _ => 40))
   expected = (4 * gap).clamp(14, 90)
   expect drawn.footnote().contains("within {expected} days")
-  for point in drawn.estimates.trends[0].points {
-    expect expected <= drawn.estimates.smoothing.on(point.day).window <= min(expected + 2, 90)
+  for point in drawn.report.estimates.trends[0].points {
+    expect expected
+      <= drawn.report.estimates.smoothing.on(point.day).window
+      <= min(expected + 2, 90)
   }
 }
 
@@ -120,8 +129,12 @@ test "the window is 14 to 90 days, moves by at most one a day, and is 14 at a ca
 test "the line doesn't start to follow a campaign's swing early and then turn back" {
   days = days_at(List.filled(40, each(7, 15, 30)) + daily(90))
   swing = days[40] + each(14, 28, 45)
-  points =
-    chart_of(polls_on(days, day => if day < swing { 43.0 } else { 37 })).estimates.trends[0].points
+  points = chart_of(polls_on(days, day => if day < swing {
+    43.0
+  } else {
+    37
+  })).report.estimates.trends[0].points
+
   for i in 1..points.size { expect points[i].percent <= points[i - 1].percent + 0.02 }
 }
 
@@ -142,5 +155,5 @@ test "whether a party has a recent poll goes by the latest window" {
   age = window + each(0, 1)
   green = row_with("g", 927 - age, ",,10")
   drawn = chart_of(polls_on(days_at(gaps), _ => 40) + [green])
-  expect drawn.estimates.is_in_race(2) == (age == window)
+  expect drawn.report.estimates.is_in_race(2) == (age == window)
 }

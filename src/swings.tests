@@ -2,6 +2,7 @@
 import ./archive
 import ./headline
 import ./helpers/samples { header, row }
+import ./report { Report }
 import ./shares { Limit }
 import ./trend
 import ./windows { Smoothing }
@@ -40,5 +41,5 @@ test "a party that trails in every pollster's latest poll isn't named the leader
 
   published = archive.read(file)
   estimates = trend.estimate(published, Smoothing.choose(window, published.polls, limit))
-  expect not headline.verdict(estimates, published.parties, :tenths).starts_with("Red leads")
+  expect not headline.of(Report { estimates }).starts_with("Red leads")
 }

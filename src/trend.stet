@@ -30,13 +30,14 @@ pub fn Trend.points_from(self, day: Int) -> [Point] {
   @points[@points.partition_point(point => point.day < day)..]
 }
 
-// There's a trend for each party. `last_day` is the day of the latest poll, and `recent_polls` are
-// those within that day's window.
+// There's a name and a trend for each party. `last_day` is the day of the latest poll, and
+// `recent_polls` are those within that day's window.
 pub data Estimates {
   smoothing: Smoothing,
   last_day: Int,
   recent_polls: List<Poll>,
   houses: List<House>,
+  parties: List<Text>,
   trends: List<Trend>,
 }
 
@@ -47,7 +48,7 @@ pub fn Estimates.last_point(self, party: Size) -> Point {
 }
 
 pub fn estimate(published: Archive, smoothing: Smoothing) -> Estimates {
-  claim result.trends.size == published.parties.size
+  claim result.parties == published.parties and result.trends.size == published.parties.size
   claim published.polls.map(poll => poll.day()).max() == result.last_day
   claim result.recent_polls == published.polls.filter(
     poll => result.last_day - poll.day() <= smoothing.on(result.last_day).window
@@ -75,7 +76,7 @@ pub fn estimate(published: Archive, smoothing: Smoothing) -> Estimates {
     follow(found, houses.size, smoothing, end, status)
   })
 
-  Estimates { smoothing, last_day, recent_polls, houses, trends }
+  Estimates { smoothing, last_day, recent_polls, houses, parties: published.parties, trends }
 }
 
 // The line stops on the day `end`.

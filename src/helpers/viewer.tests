@@ -5,6 +5,7 @@ import ../changes { Changes }
 import ../chart { Chart }
 import ../colors
 import ../events { Event }
+import ../report { Report }
 import ../trend
 import ../windows { Smoothing }
 
@@ -13,12 +14,13 @@ pub fn draw(
   news: [Event] = [],
   color_requests: [Text] = [],
   title: Str = "Test",
-  compared: Changes? = none,
+  changes: Changes? = none,
 ) -> Text {
   published = archive.read(polls)
   estimates = trend.estimate(published, Smoothing.fixed(14, 40))
   palette = colors.choose(published.parties, color_requests)
-  Chart { title, published, estimates, colors: palette, events: news.sorted(), compared }.svg()
+  report = Report { estimates, changes }
+  Chart { title, published, report, colors: palette, events: news.sorted() }.svg()
 }
 
 // Returns what's between each `start` and the `end` after it.
