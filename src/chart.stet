@@ -3,22 +3,19 @@ import markup
 import time { Date }
 import ./archive { Archive }
 import ./axes { PercentAxis, Plot, date_axis_height }
-import ./changes { Changes }
 import ./colors { Color }
 import ./direction { isolated }
 import ./dots
 import ./drawing { Section, long_date, page_margin, page_width, paragraph, px }
 import ./events { Event }
+import ./footnote
 import ./headline
 import ./labels { label_height }
-import ./latest
 import ./lines
 import ./panel { Panel }
 import ./polls { Poll }
 import ./report { Report }
-import ./standings
 import ./trend
-import ./weights { Averaging }
 
 const style: Html = embed "style.html"
 const plot_left = 64.0
@@ -89,32 +86,6 @@ fn Chart.sources(self, dotted: [Poll]) -> Text {
   "{shown} {earlier.with_noun("earlier poll also counts", "earlier polls also count")}."
 }
 
-// Says how to read the chart, and owns up if the limit couldn't be kept in the latest figures.
-fn Chart.method(self) -> Text {
-  Averaging { window, limit } = @report.estimates.smoothing.on(@report.estimates.last_day)
-  days = window.with_noun("day", "days")
-  lag = window.ceil_div(2).with_noun("day", "days")
-  reading = "Dots are polls as published, and larger samples have larger dots. Lines are running "
-    + "averages with 95% bands, corrected for each pollster’s lean and for reused interviews. "
-    + "The latest figures can lag a fast swing by about {lag}. Margins widen where polls show one."
-
-  rule = "No pollster has more than {limit}% of the weight when enough have polled within {days}."
-  unmet = standings.of_all(@report.estimates)
-    .filter(standing => latest.is_over_limit(@report.estimates, standing.party))
-    .map(standing => @published.parties[standing.party])
-  if unmet.is_empty() { return "{reading} {rule}" }
-
-  which = if unmet.size == @published.parties.size { "" } else { " of {unmet.join(", ")}" }
-  "{reading} {rule} Too few had for the latest figures{which}."
-}
-
-fn Chart.small_print(self) -> Text {
-  found = @report.changes else return @method()
-  both_ways = if @report.precision is :whole { " both before and after rounding" } else { "" }
-  "{@method()} Changes are from the figures as they stood on {long_date(found.since)}, not from "
-    + "the line, and are bold if they exceed their uncertainty{both_ways}."
-}
-
 // The plot, with the events above it, the labels beside it and the dates below it.
 fn Chart.plot(self, dotted: [Poll], first_day: Int, last_day: Int, top: F64) -> Section {
   shown = @events.filter(event => event.date.day_number() >= first_day and @has_room_for(event))
@@ -174,10 +145,10 @@ fn Chart.page(self) -> Text {
     first_day,
   }.draw(plot.bottom + 14)
 
-  method = paragraph(@small_print(), :note, leans.bottom + 20)
+  small_print = paragraph(footnote.of(@report), :note, leans.bottom + 20)
 
-  parts: List<Html> = [title.svg, verdict.svg, sources.svg, plot.svg, leans.svg, method.svg]
-  height = px((method.bottom + page_margin - 6).ceil())
+  parts: List<Html> = [title.svg, verdict.svg, sources.svg, plot.svg, leans.svg, small_print.svg]
+  height = px((small_print.bottom + page_margin - 6).ceil())
   page: Html = """
     <svg xmlns="http://www.w3.org/2000/svg" class="poll-chart" role="img"
       width="{page_width}" height="{height}" viewBox="0 0 {page_width} {height}">

@@ -103,14 +103,3 @@ pub proof fn no_party_leads_against_every_recent_poll(
     }
   }
 }
-
-// Whether some pollster has more than the limit in a party's last figure, for want of others.
-pub fn is_over_limit(estimates: Estimates, party: Size) -> Bool {
-  var totals = Map<Text, F64>()
-  for at, report in estimates.trends[party].houses {
-    totals.get_or_insert(estimates.houses[at].pollster, 0) += report.latest_share
-  }
-
-  // The allowance is for rounding in these sums, and is less than one of `shares.all_parts`.
-  totals.any((_, total) => total > F64(estimates.smoothing.limit) / 100 + 1e-10)
-}
