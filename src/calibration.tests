@@ -2,7 +2,7 @@
 import random
 import ./archive
 import ./headline
-import ./lead
+import ./lead { Race }
 import ./helpers/samples { date, header, row, row_with }
 import ./report { Report }
 import ./standings
@@ -68,8 +68,10 @@ test "a lean's range holds the real lean about 95 times in 100" {
 test "a race that's really tied seldom gets a leader" {
   var named = 0
   for seed in 0..200 {
-    standings = standings.in_race(campaign(seed, 0).estimates)
-    if lead.leader(standings) is not none { named += 1 }
+    // The figures have to be enough, with no recent polls to deny a lead.
+    ranked = standings.in_race(campaign(seed, 0).estimates)
+    race = Race { ranked, still_rivals: [], recent_polls: [] }
+    if race.outcome(:tenths) is :led(_, _) { named += 1 }
   }
 
   expect named <= 10

@@ -2,7 +2,7 @@
 import csv
 import time { Date }
 import ./changes { Change }
-import ./latest
+import ./lead
 import ./report { Report }
 import ./standings { Precision }
 
@@ -23,7 +23,7 @@ pub fn as_csv(report: Report) -> Text {
   if changes is not none { headings.extend(["change", "uncertainty", "moved"]) }
   out.write_row(headings)
 
-  leader = latest.named_leader(estimates, precision)
+  leader = lead.named_leader(estimates, precision)
   for standing in standings.of_all(estimates) {
     printed = standing.printed(precision)
     var cells: List<Text> = [

@@ -1,14 +1,13 @@
 // Words the headline.
 import ./changes { Changes }
 import ./drawing { long_date }
-import ./latest
-import ./lead { Race, gap_uncertainty }
+import ./lead { Outcome, Race, gap_uncertainty }
 import ./report { Report }
 import ./standings
 
 pub fn of(report: Report) -> Text {
   estimates = report.estimates
-  var sentences: List<Text> = [who_leads(latest.race_of(estimates, report.precision), report)]
+  var sentences: List<Text> = [who_leads(Race(estimates).outcome(report.precision), report)]
 
   left_out = standings.of_all(estimates).filter(it => not estimates.is_in_race(it.party))
   if not left_out.is_empty() {
@@ -20,9 +19,9 @@ pub fn of(report: Report) -> Text {
   sentences.join(" ")
 }
 
-fn who_leads(race: Race, report: Report) -> Text {
+fn who_leads(outcome: Outcome, report: Report) -> Text {
   precision = report.precision
-  match race {
+  match outcome {
     :alone(only) => {
       (percent, margin) = (precision.text(only.percent), precision.text(only.margin))
       "{report.name_of(only.party)} is on {percent}% (±{margin})."

@@ -52,7 +52,12 @@ test "a small party that's left out doesn't keep a leader from being named" {
 }
 
 test "the rival that keeps the race open needn't be the second" {
-  ranked = [Standing.rounded(2, 40, 1), Standing.rounded(0, 35, 1), Standing.rounded(1, 34, 6)]
-  expect who_leads(lead.race(ranked, []), report_on(row_with("a", 0, "35,34,40")))
+  ranked: List<Standing> = [
+    Standing.rounded(2, 40, 1),
+    Standing.rounded(0, 35, 1),
+    Standing.rounded(1, 34, 6),
+  ]
+  race = Race { ranked, still_rivals: [], recent_polls: [] }
+  expect who_leads(race.outcome(:tenths), report_on(row_with("a", 0, "35,34,40")))
     .contains("6.0-point gap between Blue and Green")
 }

@@ -38,27 +38,6 @@ pub fn Poll.figure(self, party: Size) -> Figure? {
   @findings.first_where(finding => finding.party == party)?.figure
 }
 
-// Some of the polls report both parties, and none of those has `party` strictly ahead.
-pub spec fn all_deny_lead(polls: [Poll], party: Size, rival: Size) -> Bool {
-  polls.any(poll => poll.figure(party) is not none and poll.figure(rival) is not none)
-    and every poll in polls {
-      if poll.figure(party) is some(own) and poll.figure(rival) is some(other) { own <= other }
-    }
-}
-
-pub fn is_never_ahead(party: Size, rival: Size, polls: [Poll]) -> Bool {
-  claim result == all_deny_lead(polls, party, rival)
-
-  var is_compared = false
-  for poll in polls {
-    (some(own), some(other)) = (poll.figure(party), poll.figure(rival)) else continue
-    if own > other { return false }
-    is_compared = true
-  }
-
-  is_compared
-}
-
 // Two entries are of one poll if they agree in all else, and don't give two different methods.
 pub spec fn is_same_poll(a: Poll, b: Poll) -> Bool {
   (a.start, a.end, a.pollster, a.sample, a.findings)

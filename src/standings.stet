@@ -84,7 +84,9 @@ pub fn of_all(estimates: Estimates) -> List<Standing> {
 
 pub fn in_race(estimates: Estimates) -> List<Standing> {
   claim has_highest_first(result)
-  claim every standing in result { estimates.is_in_race(standing.party) }
+  claim every standing in result {
+    estimates.is_in_race(standing.party) and standing == standing_of(estimates, standing.party)
+  }
 
   // No rival is overlooked.
   claim every party in 0..estimates.trends.size {
