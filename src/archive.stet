@@ -181,7 +181,7 @@ pub fn Archive.pollster_name(self, key: Str) -> Text {
   @pollster_names.get(key) else panic("every poll's pollster has a name")
 }
 
-// Pollsters are listed by their names as they're shown, in which accents count.
+// Pollsters are listed by their names as they were first spelled, in which accents count.
 pub fn Archive.listing_key(self, pollster: Str) -> Text { key_of(@pollster_name(pollster)) }
 
 pub fn Archive.method_name(self, key: Str) -> Text {

@@ -4,7 +4,6 @@ import time { Date }
 import ./archive { Archive }
 import ./axes { PercentAxis, Plot, date_axis_height }
 import ./colors { Color }
-import ./direction { isolated }
 import ./dots
 import ./drawing { Section, long_date, page_margin, page_width, paragraph, px }
 import ./events { Event }
@@ -119,18 +118,7 @@ fn Chart.plot(self, dotted: [Poll], first_day: Int, last_day: Int, top: F64) -> 
   Section { svg: Html.join(parts), bottom: plot.bottom + date_axis_height }
 }
 
-// Every name is isolated before anything is drawn, so that none can reorder the text around it.
 pub fn Chart.svg(self) -> Text {
-  var shown = copy self
-  for edit name in shown.published.parties { name = isolated(name) }
-  for edit name in shown.report.estimates.parties { name = isolated(name) }
-  for _, edit name in shown.published.pollster_names { name = isolated(name) }
-  for _, edit name in shown.published.method_names { name = isolated(name) }
-  for edit event in shown.events { event.label = isolated(event.label) }
-  shown.page()
-}
-
-fn Chart.page(self) -> Text {
   (first_day, last_day) = @span()
   dotted = @published.polls.filter(poll => poll.day() >= first_day)
 

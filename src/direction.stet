@@ -18,7 +18,8 @@ fn is_right_to_left(c: Char) -> Bool {
 
 fn has_right_to_left(text: Str) -> Bool { text.chars.any(c => is_right_to_left(c)) }
 
-// Any other name is left as it is.
+// Every name that's put on the chart goes through this. One with no right-to-left text is left as
+// it is.
 pub fn isolated(name: Str) -> Text {
   if not has_right_to_left(name) { return name }
 

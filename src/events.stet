@@ -2,6 +2,7 @@
 import markup
 import time { Date }
 import ./axes { Plot }
+import ./direction { isolated }
 import ./drawing { fit, long_date, page_margin, page_width, px, text_width }
 import ./layout { Span }
 import ./sheet
@@ -49,7 +50,7 @@ fn Flag.span(self) -> Span {
 // This uses only the plot's width, so its top can depend on the result.
 pub fn arrange(events: [Event], plot: Plot) -> List<Flag> {
   var flags = events.map(event => {
-    text = fit(event.label, font_size, max_label_width)
+    text = fit(isolated(event.label), font_size, max_label_width)
     (x, width) = (plot.x(event.date.day_number()), text_width(text, font_size) + padding)
     Flag { event, text, x, width, flies_left: x + width > page_width - page_margin / 2 }
   })
@@ -73,7 +74,7 @@ pub fn draw(flags: [Flag], plot: Plot) -> Html {
     poles.push("<line class='pole' x1='{x}' y1='{top}' x2='{x}' y2='{px(plot.bottom)}'/>\n")
 
     (anchor, inset) = if flag.flies_left { ("end", -padding) } else { ("start", padding) }
-    tip: Html = "<title>{long_date(flag.event.date)}: {flag.event.label}</title>"
+    tip: Html = "<title>{long_date(flag.event.date)}: {isolated(flag.event.label)}</title>"
     labels.push("""
       <g class="event">{tip}
       <rect x="{px(flag.left())}" y="{top}" width="{px(flag.width)}" height="16" fill="#fff"/>

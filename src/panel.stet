@@ -2,6 +2,7 @@
 import markup
 import ./archive { Archive }
 import ./colors { Color, ink }
+import ./direction { isolated }
 import ./drawing { Section, fit, page_margin, page_width, paragraph, px, signed, text_width }
 import ./readings { House }
 import ./standings
@@ -28,12 +29,17 @@ pub data Panel {
 // A house is named by its method too if its pollster has several. It's the pollster's name that's
 // shortened, so that its rows can still be told apart.
 fn Panel.house_name(self, house: House, room: F64) -> Text {
-  pollster = @published.pollster_name(house.pollster)
+  pollster = isolated(@published.pollster_name(house.pollster))
   if @estimates.houses.count(other => other.pollster == house.pollster) == 1 {
     return fit(pollster, font_size, room)
   }
 
-  method = if house.method.is_empty() { "no method" } else { @published.method_name(house.method) }
+  method = if house.method.is_empty() {
+    "no method"
+  } else {
+    isolated(@published.method_name(house.method))
+  }
+
   suffix = " ({fit(method, font_size, room / 2)})"
   "{fit(pollster, font_size, room - text_width(suffix, font_size))}{suffix}"
 }
@@ -114,7 +120,7 @@ fn Panel.table(self, rows: [Row], parties: [Size], cell_width: F64, top: F64) ->
     """)
 
   for column in columns {
-    name = fit(@published.parties[column.party], font_size, cell_width - 10)
+    name = fit(isolated(@published.parties[column.party]), font_size, cell_width - 10)
     (zero, edge) = (column.x(0), px(column.middle - bars_width / 2 - 8))
 
     // A name sits over its zero line, unless that would take it out of its column.
