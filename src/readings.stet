@@ -48,6 +48,10 @@ pub fn of_party(polls: [Poll], party: Size, all_houses: [House]) -> List<Reading
     any poll in polls { poll.figure(party) is not none and poll.day() == reading.day }
   }
 
+  claim every poll in polls {
+    if poll.figure(party) is not none { result.any(reading => reading.day == poll.day()) }
+  }
+
   reporting = polls.filter(poll => poll.figure(party) is not none)
   reuse = overlap.reuse(reporting)
 

@@ -32,14 +32,18 @@ pub fn Trend.points_from(self, day: Int) -> [Point] {
 
 // There's a name and a trend for each party. `last_day` is the day of the latest poll, and
 // `recent_polls` are those within that day's window.
-pub data Estimates {
-  smoothing: Smoothing,
-  last_day: Int,
-  recent_polls: List<Poll>,
-  houses: List<House>,
-  parties: List<Text>,
-  trends: List<Trend>,
+pub type Estimates {
+  pub readonly smoothing: Smoothing,
+  pub readonly last_day: Int,
+  pub readonly recent_polls: List<Poll>,
+  pub readonly houses: List<House>,
+  pub readonly parties: List<Text>,
+  pub readonly trends: List<Trend>,
 }
+  // The line of a party that's in the race reaches the latest day.
+  claim every trend in @trends {
+    if trend.status is :in_race { trend.points.last()?.day == @last_day }
+  }
 
 pub fn Estimates.is_in_race(self, party: Size) -> Bool { @trends[party].status is :in_race }
 
@@ -79,6 +83,11 @@ pub fn estimate(published: Archive, smoothing: Smoothing) -> Estimates {
   Estimates { smoothing, last_day, recent_polls, houses, parties: published.parties, trends }
 }
 
+// Some reading is on this day, or within its window before it.
+spec fn is_polled_up_to(day: Int, found: [Reading], smoothing: Smoothing) -> Bool {
+  found.any(reading => 0 <= day - reading.day <= smoothing.on(day).window)
+}
+
 // The line stops on the day `end`.
 fn follow(
   found: [Reading],
@@ -88,7 +97,8 @@ fn follow(
   status: Status,
 ) -> Trend {
   proved require is_in_day_order(found)
-  claim every point in result.points { point.day <= end }
+  claim result.status == status and every point in result.points { point.day <= end }
+  claim if is_polled_up_to(end, found, smoothing) { result.points.last()?.day == end }
 
   fitted = leans.fit(found, house_count, smoothing)
   corrected = found.map(reading => fitted.corrected(reading))
@@ -120,6 +130,7 @@ fn daily_averages(
 ) -> Map<Int, F64> {
   proved require is_in_day_order(found)
   claim every day, _ in result { day <= end }
+  claim if is_polled_up_to(end, found, smoothing) { result.keys().last() == end }
 
   var averages = Map<Int, F64>()
   for day in found[0].day..=end {
