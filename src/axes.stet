@@ -21,7 +21,7 @@ pub fn PercentAxis.covering(least: Int, most: Int) -> PercentAxis {
   PercentAxis { low, high: max(most.round_up(step), low + step), step }
 }
 
-// Days are numbered as by `Date.day_number`.
+// Days are numbered as by `Date.day_number`. The plot `is_cut` if --from sets its first day.
 pub data Plot {
   left: F64,
   right: F64,
@@ -29,12 +29,19 @@ pub data Plot {
   bottom: F64,
   first_day: Int,
   last_day: Int,
+  is_cut: Bool,
   percents: PercentAxis,
 } where first_day <= last_day
 
 // Each day has an equal slice of the width, and this is the middle of it.
 pub fn Plot.x(self, day: Int) -> F64 {
   @left + (@right - @left) * (F64(day - @first_day) + 0.5) / F64(@last_day - @first_day + 1)
+}
+
+// The width to give a mark that's centered on this day. It may overhang the plot's left edge,
+// unless that's a cut, where it would seem to be on the days that are hidden.
+pub fn Plot.fit_width(self, day: Int, wanted: F64) -> F64 {
+  if @is_cut { min(px(2 * (@x(day) - @left)), wanted) } else { wanted }
 }
 
 pub fn Plot.y(self, percent: F64) -> F64 {

@@ -1,7 +1,8 @@
-// Words the headline.
+// Words the headline, and the line of sources below it.
 import ./changes { Changes }
 import ./drawing { long_date }
 import ./lead { Outcome, Race, gap_uncertainty }
+import ./polls { Poll, fieldwork }
 import ./report { Report }
 import ./standings
 
@@ -61,4 +62,15 @@ fn who_moved(changes: Changes, report: Report) -> Text {
 
   if moves.is_empty() { return "No clear change since {long_date(changes.since)}." }
   "Since {long_date(changes.since)}: {moves.join(", ")}."
+}
+
+// `earlier` counts the polls that --from hides.
+pub fn sources(dotted: [Poll], earlier: Int) -> Text {
+  (first, last) = fieldwork(dotted)
+  count = dotted.size.with_noun("poll", "polls")
+  pollsters = Set.of(dotted.map(poll => poll.pollster)).size.with_noun("pollster", "pollsters")
+  shown = "{count} from {pollsters}, {long_date(first)} to {long_date(last)}."
+
+  if earlier == 0 { return shown }
+  "{shown} {earlier.with_noun("earlier poll also counts", "earlier polls also count")}."
 }

@@ -26,8 +26,7 @@ fn stretches(points: [Point], plot: Plot) -> List<List<Point>> {
 
 fn corner(plot: Plot, day: Int, percent: F64) -> Text { "{px(plot.x(day))},{px(plot.y(percent))}" }
 
-// If the plot `is_cut` by --from, no band reaches past its left edge.
-pub fn band(trend: Trend, color: Color, plot: Plot, is_cut: Bool) -> Html {
+pub fn band(trend: Trend, color: Color, plot: Plot) -> Html {
   var parts = List<Html>()
   for stretch in stretches(trend.points_from(plot.first_day), plot) {
     upper = stretch.map(point => corner(plot, point.day, point.high()))
@@ -35,8 +34,7 @@ pub fn band(trend: Trend, color: Color, plot: Plot, is_cut: Bool) -> Html {
     points = (upper + lower).join(" ")
 
     // A lone day's band has no width but its outline.
-    room = px(2 * (plot.x(stretch[0].day) - plot.left))
-    outline = if stretch.size > 1 { 1.0 } else if is_cut { min(room, 14) } else { 14 }
+    outline = if stretch.size > 1 { 1.0 } else { plot.fit_width(stretch[0].day, 14) }
     parts.push("""
       <polygon class='band' fill='{color}' stroke='{color}' stroke-width='{outline}'
         points='{points}'/>\n

@@ -13,6 +13,7 @@ import ./report { Report }
 import ./shares { Limit }
 import ./sheet { Mistake }
 import ./standings { Precision }
+import ./timeline { Period, Timeline }
 import ./trend { Estimates }
 import ./warnings
 import ./weights { Window }
@@ -53,8 +54,6 @@ data Failure { exit_code: u8, message: Text }
 const bad_data: u8 = 1
 const bad_command: u8 = 2
 const lost_output: u8 = 3
-
-data Period { as_of: Date?, from: Date?, since: Date? }
 
 // The dates are read here, since cli's own message for a malformed one doesn't give it.
 fn read_date(option: Str, typed: Text?) -> Date? {
@@ -178,19 +177,12 @@ fn run(options: Options) {
   }
 
   news = read_events(options.events, options.out)
-    .filter(event => event.date <= (period.as_of else event.date))
   report = make_report(polls, options)
-  drawn = Chart {
-    title: options.title,
-    published,
-    report,
-    colors: chosen,
-    events: news,
-    from: period.from,
-  }
+  timeline = Timeline(published.polls, report.estimates.smoothing, news, period)
+  drawn = Chart { title: options.title, published, report, colors: chosen, timeline }
 
   for warning in warnings.about(drawn.published) { warn(warning) }
-  for event in drawn.unmarked_events() {
+  for event in drawn.timeline.too_far {
     warn("\"{event.label}\" on {event.date} is too far from the polls to be marked")
   }
 

@@ -5,11 +5,12 @@ import ./chart { Chart }
 import ./events { Event }
 import ./helpers/samples { date, header, row, row_with }
 import ./report { Report }
+import ./timeline { Period, Timeline }
 import ./trend { Point }
 import ./helpers/viewer { texts }
 import ./windows { Smoothing }
 
-fn chart_of(rows: [Text]) -> Chart {
+fn chart_of(rows: [Text], news: [Event] = []) -> Chart {
   published = archive.read(header + rows.join(""))
   estimates = trend.estimate(published, Smoothing.choose(none, published.polls, 40))
   Chart {
@@ -17,7 +18,7 @@ fn chart_of(rows: [Text]) -> Chart {
     published,
     report: Report { estimates },
     colors: ["#c00", "#00c", "#070"],
-    events: [],
+    timeline: Timeline(published.polls, estimates.smoothing, news, Period {}),
   }
 }
 
@@ -140,13 +141,9 @@ test "the line doesn't start to follow a campaign's swing early and then turn ba
 
 // Monthly polls have a window of 90 days, and daily ones of 14.
 test "an event goes by the window at its end of the chart" {
-  drawn = chart_of(polls_on(days_at(List.filled(30, 30) + daily(28)), _ => 40))
-  marked = [-91, -90, 927 + 14, 927 + 15].map(day => drawn.has_room_for(Event {
-    date: date(day),
-    label: "Vote",
-  }))
-
-  expect marked == [false, true, true, false]
+  news = [-91, -90, 927 + 14, 927 + 15].map(day => Event { date: date(day), label: "Vote" })
+  drawn = chart_of(polls_on(days_at(List.filled(30, 30) + daily(28)), _ => 40), news)
+  expect drawn.timeline.marked == news[1..3] and drawn.timeline.too_far == [news[0], news[3]]
 }
 
 test "whether a party has a recent poll goes by the latest window" {

@@ -38,6 +38,13 @@ pub fn Poll.figure(self, party: Size) -> Figure? {
   @findings.first_where(finding => finding.party == party)?.figure
 }
 
+// The first and last days on which any of the polls was in the field.
+pub fn fieldwork(polls: [Poll]) -> (Date, Date) {
+  first = polls.map(poll => poll.start).min() else panic("there's a poll")
+  last = polls.map(poll => poll.end).max() else panic("there's a poll")
+  (first, last)
+}
+
 // Two entries are of one poll if they agree in all else, and don't give two different methods.
 pub spec fn is_same_poll(a: Poll, b: Poll) -> Bool {
   (a.start, a.end, a.pollster, a.sample, a.findings)

@@ -6,6 +6,7 @@ import ../chart { Chart }
 import ../colors
 import ../events { Event }
 import ../report { Report }
+import ../timeline { Period, Timeline }
 import ../trend
 import ../windows { Smoothing }
 
@@ -20,7 +21,8 @@ pub fn draw(
   estimates = trend.estimate(published, Smoothing.fixed(14, 40))
   palette = colors.choose(published.parties, color_requests)
   report = Report { estimates, changes }
-  Chart { title, published, report, colors: palette, events: news.sorted() }.svg()
+  timeline = Timeline(published.polls, estimates.smoothing, news.sorted(), Period {})
+  Chart { title, published, report, colors: palette, timeline }.svg()
 }
 
 // Returns what's between each `start` and the `end` after it.
