@@ -16,7 +16,7 @@ test "figures are read exactly, and a party may be left out" {
   expect found.polls.map(poll => poll.sample) == [1000, 1200]
   expect found.polls[0].figure(0) == 41.25 and found.polls[0].figure(1) == 38
   expect found.polls[1].figure(0) is none and found.polls[1].figure(1) == 33.3333333333333333
-  expect warnings.about(found).is_empty()
+  expect warnings.about_polls(found).is_empty()
 }
 
 fn figure_in(cell: Str) -> Figure? {

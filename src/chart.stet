@@ -14,7 +14,6 @@ import ./panel { Panel }
 import ./polls { Poll }
 import ./report { Report }
 import ./timeline { Timeline }
-import ./trend
 
 const style: Html = embed "style.html"
 const plot_left = 64.0
@@ -85,15 +84,10 @@ pub fn Chart.svg(self) -> Text {
 
   title = paragraph(@title, :title, page_margin - 6)
   verdict = paragraph(headline.of(@report), :verdict, title.bottom)
-  sources = paragraph(
-    headline.sources(dotted, @published.polls.size - dotted.size),
-    :note,
-    verdict.bottom + 2,
-  )
+  sources = paragraph(headline.sources(dotted, @published.polls), :note, verdict.bottom + 2)
   plot = @plot(dotted, sources.bottom + 20)
   panel = Panel { published: @published, estimates: @report.estimates, colors: @colors, first_day }
   leans = panel.draw(plot.bottom + 14)
-
   small_print = paragraph(footnote.of(@report), :note, leans.bottom + 20)
 
   parts: List<Html> = [title.svg, verdict.svg, sources.svg, plot.svg, leans.svg, small_print.svg]

@@ -1,4 +1,5 @@
 // These tests read the finished SVG, as a viewer would.
+import ./events { Event }
 import ./sheet
 import ./helpers/samples { Day, Entries, Entry, date, file_of, header, row, row_with, weekly }
 import ./helpers/viewer {
@@ -139,19 +140,15 @@ test "labels of tied parties stay apart and on the plot, however many there are"
 }
 
 test "an event's pole stands at its date, even just after the last poll" {
-  svg = draw(header + row("a", 0, 40) + row("a", 10, 40), [
-    events.Event { date: date(20), label: "Vote" },
-  ])
+  svg = draw(header + row("a", 0, 40) + row("a", 10, 40), [Event { date: date(20), label: "Vote" }])
   dots = all_between(svg, "<circle", ">").map(dot => number(dot, "cx"))
   pole = number(all_between(svg, `<g class="event">`, "</g>")[0], "x1")
   expect pole.is_near(dots[2] + (dots[2] - dots[0]), 0.02) and pole < 1000
 }
 
 test "events' labels are all there, on the page and apart" (news: List<(Day, u8)>) {
-  listed = news.map(((day, length)) => events.Event {
-    date: date(day),
-    label: "W".repeat(Int(length) + 1),
-  })
+  listed =
+    news.map(((day, length)) => Event { date: date(day), label: "W".repeat(Int(length) + 1) })
 
   svg = draw(header + row("a", 0, 40) + row("a", 89, 40), listed)
   boxes = all_between(svg, `<g class="event">`, "</g>").map(event => {

@@ -64,13 +64,14 @@ fn who_moved(changes: Changes, report: Report) -> Text {
   "Since {long_date(changes.since)}: {moves.join(", ")}."
 }
 
-// `earlier` counts the polls that --from hides.
-pub fn sources(dotted: [Poll], earlier: Int) -> Text {
+// Describes the polls that have dots, and counts the rest of `polls`, which --from hides.
+pub fn sources(dotted: [Poll], polls: [Poll]) -> Text {
   (first, last) = fieldwork(dotted)
   count = dotted.size.with_noun("poll", "polls")
   pollsters = Set.of(dotted.map(poll => poll.pollster)).size.with_noun("pollster", "pollsters")
   shown = "{count} from {pollsters}, {long_date(first)} to {long_date(last)}."
 
+  earlier = polls.size - dotted.size
   if earlier == 0 { return shown }
   "{shown} {earlier.with_noun("earlier poll also counts", "earlier polls also count")}."
 }

@@ -6,7 +6,7 @@ import time { Date }
 import ./archive { Archive, CantIgnore, NoPollYet }
 import ./changes { Baseline, Changes }
 import ./chart { Chart }
-import ./colors
+import ./colors { Color }
 import ./events { Event }
 import ./figures
 import ./report { Report }
@@ -137,15 +137,24 @@ fn read_polls(options: Options, period: Period) -> Polls {
   }
 }
 
+fn check_from(period: Period, published: Archive) {
+  if period.from is some(date) and published.polls.all(poll => poll.day() < date.day_number()) {
+    fail Failure { exit_code: bad_command, message: "--from {date} leaves no poll to show" }
+  }
+}
+
+fn choose_colors(polls: Polls, requests: [Text]) -> List<Color> {
+  colors.choose(polls.published.parties + polls.later_parties, requests) catch e {
+    message = "--color {e.request}: expected one of the parties, then = and a color such as #e4003b"
+    fail Failure { exit_code: bad_command, message }
+  }
+}
+
 fn read_events(file: cli.File?, out: cli.File?) -> List<Event> {
   named = file else return []
   events.read(read_input(named.path(), named.text(), out)) catch Mistake(e) {
     fail failure_in(named.text(), e)
   }
-}
-
-fn warn(message: Str) {
-  Log.line("polltrend: warning: {system.unquoted_line(message)}")
 }
 
 fn estimate(published: Archive, options: Options) -> Estimates {
@@ -163,37 +172,33 @@ fn make_report(polls: Polls, options: Options) -> Report {
   Report { estimates, precision, changes }
 }
 
+fn write(what: Str, output: Str, out: cli.File?) {
+  io.save_or_print(out?.path(), add => add(output)) catch e {
+    fail Failure { exit_code: lost_output, message: "the {what} wasn't written: {e}" }
+  }
+}
+
+// The colors and the events are read for the table too, so that it gives the same refusals and
+// warnings as the chart.
 fn run(options: Options) {
   period = read_period(options)
   polls = read_polls(options, period)
-  Polls { published, later_parties, .. } = polls
-  if period.from is some(date) and published.polls.all(poll => poll.day() < date.day_number()) {
-    fail Failure { exit_code: bad_command, message: "--from {date} leaves no poll to show" }
-  }
-
-  chosen = colors.choose(published.parties + later_parties, options.colors) catch e {
-    message = "--color {e.request}: expected one of the parties, then = and a color such as #e4003b"
-    fail Failure { exit_code: bad_command, message }
-  }
-
+  check_from(period, polls.published)
+  party_colors = choose_colors(polls, options.colors)
   news = read_events(options.events, options.out)
+
   report = make_report(polls, options)
+  published = take polls.published
   timeline = Timeline(published.polls, report.estimates.smoothing, news, period)
-  drawn = Chart { title: options.title, published, report, colors: chosen, timeline }
-
-  for warning in warnings.about(drawn.published) { warn(warning) }
-  for event in drawn.timeline.too_far {
-    warn("\"{event.label}\" on {event.date} is too far from the polls to be marked")
+  for message in warnings.about_polls(published) + warnings.about_events(timeline) {
+    Log.line("polltrend: warning: {system.unquoted_line(message)}")
   }
 
-  (what, output) = if options.table {
-    ("table", figures.as_csv(drawn.report))
+  if options.table {
+    write("table", figures.as_csv(report), options.out)
   } else {
-    ("chart", drawn.svg())
-  }
-
-  io.save_or_print(options.out?.path(), add => add(output)) catch e {
-    fail Failure { exit_code: lost_output, message: "the {what} wasn't written: {e}" }
+    chart = Chart { title: options.title, published, report, colors: party_colors, timeline }
+    write("chart", chart.svg(), options.out)
   }
 }
 

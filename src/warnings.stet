@@ -1,13 +1,15 @@
-// Describes the polls that look like typing mistakes. They're still used as they stand.
+// Words the warnings, which are about likely typing mistakes.
 import ./archive { Archive }
 import ./overlap { field_days }
 import ./polls { Poll }
+import ./timeline { Timeline }
 
 // Beyond these, a date is likely to have been mistyped.
 const longest_fieldwork = 90
 const longest_last_gap = 180
 
-pub fn about(published: Archive) -> List<Text> {
+// The polls are still used as they stand.
+pub fn about_polls(published: Archive) -> List<Text> {
   polls = published.polls
   days = polls.map(poll => poll.day())
   last_day = days.max() else panic("there's a poll")
@@ -58,4 +60,10 @@ fn describe_twins(twins: [Poll], published: Archive) -> Text {
 // Rounding can add half a point to each figure.
 fn adds_up_too_high(poll: Poll) -> Bool {
   poll.findings.sum(finding => F64(finding.figure) - 0.5) > 100
+}
+
+pub fn about_events(timeline: Timeline) -> List<Text> {
+  timeline.too_far.map(
+    event => "\"{event.label}\" on {event.date} is too far from the polls to be marked"
+  )
 }

@@ -6,7 +6,7 @@ const acme = "Acme,2027-01-01,2027-01-03,1000,phone,41.25,38\n"
 test "likely typos are kept, with a warning" {
   found = archive.read(header + acme + acme.replace("38", "83"))
   expect found.polls.size == 2
-  expect about(found) == [
+  expect about_polls(found) == [
     "Acme's poll of 2027-01-01 to 2027-01-03 is entered in 2 different versions",
     "the figures in Acme's poll of 2027-01-01 to 2027-01-03 add up to more than 100",
   ]
@@ -24,7 +24,7 @@ test "polls that differ only in pollster or method all count, and get one warnin
   found = archive.read(header + first + others.join("").repeat(2))
   count = names.count(",") + 1
   expect found.polls.size == count
-    and about(found) == [
+    and about_polls(found) == [
       "{count} polls of 2027-01-01 to 2027-01-03 have the same sample and figures, and each counts: "
         + names,
     ]
@@ -33,7 +33,7 @@ test "polls that differ only in pollster or method all count, and get one warnin
 test "another pollster's poll gets no warning if its dates, sample or figures differ" {
   (was, now) =
     each(("01-01", "01-02"), ("01-03", "01-04"), ("1000", "999"), ("38", "39"), ("38", ""))
-  expect about(archive.read(header + acme + acme.replace("Acme", "Best").replace(was, now)))
+  expect about_polls(archive.read(header + acme + acme.replace("Acme", "Best").replace(was, now)))
     .is_empty()
 }
 
@@ -63,12 +63,12 @@ test "a poll gets a warning exactly when its fieldwork is long or it's the lates
   }
 
   found = archive.read(file)
-  expect about(found).sorted() == expected.sorted() and found.polls.size == drawn.size
+  expect about_polls(found).sorted() == expected.sorted() and found.polls.size == drawn.size
 }
 
 test "the latest poll may come 180 days after the one before, but not 181" {
   gap = each(180, 181)
   found =
     archive.read(header + "a,{date(0)},{date(0)},9,,4,\nb,{date(gap - 1)},{date(gap)},9,,4,\n")
-  expect about(found).size == gap - 180
+  expect about_polls(found).size == gap - 180
 }
