@@ -35,8 +35,9 @@ pub fn draw(shown: [Poll], published: Archive, colors: [Color], plot: Plot) -> H
   var dots = List<Html>()
   for poll in in_order {
     source = describe(poll, published)
+    x = px(plot.x(poll.day()))
     for finding in poll.findings {
-      (x, y) = (px(plot.x(poll.day())), px(plot.y(F64(finding.figure))))
+      y = px(plot.y(F64(finding.figure)))
       figure = "{parties[finding.party]} {finding.figure.text().without_trailing_zeros()}%"
       tip: Html = "<title>{figure}: {source}</title>"
       dots.push("""

@@ -26,7 +26,7 @@ pub fn Race.new(estimates: Estimates) -> Race {
   Race {
     ranked: standings.in_race(estimates),
     still_rivals: standings.of_all(estimates)
-      .filter(standing => { estimates.trends[standing.party].status is :still_rival }),
+      .filter(standing => estimates.trends[standing.party].status is :still_rival),
     recent_polls: estimates.recent_polls,
   }
 }

@@ -23,7 +23,7 @@ pub fn Status.of(party: Size, polls: [Poll], recent: [Poll]) -> Status {
 }
 
 // Counts the polls, by anyone, that stand on later days than the party's last.
-pub fn omissions(party: Size, polls: [Poll]) -> Size {
+fn omissions(party: Size, polls: [Poll]) -> Size {
   reported = polls.filter_map(poll => poll.figure(party).map(_ => poll.day()))
   last_polled = reported.max() else panic("every party has a poll")
   polls.count(poll => poll.day() > last_polled)
