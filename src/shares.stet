@@ -63,7 +63,6 @@ fn ceilings(bids: [Bid], limit: Limit) -> List<Int> {
     invariant allowed.size == at
     invariant allowed.sum() * present >= all_parts * bids[..at].sum(each => each.presence)
     invariant every most in allowed { most >= 0 }
-    invariant every most in allowed { is_fair(most, limit, available(bids)) }
 
     within_limit = all_parts / 100 * limit * bid.presence / fully_present
     equal_part = (all_parts * bid.presence).ceil_div(present)

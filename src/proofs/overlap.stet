@@ -114,9 +114,7 @@ proof fn an_interview_scores_at_most_one(users: [Int], rates: [Int], unit: Int) 
     a => unit * unit * (if users.has(a) { 1 } else { 0 }),
   )
   prove all.sum(a => if users.has(a) { 1 } else { 0 }) == n
-  prove if n == 0 { all.sum(a => score(users, a, rates, unit)) == 0 } by {
-    prove every a in all { not users.has(a) }
-  }
+  prove if n == 0 { all.sum(a => score(users, a, rates, unit)) == 0 }
 }
 
 // How many times in all the interviews of poll `a` are used.
