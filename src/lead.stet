@@ -40,7 +40,7 @@ pub type Outcome =
   | denied(top: Standing, rival: Standing)  // The figures show a lead, but no recent poll does.
   | led(top: Standing, second: Standing)
 
-// The first test that the top party fails gives the outcome. README.md has them in the same order.
+// The first condition that the top party fails gives the outcome. README.md has the same order.
 pub fn Race.outcome(self, precision: Precision) -> Outcome {
   require not @ranked.is_empty()
   proved require has_highest_first(@ranked)
